@@ -1,0 +1,19 @@
+// The limits that end a search, since passes may go on rewriting forever.
+
+pub type Positive = Int where it >= 1
+
+pub data Limits<T: Key + Copy + Owned> {
+  // A path is given up once it has made more changes than this.
+  max_steps: Positive = 200,
+  // A path is given up at a result that fails this test. Set it if a pass can multiply a value's
+  // size, since that fills the memory long before `max_steps`.
+  is_small_enough: (fn(T) -> Bool)? = none,
+}
+
+pub type Limit = too_many_steps | too_large
+
+// The limit that stops a path which has reached `value` by this many changes, if any does.
+pub fn Limits.exceeded_by(self, value: T, steps: Int) -> Limit? {
+  if steps > @max_steps { return :too_many_steps }
+  if @is_small_enough is some(fits) and not fits(value) { :too_large } else { none }
+}

@@ -1,0 +1,18 @@
+// Passes for the tests to share.
+import fixcheck { Pass }
+
+// A pass that replaces every `from` in a text.
+pub fn rule(name: Str, from: Str, to: Str) -> Pass<Text> {
+  Pass { name, apply: replaced(_, from, to) }
+}
+
+fn replaced(text: Text, from: Str, to: Str) -> Text { text.replace(from, to) }
+
+pub fn any_meaning(_sample: Text, _value: Text) -> Bool { true }
+
+// A text's meaning is its digits.
+pub fn same_digits(sample: Text, value: Text) -> Bool {
+  sample.bytes.filter(byte => byte.is_digit()) == value.bytes.filter(byte => byte.is_digit())
+}
+
+pub fn is_short(text: Text) -> Bool { text.size <= 100 }
