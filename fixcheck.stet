@@ -3,7 +3,10 @@
 
 pub module
 
+import ./core/exploring
+import ./core/findings { Findings }
 import ./core/limits
+import ./core/reports
 import ./core/rewriting
 import ./core/trials
 
@@ -17,20 +20,43 @@ pub type Limit = limits.Limit
 pub type Trial<T: Key + Copy + Owned> = trials.Trial<T>
 pub type Run<T: Key + Copy + Owned> = trials.Run<T>
 pub type Ending = trials.Ending
+pub type Report = reports.Report
+pub type Coverage = exploring.Coverage
 
 // Input that could only give a misleading answer.
 // - no_samples: every order would count as sufficient.
 // - rejected_sample: `keeps_meaning` says that the sample at this index doesn't mean the same as
 //   itself, so the first pass to touch it would get the blame.
-pub type Problem = no_samples | rejected_sample(Int)
+// - duplicate_name: the report couldn't tell two passes apart.
+pub type Problem = no_samples | rejected_sample(Int) | duplicate_name(Text)
 
 Problem is Shown {
   fn text(self) -> Text {
     match self {
       :no_samples => "there are no samples to try the passes on"
       :rejected_sample(index) => "the meaning check says that sample {index} differs from itself"
+      :duplicate_name(name) => "two passes are named {name}"
     }
   }
+}
+
+// Tries the passes on each sample in different orders, and reports how they behave together.
+// `keeps_meaning` is given a sample and a value that was made from it.
+pub fn check<T: Key + Copy + Owned>(
+  passes: [Pass<T>],
+  samples: [T],
+  keeps_meaning: fn(T, T) -> Bool,
+  limits: Limits<T> = Limits {},
+) -> Report fails Problem {
+  validate_names(passes)
+  validate_samples(samples, keeps_meaning)
+
+  var findings = Findings.new()
+  for sample in samples {
+    findings.add_sample(exploring.explore(passes, sample, limits))
+  }
+
+  Report { coverage: findings.coverage, idle_passes: findings.idle_passes(passes) }
 }
 
 // Runs the passes on each sample in the order given, again and again until none changes it. A pass
@@ -51,5 +77,12 @@ fn validate_samples<T: Key + Copy + Owned>(samples: [T], keeps_meaning: fn(T, T)
   if samples.is_empty() { fail :no_samples }
   if samples.find_where(sample => not keeps_meaning(sample, sample)) is some(index) {
     fail :rejected_sample(index)
+  }
+}
+
+fn validate_names<T: Key + Copy + Owned>(passes: [Pass<T>]) fails Problem {
+  var names = Set<Text>()
+  for pass in passes {
+    if not names.add(pass.name) { fail :duplicate_name(pass.name) }
   }
 }

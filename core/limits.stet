@@ -8,6 +8,8 @@ pub data Limits<T: Key + Copy + Owned> {
   // A path is given up at a result that fails this test. Set it if a pass can multiply a value's
   // size, since that fills the memory long before `max_steps`.
   is_small_enough: (fn(T) -> Bool)? = none,
+  // How many values have every pass tried on them, for each sample.
+  max_explored: Positive = 1000,
 }
 
 pub type Limit = too_many_steps | too_large

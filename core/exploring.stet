@@ -1,0 +1,37 @@
+// Decides which passes to try on which values.
+import ./limits { Limits }
+import ./rewriting { Pass }
+import ./routes { Routes }
+import ./space { Space, origin }
+
+// How much of what the passes can do to a sample was seen.
+// - complete: every pass was tried on every value that can be reached.
+// - partial: a limit was reached. Every sequence of up to this many changes was tried, and only
+//   some longer ones.
+pub type Coverage = complete | partial(Size)
+
+pub fn explore<T: Key + Copy + Owned>(passes: [Pass<T>], sample: T, limits: Limits<T>) -> Space<T> {
+  var space = Space.new(passes, sample, limits)
+  try_sequences(edit space, [origin])
+  space
+}
+
+// Tries every pass on the values that are nearest to `starts`.
+fn try_sequences<T: Key + Copy + Owned>(edit space: Space<T>, starts: [Int]) {
+  var queue = Set.of(starts), done = 0
+  while done < min(queue.size, space.limits.max_explored) {
+    from = queue.key_at(done)
+    for pass in 0..space.passes.size {
+      to = space.apply(from, pass)
+      if space.is_within_limits(to) { queue.add(to) }
+    }
+
+    done += 1
+  }
+}
+
+pub fn coverage<T: Key + Copy + Owned>(space: Space<T>, from_sample: Routes) -> Coverage {
+  nearest_gap =
+    from_sample.nearest_first().first_where(id => not space.is_explored(id)) else return :complete
+  :partial(from_sample.path_to(nearest_gap).size)
+}

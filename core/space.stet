@@ -1,0 +1,82 @@
+// The values that the passes can make from one sample, and the moves between them.
+//
+// Values are numbered as they're found, and passes by their place in the list. Each result is
+// remembered, so however many sequences lead to a value, a pass is only run on it once.
+import ./limits { Limits }
+import ./rewriting { Pass, Step, Trace }
+
+// The number of the sample itself.
+pub const origin = 0
+
+// A pass changing one value into another.
+pub data Move { from: Int, pass: Int, to: Int }
+
+type Node {
+  // What each pass makes of this value, where it has been tried.
+  results: List<Int?>,
+  // The number of changes on the path that first reached it.
+  steps: Int,
+  is_within_limits: Bool,
+}
+
+pub type Space<T: Key + Copy + Owned> {
+  pub readonly passes: List<Pass<T>>,
+  pub readonly limits: Limits<T>,
+  values: Set<T>,
+  nodes: List<Node>,
+}
+
+pub fn Space.new(take passes: List<Pass<T>>, sample: T, take limits: Limits<T>) -> Space<T> {
+  node = Node { results: List.filled(passes.size, none), steps: 0, is_within_limits: true }
+  Space { passes, limits, values: Set.of([sample]), nodes: [node] }
+}
+
+pub fn Space.size(self) -> Size { @nodes.size }
+
+pub fn Space.value(self, id: Int) -> read T { @values.key_at(id) }
+
+// Whether passes may be run on this value.
+pub fn Space.is_within_limits(self, id: Int) -> Bool { @nodes[id].is_within_limits }
+
+// Returns what a pass makes of a value, and runs it only if that isn't known yet.
+pub fn Space.apply(edit self, from: Int, pass: Int) -> Int {
+  require @is_within_limits(from)
+
+  if @result(from, pass) is some(known) { return known }
+  value = @passes[pass].apply(@value(from))
+  to = if value == @value(from) { from } else { @remember(value, @nodes[from].steps + 1) }
+  @nodes[from].results[pass] = to
+  to
+}
+
+fn Space.remember(edit self, take value: T, steps: Int) -> Int {
+  if @values.position(value) is some(id) { return id }
+  is_within_limits = @limits.exceeded_by(value, steps) is none
+  @nodes.push(Node { results: List.filled(@passes.size, none), steps, is_within_limits })
+  @values.put(value)
+  @nodes.size - 1
+}
+
+// What a pass makes of a value, or none if it hasn't been tried there.
+pub fn Space.result(self, from: Int, pass: Int) -> Int? { @nodes[from].results[pass] }
+
+// Whether every pass has been tried on this value.
+pub fn Space.is_explored(self, id: Int) -> Bool { @nodes[id].results.all(to => to is not none) }
+
+// The changes that passes are known to make to a value.
+pub fn Space.moves(self, from: Int) -> List<Move> {
+  var moves = List<Move>()
+  for pass, known in @nodes[from].results {
+    if known is some(to) and to != from { moves.push(Move { from, pass, to }) }
+  }
+
+  moves
+}
+
+// Spells out a path of moves with its names and values.
+pub fn Space.trace(self, start: Int, moves: [Move]) -> Trace<T> {
+  Trace {
+    start: @value(start),
+    steps: moves.map(move => Step { pass: @passes[move.pass].name, value: @value(move.to) }),
+  }
+}
