@@ -5,6 +5,7 @@ pub module
 
 import ./core/exploring
 import ./core/findings { Findings }
+import ./core/interactions
 import ./core/limits
 import ./core/reports
 import ./core/rewriting
@@ -20,7 +21,9 @@ pub type Limit = limits.Limit
 pub type Trial<T: Key + Copy + Owned> = trials.Trial<T>
 pub type Run<T: Key + Copy + Owned> = trials.Run<T>
 pub type Ending = trials.Ending
-pub type Report = reports.Report
+pub type Report<T: Key + Copy + Owned> = reports.Report<T>
+pub type Interaction<T: Key + Copy + Owned> = interactions.Interaction<T>
+pub type Relation = interactions.Relation
 pub type Coverage = exploring.Coverage
 
 // Input that could only give a misleading answer.
@@ -47,16 +50,21 @@ pub fn check<T: Key + Copy + Owned>(
   samples: [T],
   keeps_meaning: fn(T, T) -> Bool,
   limits: Limits<T> = Limits {},
-) -> Report fails Problem {
+) -> Report<T> fails Problem {
   validate_names(passes)
   validate_samples(samples, keeps_meaning)
 
-  var findings = Findings.new()
+  var findings = Findings<T>.new()
   for sample in samples {
     findings.add_sample(exploring.explore(passes, sample, limits))
   }
 
-  Report { coverage: findings.coverage, idle_passes: findings.idle_passes(passes) }
+  Report {
+    enables: findings.interactions(:enables),
+    undoes: findings.interactions(:undoes),
+    coverage: findings.coverage,
+    idle_passes: findings.idle_passes(passes),
+  }
 }
 
 // Runs the passes on each sample in the order given, again and again until none changes it. A pass
