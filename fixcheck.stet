@@ -7,6 +7,7 @@ import ./core/exploring
 import ./core/findings { Findings }
 import ./core/interactions
 import ./core/limits
+import ./core/loops
 import ./core/reports
 import ./core/rewriting
 import ./core/trials
@@ -24,6 +25,7 @@ pub type Ending = trials.Ending
 pub type Report<T: Key + Copy + Owned> = reports.Report<T>
 pub type Interaction<T: Key + Copy + Owned> = interactions.Interaction<T>
 pub type Relation = interactions.Relation
+pub type Loop<T: Key + Copy + Owned> = loops.Loop<T>
 pub type Coverage = exploring.Coverage
 
 // Input that could only give a misleading answer.
@@ -62,6 +64,7 @@ pub fn check<T: Key + Copy + Owned>(
   Report {
     enables: findings.interactions(:enables),
     undoes: findings.interactions(:undoes),
+    loops: findings.loops(),
     coverage: findings.coverage,
     idle_passes: findings.idle_passes(passes),
   }

@@ -1,6 +1,7 @@
 // Gathers what the samples showed, and keeps the shortest example of each finding.
 import ./exploring { Coverage, coverage }
 import ./interactions { Interaction, Relation, find_interactions }
+import ./loops { Loop, find_loops }
 import ./rewriting { Pass }
 import ./routes { all_routes }
 import ./space { Space, origin }
@@ -9,6 +10,7 @@ pub type Findings<T: Key + Copy + Owned> {
   pub readonly coverage: List<Coverage> = [],
   used_passes: Set<Text> = Set(),
   interaction_by_pair: Map<(Relation, Text, Text), Interaction<T>> = Map(),
+  loop_by_pass: Map<Text, Loop<T>> = Map(),
 }
 
 pub fn Findings.new() -> Findings<T> { Findings {} }
@@ -26,6 +28,16 @@ pub fn Findings.add_sample(edit self, space: Space<T>) {
     key = (found.relation, found.first, found.second)
     keep_least(edit @interaction_by_pair, key, found, each => each.lead_in.steps.size)
   }
+
+  for found in find_loops(space, from_sample, sample) { @add_loop(found) }
+}
+
+fn Findings.add_loop(edit self, found: Loop<T>) {
+  for pass in found.cycle.passes() { keep_least(edit @loop_by_pass, pass, found, loop_length) }
+}
+
+fn loop_length<T: Key + Copy + Owned>(found: Loop<T>) -> (Int, Int) {
+  (found.cycle.steps.size, found.lead_in.steps.size)
 }
 
 // Stores an example, unless the one that's there costs no more.
@@ -45,4 +57,15 @@ pub fn Findings.idle_passes(self, passes: [Pass<T>]) -> List<Text> {
 
 pub fn Findings.interactions(self, relation: Relation) -> List<Interaction<T>> {
   @interaction_by_pair.values().filter(found => found.relation == relation)
+}
+
+// The loops, shortest first, and only one for each set of passes.
+pub fn Findings.loops(self) -> List<Loop<T>> {
+  var loop_by_passes = Map<List<Text>, Loop<T>>()
+  for _, found in @loop_by_pass {
+    passes = Set.of(found.cycle.passes()).keys().sorted()
+    keep_least(edit loop_by_passes, passes, found, loop_length)
+  }
+
+  loop_by_passes.values().sorted_by(loop_length)
 }

@@ -1,12 +1,15 @@
 // What a check returns.
 import ./exploring { Coverage }
 import ./interactions { Interaction }
+import ./loops { Loop }
 
 pub data Report<T: Key + Copy + Owned> {
   // Each pair in which the second pass had nothing to do until the first one ran.
   enables: List<Interaction<T>>,
   // Each pair in which the second pass restored exactly what the first one was given.
   undoes: List<Interaction<T>>,
+  // Shortest first. Every pass that was seen to be part of a loop is in at least one of these.
+  loops: List<Loop<T>>,
   // One for each sample. Where it's partial, there may be more to find than is listed here.
   coverage: List<Coverage>,
   // The passes that weren't seen to change anything, so the samples say nothing about them.

@@ -1,0 +1,31 @@
+import fixcheck { check }
+import ./fixtures { any_meaning, rule }
+
+test "a loop is shown with the steps that lead to it" {
+  passes = [rule("xa", "x", "a"), rule("ab", "a", "b"), rule("bc", "b", "c"), rule("ca", "c", "a")]
+  report = check(passes, ["-", "x"], any_meaning)
+  expect report.loops.size == 1 and report.undoes.is_empty()
+
+  found = report.loops[0]
+  expect found.sample == 1 and found.lead_in.passes() == ["xa"]
+  expect found.cycle.start == "a" and found.cycle.steps.map(step => step.value) == ["b", "c", "a"]
+}
+
+test "passes that take turns while the value grows aren't a loop" {
+  expect check([rule("ab", "a", "b"), rule("ba", "b", "a-")], ["a"], any_meaning).loops.is_empty()
+}
+
+test "two paths to the same value aren't a loop" {
+  expect check([rule("ab", "a", "b"), rule("xy", "x", "y")], ["ax"], any_meaning).loops.is_empty()
+}
+
+test "separate fights are reported separately, and once for all the samples" {
+  passes = [rule("ab", "a", "b"), rule("xy", "x", "y"), rule("ba", "b", "a"), rule("yx", "y", "x")]
+  report = check(passes, ["ax", "by", "aa"], any_meaning)
+  expect report.loops.map(found => found.cycle.passes().join(" ")) == ["ab ba", "xy yx"]
+}
+
+test "a loop is reported even if another pass offers a way out" {
+  passes = [rule("ac", "a", "c"), rule("ab", "a", "b"), rule("ba", "b", "a")]
+  expect check(passes, ["a"], any_meaning).loops.map(found => found.cycle.steps.size) == [2]
+}
