@@ -8,6 +8,7 @@ import ./core/findings { Findings }
 import ./core/interactions
 import ./core/limits
 import ./core/loops
+import ./core/meaning
 import ./core/reports
 import ./core/rewriting
 import ./core/trials
@@ -26,6 +27,7 @@ pub type Report<T: Key + Copy + Owned> = reports.Report<T>
 pub type Interaction<T: Key + Copy + Owned> = interactions.Interaction<T>
 pub type Relation = interactions.Relation
 pub type Loop<T: Key + Copy + Owned> = loops.Loop<T>
+pub type MeaningBreak<T: Key + Copy + Owned> = meaning.MeaningBreak<T>
 pub type Coverage = exploring.Coverage
 
 // Input that could only give a misleading answer.
@@ -58,13 +60,14 @@ pub fn check<T: Key + Copy + Owned>(
 
   var findings = Findings<T>.new()
   for sample in samples {
-    findings.add_sample(exploring.explore(passes, sample, limits))
+    findings.add_sample(exploring.explore(passes, sample, limits), keeps_meaning)
   }
 
   Report {
     enables: findings.interactions(:enables),
     undoes: findings.interactions(:undoes),
     loops: findings.loops(),
+    breaks: findings.breaks(),
     coverage: findings.coverage,
     idle_passes: findings.idle_passes(passes),
   }

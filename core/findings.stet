@@ -2,6 +2,7 @@
 import ./exploring { Coverage, coverage }
 import ./interactions { Interaction, Relation, find_interactions }
 import ./loops { Loop, find_loops }
+import ./meaning { MeaningBreak, find_breaks }
 import ./rewriting { Pass }
 import ./routes { all_routes }
 import ./space { Space, origin }
@@ -11,12 +12,13 @@ pub type Findings<T: Key + Copy + Owned> {
   used_passes: Set<Text> = Set(),
   interaction_by_pair: Map<(Relation, Text, Text), Interaction<T>> = Map(),
   loop_by_pass: Map<Text, Loop<T>> = Map(),
+  break_by_pass: Map<Text, MeaningBreak<T>> = Map(),
 }
 
 pub fn Findings.new() -> Findings<T> { Findings {} }
 
 // Takes in the space of the next sample, which can then be dropped.
-pub fn Findings.add_sample(edit self, space: Space<T>) {
+pub fn Findings.add_sample(edit self, space: Space<T>, keeps_meaning: fn(T, T) -> Bool) {
   sample = @coverage.size
   from_sample = all_routes(space, origin)
   @coverage.push(coverage(space, from_sample))
@@ -30,6 +32,11 @@ pub fn Findings.add_sample(edit self, space: Space<T>) {
   }
 
   for found in find_loops(space, from_sample, sample) { @add_loop(found) }
+  for found in find_breaks(space, sample, keeps_meaning) { @add_break(found) }
+}
+
+fn Findings.add_break(edit self, found: MeaningBreak<T>) {
+  keep_least(edit @break_by_pass, found.pass, found, each => each.trace.steps.size)
 }
 
 fn Findings.add_loop(edit self, found: Loop<T>) {
@@ -68,4 +75,8 @@ pub fn Findings.loops(self) -> List<Loop<T>> {
   }
 
   loop_by_passes.values().sorted_by(loop_length)
+}
+
+pub fn Findings.breaks(self) -> List<MeaningBreak<T>> {
+  @break_by_pass.values().sorted_by(found => (found.trace.steps.size, found.sample))
 }

@@ -2,6 +2,7 @@
 import ./exploring { Coverage }
 import ./interactions { Interaction }
 import ./loops { Loop }
+import ./meaning { MeaningBreak }
 
 pub data Report<T: Key + Copy + Owned> {
   // Each pair in which the second pass had nothing to do until the first one ran.
@@ -10,6 +11,9 @@ pub data Report<T: Key + Copy + Owned> {
   undoes: List<Interaction<T>>,
   // Shortest first. Every pass that was seen to be part of a loop is in at least one of these.
   loops: List<Loop<T>>,
+  // Each pass that was the first on some path to break meaning, starting with the one that does so
+  // in the fewest steps.
+  breaks: List<MeaningBreak<T>>,
   // One for each sample. Where it's partial, there may be more to find than is listed here.
   coverage: List<Coverage>,
   // The passes that weren't seen to change anything, so the samples say nothing about them.
