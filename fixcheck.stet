@@ -3,6 +3,7 @@
 
 pub module
 
+import ./core/conflicts
 import ./core/exploring
 import ./core/findings { Findings }
 import ./core/interactions
@@ -27,6 +28,7 @@ pub type Report<T: Key + Copy + Owned> = reports.Report<T>
 pub type Interaction<T: Key + Copy + Owned> = interactions.Interaction<T>
 pub type Relation = interactions.Relation
 pub type Loop<T: Key + Copy + Owned> = loops.Loop<T>
+pub type Conflict<T: Key + Copy + Owned> = conflicts.Conflict<T>
 pub type MeaningBreak<T: Key + Copy + Owned> = meaning.MeaningBreak<T>
 pub type Coverage = exploring.Coverage
 
@@ -67,6 +69,7 @@ pub fn check<T: Key + Copy + Owned>(
     enables: findings.interactions(:enables),
     undoes: findings.interactions(:undoes),
     loops: findings.loops(),
+    conflicts: findings.conflicts(),
     breaks: findings.breaks(),
     coverage: findings.coverage,
     idle_passes: findings.idle_passes(passes),

@@ -1,9 +1,10 @@
 // Gathers what the samples showed, and keeps the shortest example of each finding.
+import ./conflicts { Conflict, conflict_between, find_conflicts }
 import ./exploring { Coverage, coverage }
 import ./interactions { Interaction, Relation, find_interactions }
 import ./loops { Loop, find_loops }
 import ./meaning { MeaningBreak, find_breaks }
-import ./rewriting { Pass }
+import ./rewriting { Pass, Trace }
 import ./routes { all_routes }
 import ./space { Space, origin }
 
@@ -13,6 +14,10 @@ pub type Findings<T: Key + Copy + Owned> {
   interaction_by_pair: Map<(Relation, Text, Text), Interaction<T>> = Map(),
   loop_by_pass: Map<Text, Loop<T>> = Map(),
   break_by_pass: Map<Text, MeaningBreak<T>> = Map(),
+  conflict_by_pair: Map<(Text, Text), Conflict<T>> = Map(),
+  samples_with_conflicts: Set<Int> = Set(),
+  // A path to a final value for each sample, to compare later ones with.
+  first_results: Map<Int, Trace<T>> = Map(),
 }
 
 pub fn Findings.new() -> Findings<T> { Findings {} }
@@ -33,6 +38,33 @@ pub fn Findings.add_sample(edit self, space: Space<T>, keeps_meaning: fn(T, T) -
 
   for found in find_loops(space, from_sample, sample) { @add_loop(found) }
   for found in find_breaks(space, sample, keeps_meaning) { @add_break(found) }
+  for found in find_conflicts(space, from_sample, sample) { @add_conflict(found) }
+  for id in from_sample.nearest_first().filter(id => space.is_final(id)).first_items(2) {
+    @add_result(sample, space.trace(origin, from_sample.path_to(id)))
+  }
+}
+
+// Takes in a path to a final value. A sample that has two results is always reported, even if no
+// one choice was found to decide between them.
+fn Findings.add_result(edit self, sample: Int, trace: Trace<T>) {
+  if @samples_with_conflicts.has(sample) { return }
+  earlier = @first_results.get_or_insert(sample, trace)
+  if conflict_between(sample, earlier, trace) is some(found) { @add_conflict(found) }
+}
+
+fn Findings.add_conflict(edit self, found: Conflict<T>) {
+  @samples_with_conflicts.add(found.sample)
+  pair = if found.first < found.second {
+    (found.first, found.second)
+  } else {
+    (found.second, found.first)
+  }
+
+  keep_least(edit @conflict_by_pair, pair, found, conflict_rank)
+}
+
+fn conflict_rank<T: Key + Copy + Owned>(found: Conflict<T>) -> (Bool, Int) {
+  (not found.is_decisive, found.lead_in.steps.size)
 }
 
 fn Findings.add_break(edit self, found: MeaningBreak<T>) {
@@ -79,4 +111,8 @@ pub fn Findings.loops(self) -> List<Loop<T>> {
 
 pub fn Findings.breaks(self) -> List<MeaningBreak<T>> {
   @break_by_pass.values().sorted_by(found => (found.trace.steps.size, found.sample))
+}
+
+pub fn Findings.conflicts(self) -> List<Conflict<T>> {
+  @conflict_by_pair.values().sorted_by(conflict_rank)
 }

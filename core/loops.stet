@@ -1,5 +1,4 @@
 // Finds sequences of passes that lead back to the value that they started from.
-import graph { Graph }
 import ./rewriting { Trace }
 import ./routes { Routes, find_routes }
 import ./space { Space, origin }
@@ -20,11 +19,7 @@ pub fn find_loops<T: Key + Copy + Owned>(
   sample: Int,
 ) -> List<Loop<T>> {
   // A move is part of a loop exactly when both of its ends are in one component.
-  component = Graph
-    .filled_by(space.size(), (edit edges, id) => {
-      for move in space.moves(id) { edges.add(move.to) }
-    })
-    .strongly_connected_components().labels
+  component = space.components().labels
 
   var found = List<Loop<T>>(), seen_passes = Set<Int>()
   for id in from_sample.nearest_first() {

@@ -1,4 +1,5 @@
 // What a check returns.
+import ./conflicts { Conflict }
 import ./exploring { Coverage }
 import ./interactions { Interaction }
 import ./loops { Loop }
@@ -11,6 +12,8 @@ pub data Report<T: Key + Copy + Owned> {
   undoes: List<Interaction<T>>,
   // Shortest first. Every pass that was seen to be part of a loop is in at least one of these.
   loops: List<Loop<T>>,
+  // Each pair of passes whose order changes the final result, with the decisive ones first.
+  conflicts: List<Conflict<T>>,
   // Each pass that was the first on some path to break meaning, starting with the one that does so
   // in the fewest steps.
   breaks: List<MeaningBreak<T>>,

@@ -2,6 +2,7 @@
 //
 // Values are numbered as they're found, and passes by their place in the list. Each result is
 // remembered, so however many sequences lead to a value, a pass is only run on it once.
+import graph { Components, Graph }
 import ./limits { Limits }
 import ./rewriting { Pass, Step, Trace }
 
@@ -63,6 +64,9 @@ pub fn Space.result(self, from: Int, pass: Int) -> Int? { @nodes[from].results[p
 // Whether every pass has been tried on this value.
 pub fn Space.is_explored(self, id: Int) -> Bool { @nodes[id].results.all(to => to is not none) }
 
+// Whether it's known that no pass changes this value.
+pub fn Space.is_final(self, id: Int) -> Bool { @nodes[id].results.all(to => to == id) }
+
 // The changes that passes are known to make to a value.
 pub fn Space.moves(self, from: Int) -> List<Move> {
   var moves = List<Move>()
@@ -71,6 +75,15 @@ pub fn Space.moves(self, from: Int) -> List<Move> {
   }
 
   moves
+}
+
+// Groups the values that can all be reached from one another.
+pub fn Space.components(self) -> Components {
+  known = Graph.filled_by(@size(), (edit edges, id) => {
+    for move in @moves(id) { edges.add(move.to) }
+  })
+
+  known.strongly_connected_components()
 }
 
 // Spells out a path of moves with its names and values.

@@ -1,0 +1,103 @@
+// Finds the choices between two passes that lead to different final values.
+import ./rewriting { Trace }
+import ./routes { Routes, all_routes }
+import ./space { Move, Space, origin }
+
+// Two passes that both change one value, and the different results that they lead to.
+pub data Conflict<T: Key + Copy + Owned> {
+  first: Text,
+  second: Text,
+  sample: Int,
+  // From the sample to the value that the passes compete for.
+  lead_in: Trace<T>,
+  // Each begins with its pass, and ends at a value that no pass changes.
+  after_first: Trace<T>,
+  after_second: Trace<T>,
+  // Whether both choices were searched, and no final value was found that both can reach. If not,
+  // the result does depend on the order, but it may be a later choice that decides it.
+  is_decisive: Bool,
+}
+
+// Returns the nearest decisive conflict for each pair of passes.
+//
+// It isn't enough that two choices can reach different ends. That's also true of two harmless
+// passes that happen to run before a real conflict.
+pub fn find_conflicts<T: Key + Copy + Owned>(
+  space: Space<T>,
+  from_sample: Routes,
+  sample: Int,
+) -> List<Conflict<T>> {
+  ends = reachable_ends(space)
+  var found = List<Conflict<T>>(), seen_pairs = Set<(Int, Int)>()
+  for id in from_sample.nearest_first() {
+    choices = space.moves(id).filter(move => space.is_explored(move.to) and ends[move.to].size > 0)
+    for at, first in choices {
+      for second in choices[at + 1..] {
+        pair = (first.pass, second.pass)
+        if seen_pairs.has(pair) or ends[first.to].has_any(ends[second.to]) { continue }
+        seen_pairs.add(pair)
+        found.push(Conflict {
+          first: space.passes[first.pass].name,
+          second: space.passes[second.pass].name,
+          sample,
+          lead_in: space.trace(origin, from_sample.path_to(id)),
+          after_first: trace_to_end(space, first),
+          after_second: trace_to_end(space, second),
+          is_decisive: true,
+        })
+      }
+    }
+  }
+
+  found
+}
+
+// For each value, the final values that it's known to lead to.
+fn reachable_ends<T: Key + Copy + Owned>(space: Space<T>) -> List<Set<Int>> {
+  components = space.components()
+  var ends = List.filled(space.size(), Set<Int>())
+
+  // A component comes after all those that it leads to, so theirs are ready.
+  for component in 0..components.count {
+    members = components.members(component)
+    var reached = Set<Int>()
+    for id in members {
+      if space.is_final(id) { reached.add(id) }
+      for move in space.moves(id) { reached.add_all(ends[move.to]) }
+    }
+
+    for id in members { ends[id] = reached }
+  }
+
+  ends
+}
+
+fn trace_to_end<T: Key + Copy + Owned>(space: Space<T>, choice: Move) -> Trace<T> {
+  onward = all_routes(space, choice.to)
+  end = onward.nearest_first().first_where(id => space.is_final(id))
+    else panic("only choices that lead to a final value are compared")
+  space.trace(choice.from, [choice].list() + onward.path_to(end))
+}
+
+// Given two paths from a sample to final values, returns the choice at which they part, or none if
+// they have the same result.
+pub fn conflict_between<T: Key + Copy + Owned>(
+  sample: Int,
+  one: Trace<T>,
+  other: Trace<T>,
+) -> Conflict<T>? {
+  if one.end() == other.end() { return none }
+
+  // Neither path can be the beginning of the other, since nothing follows a final value.
+  var common = 0
+  while one.after(common + 1) == other.after(common + 1) { common += 1 }
+  Conflict {
+    first: one.steps[common].pass,
+    second: other.steps[common].pass,
+    sample,
+    lead_in: one.part(0, common),
+    after_first: one.part(common, one.steps.size),
+    after_second: other.part(common, other.steps.size),
+    is_decisive: false,
+  }
+}

@@ -1,0 +1,41 @@
+import fixcheck { Report, check }
+import ./fixtures { any_meaning, rule }
+
+fn pairs(report: Report<Text>) -> List<Text> {
+  report.conflicts.map(found => "{found.first} {found.second}")
+}
+
+test "both sides of a conflict are followed to their ends" {
+  passes = [rule("xa", "x", "a"), rule("ab", "a", "b"), rule("ac", "a", "c"), rule("cd", "c", "d")]
+  report = check(passes, ["x"], any_meaning)
+  expect pairs(report) == ["ab ac"]
+
+  found = report.conflicts[0]
+  expect found.is_decisive and found.lead_in.end() == "a"
+  expect found.after_first.end() == "b" and found.after_second.end() == "d"
+}
+
+test "choices that meet again later aren't a conflict" {
+  passes = [rule("ab", "a", "b"), rule("ac", "a", "c"), rule("cd", "c", "d"), rule("db", "d", "b")]
+  expect check(passes, ["a"], any_meaning).conflicts.is_empty()
+}
+
+test "a choice that loops or grows forever has no final result to differ" {
+  competing = [rule("ab", "a", "b"), rule("ac", "a", "c")].list()
+  looping = competing + [rule("cd", "c", "d"), rule("dc", "d", "c")]
+  expect check(looping, ["a"], any_meaning).conflicts.is_empty()
+  expect check(competing + [rule("grow", "c", "c-")], ["a"], any_meaning).conflicts.is_empty()
+}
+
+test "a bystander isn't blamed for the conflict of two other passes" {
+  passes = [rule("xy", "x", "y"), rule("ab", "a", "b"), rule("ac", "a", "c"), rule("pq", "p", "q")]
+  expect pairs(check(passes, ["xap", "a"], any_meaning)) == ["ab ac"]
+}
+
+test "two ways out of a loop are reported, though no one choice decides between them" {
+  passes = [rule("ab", "a", "b"), rule("ba", "b", "a"), rule("ax", "a", "x"), rule("by", "b", "y")]
+  report = check(passes, ["a"], any_meaning)
+  expect pairs(report) == ["ax ab"] and not report.conflicts[0].is_decisive
+  expect report.conflicts[0].after_first.end() == "x"
+  expect report.conflicts[0].after_second.end() == "y"
+}
