@@ -30,7 +30,7 @@ pub fn find_conflicts<T: Key + Copy + Owned>(
   ends = reachable_ends(space)
   var found = List<Conflict<T>>(), seen_pairs = Set<(Int, Int)>()
   for id in from_sample.nearest_first() {
-    choices = space.moves(id).filter(move => space.is_explored(move.to) and ends[move.to].size > 0)
+    choices = space.moves(id).filter(move => space.is_searched(move.to) and ends[move.to].size > 0)
     for at, first in choices {
       for second in choices[at + 1..] {
         pair = (first.pass, second.pass)

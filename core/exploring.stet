@@ -12,12 +12,22 @@ pub type Coverage = complete | partial(Size)
 
 pub fn explore<T: Key + Copy + Owned>(passes: [Pass<T>], sample: T, limits: Limits<T>) -> Space<T> {
   var space = Space.new(passes, sample, limits)
-  try_sequences(edit space, [origin])
+  near_sample = try_sequences(edit space, [origin])
+  listed_path = space.follow(origin).keys()
+  follow_choices(edit space, near_sample)
+
+  // Many unrelated passes can use up that search on their combinations, and hide what only happens
+  // after a long chain. The end of the path goes first, since the first search saw least of it.
+  if not near_sample.all(id => space.moves(id).all(move => space.is_explored(move.to))) {
+    near_path = try_sequences(edit space, listed_path.reversed())
+    follow_choices(edit space, near_path)
+  }
+
   space
 }
 
-// Tries every pass on the values that are nearest to `starts`.
-fn try_sequences<T: Key + Copy + Owned>(edit space: Space<T>, starts: [Int]) {
+// Tries every pass on the values that are nearest to `starts`, and returns those values.
+fn try_sequences<T: Key + Copy + Owned>(edit space: Space<T>, starts: [Int]) -> List<Int> {
   var queue = Set.of(starts), done = 0
   while done < min(queue.size, space.limits.max_explored) {
     from = queue.key_at(done)
@@ -27,6 +37,19 @@ fn try_sequences<T: Key + Copy + Owned>(edit space: Space<T>, starts: [Int]) {
     }
 
     done += 1
+  }
+
+  copy queue.keys()[..done]
+}
+
+// Follows each change that a pass makes to one of these values.
+fn follow_choices<T: Key + Copy + Owned>(edit space: Space<T>, explored: [Int]) {
+  size_before = space.size()
+  for from in explored {
+    for move in space.moves(from) {
+      if space.size() - size_before >= space.limits.max_followed { return }
+      _ = space.follow(move.to)
+    }
   }
 }
 

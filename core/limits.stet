@@ -8,8 +8,12 @@ pub data Limits<T: Key + Copy + Owned> {
   // A path is given up at a result that fails this test. Set it if a pass can multiply a value's
   // size, since that fills the memory long before `max_steps`.
   is_small_enough: (fn(T) -> Bool)? = none,
-  // How many values have every pass tried on them, for each sample.
+  // How many values near a sample have every pass tried on them. If there are more, as many again
+  // are explored along the path that the listed order takes.
   max_explored: Positive = 1000,
+  // How many more values each of those two searches may make as it follows choices to their ends.
+  // A path that has been started is finished.
+  max_followed: Positive = 20_000,
 }
 
 pub type Limit = too_many_steps | too_large

@@ -18,6 +18,7 @@ type Node {
   // The number of changes on the path that first reached it.
   steps: Int,
   is_within_limits: Bool,
+  is_followed: Bool = false,
 }
 
 pub type Space<T: Key + Copy + Owned> {
@@ -58,11 +59,32 @@ fn Space.remember(edit self, take value: T, steps: Int) -> Int {
   @nodes.size - 1
 }
 
+// Applies the passes in their listed order, round after round, until they settle, loop, reach a
+// limit or join a path that has been followed already. Returns the values on the way.
+pub fn Space.follow(edit self, start: Int) -> Set<Int> {
+  var at = start, visited = Set<Int>()
+  while not @nodes[at].is_followed {
+    @nodes[at].is_followed = true
+    for pass in 0..@passes.size {
+      if not @is_within_limits(at) { return visited }
+      visited.add(at)
+      at = @apply(at, pass)
+    }
+  }
+
+  visited
+}
+
 // What a pass makes of a value, or none if it hasn't been tried there.
 pub fn Space.result(self, from: Int, pass: Int) -> Int? { @nodes[from].results[pass] }
 
 // Whether every pass has been tried on this value.
 pub fn Space.is_explored(self, id: Int) -> Bool { @nodes[id].results.all(to => to is not none) }
+
+// Whether every pass has been tried on this value, and every result followed.
+pub fn Space.is_searched(self, id: Int) -> Bool {
+  @is_explored(id) and @moves(id).all(move => @nodes[move.to].is_followed)
+}
 
 // Whether it's known that no pass changes this value.
 pub fn Space.is_final(self, id: Int) -> Bool { @nodes[id].results.all(to => to == id) }

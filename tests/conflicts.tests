@@ -1,5 +1,5 @@
-import fixcheck { Report, check }
-import ./fixtures { any_meaning, rule }
+import fixcheck { Limits, Report, check }
+import ./fixtures { any_meaning, capitalizers, rule }
 
 fn pairs(report: Report<Text>) -> List<Text> {
   report.conflicts.map(found => "{found.first} {found.second}")
@@ -38,4 +38,30 @@ test "two ways out of a loop are reported, though no one choice decides between 
   expect pairs(report) == ["ax ab"] and not report.conflicts[0].is_decisive
   expect report.conflicts[0].after_first.end() == "x"
   expect report.conflicts[0].after_second.end() == "y"
+}
+
+// These passes make about a million combinations, so the search can't simply try them all.
+const letters = "abcdefghijklmnopqrst"
+
+test "a conflict is found when its ends lie far beyond the sequences that were all tried" {
+  passes = capitalizers(letters) + [rule("plus", "?", "+"), rule("minus", "?", "-")]
+  report = check(passes, ["?{letters}"], any_meaning, Limits<Text> { max_explored: 50 })
+  expect report.coverage == [:partial(2)] and pairs(report) == ["plus minus"]
+  expect report.conflicts[0].is_decisive
+  expect report.conflicts[0].after_second.end() == "-ABCDEFGHIJKLMNOPQRST"
+}
+
+test "a conflict is found when it only arises late in the listed order" {
+  late = [rule("ask", "ABCDEFGH", "?"), rule("plus", "?", "+"), rule("minus", "?", "-")]
+  report =
+    check(capitalizers(letters) + late, [letters], any_meaning, Limits<Text> { max_explored: 50 })
+  expect pairs(report) == ["plus minus"] and report.conflicts[0].is_decisive
+}
+
+test "choices that couldn't be followed to their ends aren't called a conflict" {
+  passes = [rule("left", "?", "<aaaa"), rule("right", "?", ">aaaa"), rule("eat", "a.", ".")]
+  expect pairs(check(passes, ["?."], any_meaning, Limits<Text> { max_steps: 5 })) == ["left right"]
+
+  report = check(passes, ["?."], any_meaning, Limits<Text> { max_steps: 4 })
+  expect report.conflicts.is_empty() and report.coverage == [:partial(5)]
 }

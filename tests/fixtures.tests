@@ -16,3 +16,8 @@ pub fn same_digits(sample: Text, value: Text) -> Bool {
 }
 
 pub fn is_short(text: Text) -> Bool { text.size <= 100 }
+
+// Passes that each capitalize one letter, and have nothing to do with one another.
+pub fn capitalizers(letters: Str) -> List<Pass<Text>> {
+  letters.char_list().map(letter => rule("{letter}", "{letter}", "{letter}".upper_ascii()))
+}
