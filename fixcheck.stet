@@ -12,6 +12,7 @@ import ./core/loops
 import ./core/meaning
 import ./core/reports
 import ./core/rewriting
+import ./core/suggesting
 import ./core/trials
 
 pub type Positive = limits.Positive
@@ -65,12 +66,15 @@ pub fn check<T: Key + Copy + Owned>(
     findings.add_sample(exploring.explore(passes, sample, limits), keeps_meaning)
   }
 
+  suggested = suggesting.suggest(passes, samples, keeps_meaning, limits, edit findings)
   Report {
     enables: findings.interactions(:enables),
     undoes: findings.interactions(:undoes),
     loops: findings.loops(),
     conflicts: findings.conflicts(),
     breaks: findings.breaks(),
+    suggestion: trials.run_trial(suggested.order, samples, keeps_meaning, limits),
+    is_best_order: suggested.is_best,
     coverage: findings.coverage,
     idle_passes: findings.idle_passes(passes),
   }

@@ -7,10 +7,13 @@ import ./meaning { MeaningBreak, find_breaks }
 import ./rewriting { Pass, Trace }
 import ./routes { all_routes }
 import ./space { Space, origin }
+import ./trials { Run }
 
 pub type Findings<T: Key + Copy + Owned> {
   pub readonly coverage: List<Coverage> = [],
   used_passes: Set<Text> = Set(),
+  // For each sample, which of the passes were seen to change it, or anything made from it.
+  is_active: List<List<Bool>> = [],
   interaction_by_pair: Map<(Relation, Text, Text), Interaction<T>> = Map(),
   loop_by_pass: Map<Text, Loop<T>> = Map(),
   break_by_pass: Map<Text, MeaningBreak<T>> = Map(),
@@ -27,9 +30,7 @@ pub fn Findings.add_sample(edit self, space: Space<T>, keeps_meaning: fn(T, T) -
   sample = @coverage.size
   from_sample = all_routes(space, origin)
   @coverage.push(coverage(space, from_sample))
-  for id in 0..space.size() {
-    for move in space.moves(id) { @used_passes.add(space.passes[move.pass].name) }
-  }
+  @add_active_passes(space)
 
   for found in find_interactions(space, from_sample, sample) {
     key = (found.relation, found.first, found.second)
@@ -41,6 +42,42 @@ pub fn Findings.add_sample(edit self, space: Space<T>, keeps_meaning: fn(T, T) -
   for found in find_conflicts(space, from_sample, sample) { @add_conflict(found) }
   for id in from_sample.nearest_first().filter(id => space.is_final(id)).first_items(2) {
     @add_result(sample, space.trace(origin, from_sample.path_to(id)))
+  }
+}
+
+fn Findings.add_active_passes(edit self, space: Space<T>) {
+  var is_active = List.filled(space.passes.size, false)
+  for id in 0..space.size() {
+    for move in space.moves(id) { is_active[move.pass] = true }
+  }
+
+  for at, pass in space.passes {
+    if is_active[at] { @used_passes.add(pass.name) }
+  }
+
+  @is_active.push(is_active)
+}
+
+// False only if it's certain that this pass does nothing to the sample, whatever runs before it.
+pub fn Findings.may_change(self, sample: Int, pass: Int) -> Bool {
+  @is_active[sample][pass] or @coverage[sample] is not :complete
+}
+
+// Takes in the run of an order, which may have gone where a partial search didn't.
+pub fn Findings.add_run(edit self, sample: Int, run: Run<T>) {
+  if @coverage[sample] is :complete { return }
+  trace = run.trace
+  for step in trace.steps { @used_passes.add(step.pass) }
+  match run.ending {
+    :settled(_) => @add_result(sample, trace)
+    :looped(from) => {
+      cycle = trace.part(from, trace.steps.size)
+      @add_loop(Loop { sample, lead_in: trace.part(0, from), cycle })
+    }
+    :broke_meaning => {
+      @add_break(MeaningBreak { pass: trace.steps[trace.steps.size - 1].pass, sample, trace })
+    }
+    :gave_up(_) => {}
   }
 }
 

@@ -14,6 +14,8 @@ pub data Limits<T: Key + Copy + Owned> {
   // How many more values each of those two searches may make as it follows choices to their ends.
   // A path that has been started is finished.
   max_followed: Positive = 20_000,
+  // How many orders the search for a suggestion tries. If that's enough, it tries them all.
+  max_orders: Positive = 1000,
 }
 
 pub type Limit = too_many_steps | too_large

@@ -4,6 +4,7 @@ import ./exploring { Coverage }
 import ./interactions { Interaction }
 import ./loops { Loop }
 import ./meaning { MeaningBreak }
+import ./trials { Trial }
 
 pub data Report<T: Key + Copy + Owned> {
   // Each pair in which the second pass had nothing to do until the first one ran.
@@ -17,6 +18,11 @@ pub data Report<T: Key + Copy + Owned> {
   // Each pass that was the first on some path to break meaning, starting with the one that does so
   // in the fewest steps.
   breaks: List<MeaningBreak<T>>,
+  // The best order of all the passes that was found, and what it did to each sample. Ask it whether
+  // it's sufficient.
+  suggestion: Trial<T>,
+  // Whether no order could do better. If not, a larger `max_orders` may find one that does.
+  is_best_order: Bool,
   // One for each sample. Where it's partial, there may be more to find than is listed here.
   coverage: List<Coverage>,
   // The passes that weren't seen to change anything, so the samples say nothing about them.

@@ -43,7 +43,7 @@ pub fn run_trial<T: Key + Copy + Owned>(
   }
 }
 
-fn run_order<T: Key + Copy + Owned>(
+pub fn run_order<T: Key + Copy + Owned>(
   order: [Pass<T>],
   sample: T,
   keeps_meaning: fn(T, T) -> Bool,

@@ -1,0 +1,66 @@
+// Scores orders on the samples, and suggests the best.
+import ./findings { Findings }
+import ./limits { Limits }
+import ./ordering { Cost, choose_order }
+import ./rewriting { Pass }
+import ./trials { Ending, run_order }
+
+pub data Suggestion<T: Key + Copy + Owned> { order: List<Pass<T>>, is_best: Bool }
+
+// How each sample's runs have ended. The key is an order with only the passes that can change that
+// sample, so most orders turn out to be ones that it has been through already.
+type Scores { endings: Map<(Int, List<Int>), Ending> = Map() }
+
+// What the runs come across on the way is added to the findings.
+pub fn suggest<T: Key + Copy + Owned>(
+  passes: [Pass<T>],
+  samples: [T],
+  keeps_meaning: fn(T, T) -> Bool,
+  limits: Limits<T>,
+  edit findings: Findings<T>,
+) -> Suggestion<T> {
+  positions = Set.of(passes.map(pass => pass.name))
+  enables = findings.interactions(:enables).map(found => {
+    (position(positions, found.first), position(positions, found.second))
+  })
+
+  var scores = Scores {}
+  choice = choose_order(passes.size, enables, limits.max_orders, order => {
+    scores.cost(order, passes, samples, keeps_meaning, limits, edit findings)
+  })
+
+  Suggestion { order: choice.order.map(at => passes[at]), is_best: choice.is_best }
+}
+
+fn position(names: Set<Text>, name: Str) -> Int {
+  names.position(name) else panic("a finding names one of the passes")
+}
+
+fn Scores.cost<T: Key + Copy + Owned>(
+  edit self,
+  order: [Int],
+  passes: [Pass<T>],
+  samples: [T],
+  keeps_meaning: fn(T, T) -> Bool,
+  limits: Limits<T>,
+  edit findings: Findings<T>,
+) -> Cost {
+  var cost = Cost {}
+  for sample, value in samples {
+    relevant = order.filter(pass => findings.may_change(sample, pass))
+    ending = @endings.get_or_insert_by((sample, relevant), () => {
+      run = run_order(relevant.map(at => passes[at]), value, keeps_meaning, limits)
+      findings.add_run(sample, run)
+      run.ending
+    })
+
+    if ending is :settled(rounds) {
+      cost.most_rounds = max(cost.most_rounds, rounds)
+      cost.total_rounds += rounds
+    } else {
+      cost.unsettled += 1
+    }
+  }
+
+  cost
+}

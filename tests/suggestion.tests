@@ -1,0 +1,57 @@
+import fixcheck { Limits, check }
+import ./fixtures { any_meaning, capitalizers, rule, same_digits }
+
+test "a listed order that can't be beaten is kept" {
+  report = check([rule("xy", "x", "y"), rule("ab", "a", "b")], ["ax"], any_meaning)
+  expect report.suggestion.order == ["xy", "ab"] and report.is_best_order
+}
+
+test "a long chain that's listed backward is put in order" {
+  passes = List.filled_by(30, n => rule("{n}", "<{n}>", "<{n + 1}>"))
+  report = check(passes.reversed(), ["<0>"], any_meaning)
+  expect report.suggestion.order == passes.map(pass => pass.name)
+  expect report.suggestion.rounds() == 1 and report.is_best_order
+}
+
+test "the order steers every sample clear of loops and broken meaning" {
+  traps = [rule("ab", "a", "b"), rule("ba", "b", "a"), rule("drop", "x1", "x")].list()
+  ways_out = [rule("bz", "b", "z"), rule("xy", "x", "y")].list()
+
+  // With the bystanders, there are too many orders to try them all.
+  passes = traps + capitalizers(each("", "cdefghijklmnopqrstuvw")) + ways_out
+  report = check(passes, ["a", "x1"], same_digits)
+  expect report.suggestion.rounds() == 1 and report.loops.size == 1 and report.breaks.size == 1
+  expect report.suggestion.runs.map(run => run.trace.end()) == ["z", "y1"]
+}
+
+test "an order that settles all but one sample isn't sufficient" {
+  passes = [rule("xy", "x", "y"), rule("ab", "a", "b"), rule("ba", "b", "a")]
+  report = check(passes, ["x", "a", "y"], any_meaning)
+  expect not report.suggestion.is_sufficient() and report.is_best_order
+  expect report.suggestion.order == ["xy", "ab", "ba"]
+  expect report.suggestion.runs.map(run => run.ending) == [:settled(1), :looped(0), :settled(0)]
+}
+
+test "a search that couldn't try every order says so, and moves nothing without a reason" {
+  passes = capitalizers("cdefgh") + [rule("ab", "a", "b"), rule("ba", "b", "a")]
+  report = check(passes, ["a"], any_meaning)
+  expect not report.suggestion.is_sufficient() and not report.is_best_order
+  expect report.suggestion.order == passes.map(pass => pass.name)
+}
+
+test "what an order runs into is reported, even if the search of the sample missed it" {
+  passes = [
+    rule("ab", "a", "b"),
+    rule("bc", "b", "c"),
+    rule("drop", "b1", ""),
+    rule("ca", "c", "a"),
+  ]
+  report = check(passes, ["a1"], same_digits, Limits<Text> { max_explored: 1 })
+  expect report.breaks.map(found => found.trace.passes()) == [["ab", "drop"]]
+  expect report.idle_passes.is_empty()
+}
+
+test "with no passes, every sample is already settled" {
+  report = check(capitalizers(""), ["a"], any_meaning)
+  expect report.suggestion.rounds() == 0 and report.coverage == [:complete]
+}
