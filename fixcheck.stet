@@ -31,6 +31,7 @@ pub type Relation = interactions.Relation
 pub type Loop<T: Key + Copy + Owned> = loops.Loop<T>
 pub type Conflict<T: Key + Copy + Owned> = conflicts.Conflict<T>
 pub type MeaningBreak<T: Key + Copy + Owned> = meaning.MeaningBreak<T>
+pub type Workaround<T: Key + Copy + Owned> = reports.Workaround<T>
 pub type Coverage = exploring.Coverage
 
 // Input that could only give a misleading answer.
@@ -67,6 +68,11 @@ pub fn check<T: Key + Copy + Owned>(
   }
 
   suggested = suggesting.suggest(passes, samples, keeps_meaning, limits, edit findings)
+  workaround = suggested.shorter.map(order => Workaround<T> {
+    left_out: passes.filter(pass => not order.has(pass)).map(pass => pass.name),
+    trial: trials.run_trial(order, samples, keeps_meaning, limits),
+  })
+
   Report {
     enables: findings.interactions(:enables),
     undoes: findings.interactions(:undoes),
@@ -75,6 +81,7 @@ pub fn check<T: Key + Copy + Owned>(
     breaks: findings.breaks(),
     suggestion: trials.run_trial(suggested.order, samples, keeps_meaning, limits),
     is_best_order: suggested.is_best,
+    workaround,
     coverage: findings.coverage,
     idle_passes: findings.idle_passes(passes),
   }

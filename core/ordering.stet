@@ -12,8 +12,13 @@ fn Cost.is_ideal(self) -> Bool { @unsettled == 0 and @most_rounds <= 1 }
 
 type Candidate { order: List<Int>, cost: Cost }
 
-// `is_best` says that no other order costs less.
-pub data Choice { order: List<Int>, is_best: Bool }
+pub data Choice {
+  order: List<Int>,
+  // Whether no other order costs less.
+  is_best: Bool,
+  // If the order leaves a sample unsettled, some of its passes in an order that doesn't.
+  shorter: List<Int>?,
+}
 
 // Each pair in `enables` is a pass and one that it gives work to.
 pub fn choose_order(
@@ -43,7 +48,36 @@ pub fn choose_order(
     restore_listed_order(edit best, cost_of)
   }
 
-  Choice { order: best.order, is_best: can_try_all or best.cost.is_ideal() }
+  var shorter: List<Int>? = none
+  if best.cost.unsettled > 0 {
+    kept = keep_what_settles(best.order, cost_of)
+
+    // Building an order up can find a place for every pass where moving them around didn't.
+    if kept.size == count { best.consider(kept, cost_of) } else if kept.size > 0 { shorter = kept }
+  }
+
+  Choice { order: best.order, is_best: can_try_all or best.cost.is_ideal(), shorter }
+}
+
+// Builds an order that settles every sample, by adding passes until none of the rest fits anywhere.
+// One that didn't fit is tried again later, since another may have cleared its way.
+fn keep_what_settles(passes: [Int], cost_of: fn([Int]) -> Cost) -> List<Int> {
+  var kept = List<Int>(), waiting = copy passes
+  loop {
+    size_before = kept.size
+    waiting.retain(pass => not insert_if_it_settles(edit kept, pass, cost_of))
+    if kept.size == size_before { return kept }
+  }
+}
+
+fn insert_if_it_settles(edit order: List<Int>, pass: Int, cost_of: fn([Int]) -> Cost) -> Bool {
+  for at in reverse 0..=order.size {
+    order.insert(at, pass)
+    if cost_of(order).unsettled == 0 { return true }
+    _ = order.remove(at)
+  }
+
+  false
 }
 
 // Switches to another order, unless that costs more.

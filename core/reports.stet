@@ -23,8 +23,15 @@ pub data Report<T: Key + Copy + Owned> {
   suggestion: Trial<T>,
   // Whether no order could do better. If not, a larger `max_orders` may find one that does.
   is_best_order: Bool,
+  // If the suggestion isn't sufficient, what works without some of the passes. It's none if the
+  // suggestion is sufficient, or if no pass could be kept.
+  workaround: Workaround<T>?,
   // One for each sample. Where it's partial, there may be more to find than is listed here.
   coverage: List<Coverage>,
   // The passes that weren't seen to change anything, so the samples say nothing about them.
   idle_passes: List<Text>,
 }
+
+// An order that's sufficient for the passes that are in it. Those that were left out may still
+// change its results, and none of them can be put back by itself, at any place.
+pub data Workaround<T: Key + Copy + Owned> { left_out: List<Text>, trial: Trial<T> }

@@ -5,7 +5,11 @@ import ./ordering { Cost, choose_order }
 import ./rewriting { Pass }
 import ./trials { Ending, run_order }
 
-pub data Suggestion<T: Key + Copy + Owned> { order: List<Pass<T>>, is_best: Bool }
+pub data Suggestion<T: Key + Copy + Owned> {
+  order: List<Pass<T>>,
+  is_best: Bool,
+  shorter: List<Pass<T>>?,
+}
 
 // How each sample's runs have ended. The key is an order with only the passes that can change that
 // sample, so most orders turn out to be ones that it has been through already.
@@ -29,7 +33,11 @@ pub fn suggest<T: Key + Copy + Owned>(
     scores.cost(order, passes, samples, keeps_meaning, limits, edit findings)
   })
 
-  Suggestion { order: choice.order.map(at => passes[at]), is_best: choice.is_best }
+  Suggestion {
+    order: choice.order.map(at => passes[at]),
+    is_best: choice.is_best,
+    shorter: choice.shorter.map(order => order.map(at => passes[at])),
+  }
 }
 
 fn position(names: Set<Text>, name: Str) -> Int {
@@ -50,7 +58,12 @@ fn Scores.cost<T: Key + Copy + Owned>(
     relevant = order.filter(pass => findings.may_change(sample, pass))
     ending = @endings.get_or_insert_by((sample, relevant), () => {
       run = run_order(relevant.map(at => passes[at]), value, keeps_meaning, limits)
-      findings.add_run(sample, run)
+
+      // Where a shorter order settles, a pass that it left out might go on.
+      if order.size == passes.size or run.ending is not :settled(_) {
+        findings.add_run(sample, run)
+      }
+
       run.ending
     })
 

@@ -1,0 +1,40 @@
+import fixcheck { Limits, check }
+import ./fixtures { any_meaning, rule, same_digits }
+
+test "of two passes that always fight, one is left out" {
+  passes = [rule("ab", "a", "b"), rule("ba", "b", "a"), rule("xy", "x", "y")]
+  report = check(passes, ["ax", "b"], any_meaning)
+  workaround = report.workaround else panic("no workaround")
+  expect not report.suggestion.is_sufficient() and workaround.left_out == ["ba"]
+  expect workaround.trial.order == ["ab", "xy"] and workaround.trial.is_sufficient()
+}
+
+test "a pass is kept if a later one clears its way" {
+  passes = [rule("drop", "x1", ""), rule("xy", "x", "y"), rule("wrong", "2", "3")]
+  workaround = check(passes, ["x12"], same_digits).workaround else panic("no workaround")
+  expect workaround.left_out == ["wrong"] and workaround.trial.order == ["xy", "drop"]
+}
+
+test "there's none if every pass can stay, or if none can" {
+  expect check([rule("ab", "a", "b")], ["a"], any_meaning).workaround is none
+
+  report = check([rule("wrong", "2", "3")], ["2"], same_digits)
+  expect report.workaround is none and not report.suggestion.is_sufficient()
+}
+
+test "an order that turns out to have room for every pass becomes the suggestion" {
+  passes = [
+    rule("drop", "x1", ""),
+    rule("ab", "a", "b"),
+    rule("cd", "c", "d"),
+    rule("xy", "x", "y"),
+  ]
+  report = check(passes, ["x1"], same_digits, Limits<Text> { max_orders: 1 })
+  expect report.suggestion.is_sufficient() and report.workaround is none
+}
+
+test "where a shorter order stops isn't taken for a final result" {
+  passes = [rule("ab", "a", "b"), rule("grow", "b", "b-")]
+  report = check(passes, ["a"], any_meaning, Limits<Text> { max_steps: 5 })
+  expect report.conflicts.is_empty() and report.workaround?.left_out == ["grow"]
+}
