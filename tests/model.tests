@@ -1,0 +1,233 @@
+// Compares the checker with brute force, in small random worlds. A value is a number, a pass is a
+// table of its results, and a pass's name is its position.
+import fixcheck { Limits, Pass, Report, Trace, Trial, check }
+import random
+
+data World { tables: List<List<Int>>, meanings: List<Int>, samples: List<Int> }
+
+fn random_world(edit rng: random.Rng) -> World {
+  size = 2 + rng.below(9)
+  busyness = 1 + rng.below(4)
+  is_all_sound = rng.below(2) == 0
+  World {
+    tables: List.filled_by(1 + rng.below(4), _ => {
+      List.filled_by(size, value => if rng.below(6) < busyness { rng.below(size) } else { value })
+    }),
+    meanings: List.filled_by(size, _ => if is_all_sound or rng.below(5) > 0 { 0 } else { 1 }),
+    samples: List.filled_by(1 + rng.below(3), _ => rng.below(size)),
+  }
+}
+
+fn look_up(value: Int, results: [Int]) -> Int { results[value] }
+
+fn World.check(self, limits: Limits<Int>) -> Report<Int> {
+  passes = List.filled_by(@tables.size, at => {
+    Pass<Int> { name: "{at}", apply: look_up(_, @tables[at]) }
+  })
+
+  check(passes, @samples, (sample, value) => @agree(sample, value), limits)
+}
+
+fn number(name: Str) -> Int { name.to_int() else panic("not a pass: {name}") }
+
+fn World.agree(self, a: Int, b: Int) -> Bool { @meanings[a] == @meanings[b] }
+
+fn World.is_final(self, value: Int) -> Bool { @tables.all(results => results[value] == value) }
+
+fn World.reached(self, start: Int, only_good: Bool = false) -> List<Int> {
+  var values: List<Int> = [start]
+  for _ in @meanings {
+    for value in copy values {
+      for results in @tables {
+        if not only_good or @agree(start, results[value]) { values.push_unique(results[value]) }
+      }
+    }
+  }
+
+  values
+}
+
+fn World.ends(self, start: Int) -> List<Int> { @reached(start).filter(value => @is_final(value)) }
+
+// Whether the trace starts here, and each of its steps is a change that its pass makes.
+fn World.replays(self, start: Int, trace: Trace<Int>) -> Bool {
+  var value = start
+  for step in trace.steps {
+    if step.value == value or step.value != @tables[number(step.pass)][value] { return false }
+    value = step.value
+  }
+
+  trace.start == start
+}
+
+// The rounds that an order needs for every sample, or none if it fails one.
+fn World.rounds(self, order: [Int]) -> Int? {
+  var most = 0
+  for sample in @samples {
+    var value = sample, rounds = 0
+    while order.any(pass => @tables[pass][value] != value) {
+      if rounds > @meanings.size { return none }
+      for pass in order {
+        value = @tables[pass][value]
+        if not @agree(sample, value) { return none }
+      }
+
+      rounds += 1
+    }
+
+    most = max(most, rounds)
+  }
+
+  most
+}
+
+fn orders(count: Int) -> List<List<Int>> {
+  if count == 0 { return [[]] }
+  orders(count - 1).flat_map(order => List.filled_by(count, at => inserted(order, at, count - 1)))
+}
+
+fn inserted(order: [Int], at: Int, pass: Int) -> List<Int> {
+  var longer = copy order
+  longer.insert(at, pass)
+  longer
+}
+
+fn numbers(trial: Trial<Int>) -> List<Int> { trial.order.map(name => number(name)) }
+
+fn expect_only_truths(world: World, report: Report<Int>) {
+  for found in report.enables + report.undoes {
+    start = found.lead_in.end()
+    expect world.replays(world.samples[found.sample], found.lead_in)
+    expect world.replays(start, found.trace) and found.trace.passes() == [found.first, found.second]
+    match found.relation {
+      :enables => expect world.tables[number(found.second)][start] == start
+      :undoes => expect found.trace.end() == start
+    }
+  }
+
+  for found in report.loops {
+    start = found.lead_in.end()
+    expect world.replays(world.samples[found.sample], found.lead_in)
+    expect world.replays(start, found.cycle) and found.cycle.end() == start
+    expect found.cycle.steps.size > 0
+  }
+
+  for found in report.conflicts {
+    expect world.replays(world.samples[found.sample], found.lead_in)
+    for (pass, side) in [(found.first, found.after_first), (found.second, found.after_second)] {
+      expect world.replays(found.lead_in.end(), side) and world.is_final(side.end())
+      expect side.steps[0].pass == pass
+    }
+
+    expect found.first != found.second and found.after_first.end() != found.after_second.end()
+  }
+
+  for found in report.breaks {
+    sample = world.samples[found.sample]
+    steps = found.trace.steps
+    expect world.replays(sample, found.trace) and steps.last()?.pass == found.pass
+    expect steps.find_where(step => not world.agree(sample, step.value)) == steps.size - 1
+  }
+
+  expect_honest_orders(world, report)
+}
+
+fn expect_honest_orders(world: World, report: Report<Int>) {
+  suggested = numbers(report.suggestion)
+  expect orders(world.tables.size).has(suggested)
+  if report.suggestion.is_sufficient() {
+    expect world.rounds(suggested) is some(rounds) and report.suggestion.rounds() == rounds
+  }
+
+  if report.workaround is some(workaround) {
+    kept = numbers(workaround.trial)
+    expect workaround.trial.is_sufficient() and world.rounds(kept) is not none
+    expect (kept + workaround.left_out.map(name => number(name))).sorted() == suggested.sorted()
+  }
+}
+
+fn expect_every_finding(world: World, report: Report<Int>) {
+  var enables = Set<(Int, Int)>(), undoes = Set<(Int, Int)>(), conflicts = Set<(Int, Int)>()
+  var looping = Set<Int>(), breaking = Set<Int>(), used = Set<Int>()
+  for sample in world.samples {
+    for value in world.reached(sample) {
+      for a, first in world.tables {
+        next = first[value]
+        if next == value { continue }
+        used.add(a)
+        if world.reached(next).has(value) { looping.add(a) }
+        if world.reached(sample, true).has(value) and not world.agree(sample, next) {
+          breaking.add(a)
+        }
+
+        for b, second in world.tables {
+          if second[value] == value and second[next] != next { enables.add((a, b)) }
+          if second[next] == value { undoes.add((a, b)) }
+          if a < b and second[value] != value and world.part_for_good(next, second[value]) {
+            conflicts.add((a, b))
+          }
+        }
+      }
+    }
+  }
+
+  decisive = report.conflicts.filter(found => found.is_decisive)
+  expect Set.of(report.enables.map(each => (number(each.first), number(each.second)))) == enables
+  expect Set.of(report.undoes.map(each => (number(each.first), number(each.second)))) == undoes
+  expect Set.of(decisive.map(each => (number(each.first), number(each.second)))) == conflicts
+  expect report.conflicts.is_empty() == world.samples.all(sample => world.ends(sample).size < 2)
+  expect Set.of(report.loops.flat_map(each => each.cycle.passes()).map(number)) == looping
+  expect Set.of(report.breaks.map(each => number(each.pass))) == breaking
+  expect report.idle_passes.size == world.tables.size - used.size
+  expect report.idle_passes.all(name => not used.has(number(name)))
+}
+
+fn World.part_for_good(self, a: Int, b: Int) -> Bool {
+  @ends(a).size > 0 and @ends(b).size > 0 and not @ends(a).any(end => @ends(b).has(end))
+}
+
+test "with room to search, everything is found and the best order is suggested" (seed: u64) {
+  var rng = random.new(seed)
+  for _ in 0..10 {
+    world = random_world(edit rng)
+    report = world.check(Limits {})
+    expect report.coverage.all(coverage => coverage == :complete) and report.is_best_order
+    expect_only_truths(world, report)
+    expect_every_finding(world, report)
+
+    fewest = orders(world.tables.size).filter_map(order => world.rounds(order)).min()
+    expect report.suggestion.rounds() == fewest
+
+    kept = report.workaround.map(workaround => numbers(workaround.trial)) else []
+    for pass in 0..world.tables.size {
+      if fewest is not none or kept.has(pass) { continue }
+      for at in 0..=kept.size { expect world.rounds(inserted(kept, at, pass)) is none }
+    }
+  }
+}
+
+test "under tight limits, nothing false is reported and no gap is hidden" (seed: u64) {
+  try_tight_limits(seed)
+}
+
+test "a search that's completed just as max_followed runs out still judges every choice" {
+  try_tight_limits(9848400199052378098)
+}
+
+fn try_tight_limits(seed: u64) {
+  var rng = random.new(seed)
+  for _ in 0..10 {
+    world = random_world(edit rng)
+    report = world.check(Limits {
+      max_steps: 1 + rng.below(8),
+      max_explored: 1 + rng.below(4),
+      max_followed: 1 + rng.below(4),
+      max_orders: 1 + rng.below(8),
+    })
+
+    expect_only_truths(world, report)
+    if report.coverage.all(coverage => coverage == :complete) {
+      expect_every_finding(world, report)
+    }
+  }
+}
