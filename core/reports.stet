@@ -1,5 +1,6 @@
 // What a check returns.
 import ./conflicts { Conflict }
+import ./describing
 import ./exploring { Coverage }
 import ./interactions { Interaction }
 import ./loops { Loop }
@@ -31,6 +32,9 @@ pub data Report<T: Key + Copy + Owned> {
   // The passes that weren't seen to change anything, so the samples say nothing about them.
   idle_passes: List<Text>,
 }
+
+// The report as text, with the most serious findings first. `show` writes a value.
+pub fn Report.describe(self, show: fn(T) -> Text) -> Text { describing.describe(self, show) }
 
 // An order that's sufficient for the passes that are in it. Those that were left out may still
 // change its results, and none of them can be put back by itself, at any place.
