@@ -27,46 +27,60 @@ pub fn choose_order(
   max_orders: Int,
   cost_of: fn([Int]) -> Cost,
 ) -> Choice {
-  listed = List.filled_by(count, pass => pass)
-  listed_cost = cost_of(listed)
-  var best = Candidate { order: listed, cost: listed_cost }
-  if not best.cost.is_ideal() { best.consider(enablers_first(listed, enables), cost_of) }
-
-  can_try_all = has_at_most_orders(count, max_orders)
-  if can_try_all {
-    var order = copy listed
-    while not best.cost.is_ideal() and next_permutation(edit order) {
-      best.consider(order, cost_of)
-    }
-  } else {
-    wander(edit best, max_orders, cost_of)
-  }
-
-  if best.cost == listed_cost {
-    best.order = listed
-  } else {
-    restore_listed_order(edit best, cost_of)
-  }
-
+  var best = improve(List.filled_by(count, pass => pass), enables, max_orders, cost_of)
   var shorter: List<Int>? = none
   if best.cost.unsettled > 0 {
-    kept = keep_what_settles(best.order, cost_of)
+    kept = keep_what_settles(best.order, enables, max_orders, cost_of)
 
     // Building an order up can find a place for every pass where moving them around didn't.
     if kept.size == count { best.consider(kept, cost_of) } else if kept.size > 0 { shorter = kept }
   }
 
-  Choice { order: best.order, is_best: can_try_all or best.cost.is_ideal(), shorter }
+  is_best = best.cost.is_ideal() or has_at_most_orders(count, max_orders)
+  Choice { order: best.order, is_best, shorter }
+}
+
+// Looks for a better order of the same passes, and keeps `start` if it finds none.
+fn improve(
+  start: [Int],
+  enables: [(Int, Int)],
+  max_orders: Int,
+  cost_of: fn([Int]) -> Cost,
+) -> Candidate {
+  original = Candidate { order: start, cost: cost_of(start) }
+  if original.cost.is_ideal() { return original }
+
+  var best = original
+  best.consider(enablers_first(start, enables), cost_of)
+  if has_at_most_orders(start.size, max_orders) {
+    var order = start.sorted()
+    loop {
+      best.consider(order, cost_of)
+      if best.cost.is_ideal() or not next_permutation(edit order) { break }
+    }
+  } else {
+    wander(edit best, max_orders, cost_of)
+  }
+
+  if best.cost == original.cost { return original }
+  restore_listed_order(edit best, cost_of)
+  best
 }
 
 // Builds an order that settles every sample, by adding passes until none of the rest fits anywhere.
 // One that didn't fit is tried again later, since another may have cleared its way.
-fn keep_what_settles(passes: [Int], cost_of: fn([Int]) -> Cost) -> List<Int> {
+fn keep_what_settles(
+  passes: [Int],
+  enables: [(Int, Int)],
+  max_orders: Int,
+  cost_of: fn([Int]) -> Cost,
+) -> List<Int> {
   var kept = List<Int>(), waiting = copy passes
   loop {
     size_before = kept.size
     waiting.retain(pass => not insert_if_it_settles(edit kept, pass, cost_of))
     if kept.size == size_before { return kept }
+    kept = improve(kept, enables, max_orders, cost_of).order
   }
 }
 
@@ -89,9 +103,12 @@ fn Candidate.consider(edit self, order: [Int], cost_of: fn([Int]) -> Cost) -> ig
 }
 
 // Puts each pass after those that give it work, apart from passes that give each other work.
-fn enablers_first(listed: [Int], enables: [(Int, Int)]) -> List<Int> {
-  waits_for = enables.map(((first, second)) => (second, first))
-  graph.strongly_connected_components(listed, waits_for).flat_map(group => group.sorted())
+fn enablers_first(passes: [Int], enables: [(Int, Int)]) -> List<Int> {
+  waits_for = enables.filter_map(((first, second)) => {
+    if passes.has(first) and passes.has(second) { (second, first) } else { none }
+  })
+
+  graph.strongly_connected_components(passes, waits_for).flat_map(group => group.sorted())
 }
 
 fn has_at_most_orders(count: Size, limit: Int) -> Bool {

@@ -38,3 +38,9 @@ test "where a shorter order stops isn't taken for a final result" {
   report = check(passes, ["a"], any_meaning, Limits<Text> { max_steps: 5 })
   expect report.conflicts.is_empty() and report.workaround?.left_out == ["grow"]
 }
+
+test "the passes that are kept are put in a good order" {
+  passes = [rule("bc", "b", "c"), rule("ab", "a", "b"), rule("grow", "x", "x-")]
+  workaround = check(passes, ["ax"], any_meaning).workaround else panic("no workaround")
+  expect workaround.trial.order == ["ab", "bc"] and workaround.trial.rounds() == 1
+}
