@@ -62,7 +62,7 @@ fn describe_orders<T: Key + Copy + Owned>(report: Report<T>) -> Text {
 }
 
 fn describe_trial<T: Key + Copy + Owned>(trial: Trial<T>) -> Text {
-  var text = "{trial.order.join(", ")}\n"
+  var text = "{trial.names().join(", ")}\n"
   if trial.rounds() is some(rounds) {
     text.add(
       "It's sufficient: every sample settles within {rounds.with_noun("round", "rounds")}.\n"

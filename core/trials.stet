@@ -15,7 +15,9 @@ pub type Ending = settled(Size) | looped(Size) | broke_meaning | gave_up(Limit)
 pub data Run<T: Key + Copy + Owned> { trace: Trace<T>, ending: Ending }
 
 // An order of passes, with a run for each sample.
-pub data Trial<T: Key + Copy + Owned> { order: List<Text>, runs: List<Run<T>> }
+pub data Trial<T: Key + Copy + Owned> { order: List<Pass<T>>, runs: List<Run<T>> }
+
+pub fn Trial.names(self) -> List<Text> { @order.map(pass => pass.name) }
 
 // Whether the order settled every sample, and kept its meaning.
 pub fn Trial.is_sufficient(self) -> Bool { @runs.all(run => run.ending is :settled(_)) }
@@ -37,10 +39,7 @@ pub fn run_trial<T: Key + Copy + Owned>(
   keeps_meaning: fn(T, T) -> Bool,
   limits: Limits<T>,
 ) -> Trial<T> {
-  Trial {
-    order: order.map(pass => pass.name),
-    runs: samples.map(sample => run_order(order, sample, keeps_meaning, limits)),
-  }
+  Trial { order, runs: samples.map(sample => run_order(order, sample, keeps_meaning, limits)) }
 }
 
 pub fn run_order<T: Key + Copy + Owned>(

@@ -92,7 +92,7 @@ fn inserted(order: [Int], at: Int, pass: Int) -> List<Int> {
   longer
 }
 
-fn numbers(trial: Trial<Int>) -> List<Int> { trial.order.map(name => number(name)) }
+fn numbers(trial: Trial<Int>) -> List<Int> { trial.names().map(name => number(name)) }
 
 fn expect_only_truths(world: World, report: Report<Int>) {
   for found in report.enables + report.undoes {

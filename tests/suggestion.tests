@@ -3,13 +3,13 @@ import ./fixtures { any_meaning, capitalizers, rule, same_digits }
 
 test "a listed order that can't be beaten is kept" {
   report = check([rule("xy", "x", "y"), rule("ab", "a", "b")], ["ax"], any_meaning)
-  expect report.suggestion.order == ["xy", "ab"] and report.is_best_order
+  expect report.suggestion.names() == ["xy", "ab"] and report.is_best_order
 }
 
 test "a long chain that's listed backward is put in order" {
   passes = List.filled_by(30, n => rule("{n}", "<{n}>", "<{n + 1}>"))
   report = check(passes.reversed(), ["<0>"], any_meaning)
-  expect report.suggestion.order == passes.map(pass => pass.name)
+  expect report.suggestion.names() == passes.map(pass => pass.name)
   expect report.suggestion.rounds() == 1 and report.is_best_order
 }
 
@@ -28,7 +28,7 @@ test "an order that settles all but one sample isn't sufficient" {
   passes = [rule("xy", "x", "y"), rule("ab", "a", "b"), rule("ba", "b", "a")]
   report = check(passes, ["x", "a", "y"], any_meaning)
   expect not report.suggestion.is_sufficient() and report.is_best_order
-  expect report.suggestion.order == ["xy", "ab", "ba"]
+  expect report.suggestion.names() == ["xy", "ab", "ba"]
   expect report.suggestion.runs.map(run => run.ending) == [:settled(1), :looped(0), :settled(0)]
 }
 
@@ -36,7 +36,7 @@ test "a search that couldn't try every order says so, and moves nothing without 
   passes = capitalizers("cdefgh") + [rule("ab", "a", "b"), rule("ba", "b", "a")]
   report = check(passes, ["a"], any_meaning)
   expect not report.suggestion.is_sufficient() and not report.is_best_order
-  expect report.suggestion.order == passes.map(pass => pass.name)
+  expect report.suggestion.names() == passes.map(pass => pass.name)
 }
 
 test "what an order runs into is reported, even if the search of the sample missed it" {
@@ -54,4 +54,9 @@ test "what an order runs into is reported, even if the search of the sample miss
 test "with no passes, every sample is already settled" {
   report = check(capitalizers(""), ["a"], any_meaning)
   expect report.suggestion.rounds() == 0 and report.coverage == [:complete]
+}
+
+test "the suggested order can be tried on other samples" {
+  report = check([rule("bc", "b", "c"), rule("ab", "a", "b")], ["a"], any_meaning)
+  expect fixcheck.try_order(report.suggestion.order, ["ba", "aa"], any_meaning).rounds() == 1
 }

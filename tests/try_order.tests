@@ -8,7 +8,7 @@ test "an order takes more rounds if a pass runs before the one that gives it wor
   expect try_order([bc, ab, bc], ["a", "c"], any_meaning).rounds() == 1
 
   trial = try_order([bc, ab], ["a", "c"], any_meaning)
-  expect trial.is_sufficient() and trial.rounds() == 2 and trial.order == ["bc", "ab"]
+  expect trial.is_sufficient() and trial.rounds() == 2 and trial.names() == ["bc", "ab"]
   expect trial.runs.map(run => run.ending) == [:settled(2), :settled(0)]
   expect trial.runs[0].trace.passes() == ["ab", "bc"] and trial.runs[0].trace.end() == "c"
 }

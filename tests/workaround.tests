@@ -6,13 +6,13 @@ test "of two passes that always fight, one is left out" {
   report = check(passes, ["ax", "b"], any_meaning)
   workaround = report.workaround else panic("no workaround")
   expect not report.suggestion.is_sufficient() and workaround.left_out == ["ba"]
-  expect workaround.trial.order == ["ab", "xy"] and workaround.trial.is_sufficient()
+  expect workaround.trial.names() == ["ab", "xy"] and workaround.trial.is_sufficient()
 }
 
 test "a pass is kept if a later one clears its way" {
   passes = [rule("drop", "x1", ""), rule("xy", "x", "y"), rule("wrong", "2", "3")]
   workaround = check(passes, ["x12"], same_digits).workaround else panic("no workaround")
-  expect workaround.left_out == ["wrong"] and workaround.trial.order == ["xy", "drop"]
+  expect workaround.left_out == ["wrong"] and workaround.trial.names() == ["xy", "drop"]
 }
 
 test "there's none if every pass can stay, or if none can" {
@@ -42,5 +42,5 @@ test "where a shorter order stops isn't taken for a final result" {
 test "the passes that are kept are put in a good order" {
   passes = [rule("bc", "b", "c"), rule("ab", "a", "b"), rule("grow", "x", "x-")]
   workaround = check(passes, ["ax"], any_meaning).workaround else panic("no workaround")
-  expect workaround.trial.order == ["ab", "bc"] and workaround.trial.rounds() == 1
+  expect workaround.trial.names() == ["ab", "bc"] and workaround.trial.rounds() == 1
 }
