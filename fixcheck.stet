@@ -96,6 +96,17 @@ pub fn try_order<T: Key + Copy + Owned>(
   keeps_meaning: fn(T, T) -> Bool,
   limits: Limits<T> = Limits {},
 ) -> Trial<T> fails Problem {
+  claim fails == (samples.is_empty() or any sample in samples { not keeps_meaning(sample, sample) })
+  claim if succeeds {
+    identical(result.order, order) and trials.is_true_trial(samples, result)
+  }
+
+  claim if succeeds and result.is_sufficient() {
+    every run in result.runs {
+      every step in run.trace.steps { keeps_meaning(run.trace.start, step.value) }
+    }
+  }
+
   validate_samples(samples, keeps_meaning)
   trials.run_trial(order, samples, keeps_meaning, limits)
 }
