@@ -3,6 +3,7 @@
 
 pub module
 
+import ./core/auditing
 import ./core/conflicts
 import ./core/exploring
 import ./core/findings { Findings }
@@ -12,6 +13,7 @@ import ./core/loops
 import ./core/meaning
 import ./core/reports
 import ./core/rewriting
+import ./core/rules
 import ./core/suggesting
 import ./core/trials
 
@@ -59,8 +61,35 @@ pub fn check<T: Key + Copy + Owned>(
   keeps_meaning: fn(T, T) -> Bool,
   limits: Limits<T> = Limits {},
 ) -> Report<T> fails Problem {
+  claim if succeeds { auditing.is_true_report(passes, samples, result) }
+  claim if succeeds { trials.is_true_trial(samples, result.suggestion) }
+  claim if succeeds and result.suggestion.is_sufficient() {
+    every run in result.suggestion.runs {
+      rules.is_final(passes, rules.last_value(run.trace))
+        and every step in run.trace.steps { keeps_meaning(run.trace.start, step.value) }
+    }
+  }
+
   validate_names(passes)
   validate_samples(samples, keeps_meaning)
+  report = investigate(passes, samples, keeps_meaning, limits)
+  if not auditing.is_confirmed(report, passes, samples) { panic("a finding couldn't be replayed") }
+
+  report
+}
+
+fn investigate<T: Key + Copy + Owned>(
+  passes: [Pass<T>],
+  samples: [T],
+  keeps_meaning: fn(T, T) -> Bool,
+  limits: Limits<T>,
+) -> Report<T> {
+  claim trials.is_true_trial(samples, result.suggestion)
+  claim if result.suggestion.is_sufficient() {
+    every run in result.suggestion.runs {
+      every step in run.trace.steps { keeps_meaning(run.trace.start, step.value) }
+    }
+  }
 
   var findings = Findings<T>.new()
   for sample in samples {
@@ -69,7 +98,7 @@ pub fn check<T: Key + Copy + Owned>(
 
   suggested = suggesting.suggest(passes, samples, keeps_meaning, limits, edit findings)
   workaround = suggested.shorter.map(order => Workaround<T> {
-    left_out: passes.filter(pass => not order.has(pass)).map(pass => pass.name),
+    left_out: passes.map(pass => pass.name).filter(name => order.all(kept => kept.name != name)),
     trial: trials.run_trial(order, samples, keeps_meaning, limits),
   })
 

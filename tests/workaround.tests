@@ -44,3 +44,13 @@ test "the passes that are kept are put in a good order" {
   workaround = check(passes, ["ax"], any_meaning).workaround else panic("no workaround")
   expect workaround.trial.names() == ["ab", "bc"] and workaround.trial.rounds() == 1
 }
+
+fn shorten(text: Text, ratio: F64) -> Text {
+  if ratio < 0.5 { text.first_bytes(1) } else { text }
+}
+
+test "passes are told apart by name, since one that stores a NaN isn't equal to itself" {
+  odd = fixcheck.Pass<Text> { name: "shorten", apply: shorten(_, 0.0 / 0.0) }
+  report = check([odd, rule("wrong", "2", "3")], ["a2"], same_digits)
+  expect report.workaround?.left_out == ["wrong"]
+}
