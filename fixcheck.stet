@@ -61,6 +61,13 @@ pub fn check<T: Key + Copy + Owned>(
   keeps_meaning: fn(T, T) -> Bool,
   limits: Limits<T> = Limits {},
 ) -> Report<T> fails Problem {
+  claim succeeds
+    == (not samples.is_empty()
+      and (every sample in samples { keeps_meaning(sample, sample) })
+      and every i in 0..passes.size {
+        every j in 0..i { passes[i].name != passes[j].name }
+      })
+
   claim if succeeds { auditing.is_true_report(passes, samples, result) }
   claim if succeeds { trials.is_true_trial(samples, result.suggestion) }
   claim if succeeds and result.suggestion.is_sufficient() {

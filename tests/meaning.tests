@@ -31,3 +31,13 @@ test "meaning is compared with the sample, so small drifts add up" {
 
   expect report.breaks.map(found => found.trace.steps.size) == [3]
 }
+
+test "the meaning check may have side effects, as one that runs a program would" {
+  var asked = Set<Text>()
+  report = check([rule("ab", "a", "b"), rule("xy", "x", "y")], ["ax"], (_, value) => {
+    asked.add(value)
+    Clock.now() > Moment.epoch()
+  })
+
+  expect report.breaks.is_empty() and asked.keys().sorted() == ["ax", "ay", "bx", "by"]
+}
