@@ -12,3 +12,16 @@
 4. The pass that's blamed for breaking meaning is the first on its path to do so.
 5. A search that was cut short never looks like one that found nothing.
 6. Passes that never stop rewriting don't keep the checker from stopping.
+
+## Other rules that a user would notice
+- The meaning check is always given the sample and a later value, never two neighboring steps, so small drifts add up.
+- The search goes on past a value whose meaning is broken, so loops and conflicts may include one. Only the blame stops there.
+- A round whose passes cancel out is a loop, even though a driver that compares whole rounds would stop there.
+- A choice that never reaches a final value isn't a conflict. It shows up as a loop, or as partial coverage.
+- A sample that's seen to have two final results always gives a conflict, even if no one choice is decisive.
+- One example is kept for each pair of passes, each breaking pass and each set of looping passes. Shorter ones are preferred, and then earlier samples.
+- Orders are ranked by unsettled samples, then by the most rounds that a sample needs, then by total rounds. The listed order is kept unless another does better.
+- A workaround keeps passes in the suggestion's order of priority, so of two that fight, the later one is left out. It may not be the largest set that works.
+- `max_orders` limits each search for a better order. Tidying the winner and building a workaround try more orders.
+- `is_small_enough` isn't asked about the samples themselves.
+- The same input always gives the same report.
