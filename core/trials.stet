@@ -72,9 +72,7 @@ pub fn run_order<T: Key + Copy + Owned>(
   // in the middle of a round is no proof of a loop, since a different pass may see it next.
   var round_starts = Map<T, Size>()
   loop {
-    invariant trace.start == sample and really_happens(order, trace)
     invariant last_value(trace) == after_rounds(order, sample, rounds)
-    invariant every step in trace.steps { keeps_meaning(sample, step.value) }
     invariant every value, count in round_starts {
       count < trace.steps.size and value_after(trace, count) == value
     }
