@@ -42,7 +42,7 @@ Each finding names a sample by its index, and has the steps and values that show
 | `enables` | Pairs in which the second pass had nothing to do until the first one ran. |
 | `undoes` | Pairs in which the second pass restored exactly what the first one was given. |
 | `loops` | Sequences that return to the value that they started from. Every pass that was seen to loop is in at least one. |
-| `conflicts` | Pairs that compete for a value and lead to different final results. Unless `is_decisive` is set, a later choice may be the real cause. |
+| `conflicts` | Pairs that compete for a value and lead to different final results. `is_decisive` says that all that can follow both choices was seen, and they have no result in common. Otherwise a later choice may be the real cause. |
 | `breaks` | Each pass that was the first on some path to break meaning, with the shortest path first. |
 | `suggestion` | The best `order` of all the passes that was found, and its `runs` on the samples. Ask it `is_sufficient()` and `rounds()`. `is_best_order` says that no order does better. |
 | `workaround` | If that isn't sufficient, an order that works with some passes `left_out`. |

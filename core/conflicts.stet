@@ -13,12 +13,13 @@ pub data Conflict<T: Key + Copy + Owned> {
   // Each begins with its pass, and ends at a value that no pass changes.
   after_first: Trace<T>,
   after_second: Trace<T>,
-  // Whether both choices were searched, and no final value was found that both can reach. If not,
-  // the result does depend on the order, but it may be a later choice that decides it.
+  // Whether all that can follow both choices was seen, and no final value can be reached after
+  // both. If not, the result does depend on the order, but a later choice may decide it.
   is_decisive: Bool,
 }
 
-// Returns the nearest decisive conflict for each pair of passes.
+// Returns, for each pair of passes, the nearest choice between them that's decisive, and the
+// nearest that looks so as far as the search went.
 //
 // It isn't enough that two choices can reach different ends. That's also true of two harmless
 // passes that happen to run before a real conflict.
@@ -28,14 +29,20 @@ pub fn find_conflicts<T: Key + Copy + Owned>(
   sample: Int,
 ) -> List<Conflict<T>> {
   ends = reachable_ends(space)
-  var found = List<Conflict<T>>(), seen_pairs = Set<(Int, Int)>()
+  is_open = space.open_ended()
+  var found = List<Conflict<T>>(), seen = Set<(Int, Int, Bool)>()
   for id in from_sample.nearest_first() {
-    choices = space.moves(id).filter(move => space.is_searched(move.to) and ends[move.to].size > 0)
+    // At the edge of a search, harmless passes would seem to have no end in common.
+    choices = space.moves(id).filter(move => {
+      ends[move.to].size > 0 and (not is_open[move.to] or space.is_searched(move.to))
+    })
+
     for at, first in choices {
       for second in choices[at + 1..] {
-        pair = (first.pass, second.pass)
-        if seen_pairs.has(pair) or ends[first.to].has_any(ends[second.to]) { continue }
-        seen_pairs.add(pair)
+        is_decisive = not is_open[first.to] and not is_open[second.to]
+        key = (first.pass, second.pass, is_decisive)
+        if seen.has(key) or ends[first.to].has_any(ends[second.to]) { continue }
+        seen.add(key)
         found.push(Conflict {
           first: space.passes[first.pass].name,
           second: space.passes[second.pass].name,
@@ -43,7 +50,7 @@ pub fn find_conflicts<T: Key + Copy + Owned>(
           lead_in: space.trace(origin, from_sample.path_to(id)),
           after_first: trace_to_end(space, first),
           after_second: trace_to_end(space, second),
-          is_decisive: true,
+          is_decisive,
         })
       }
     }

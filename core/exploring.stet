@@ -23,10 +23,6 @@ pub fn explore<T: Key + Copy + Owned>(passes: [Pass<T>], sample: T, limits: Limi
     follow_choices(edit space, near_path)
   }
 
-  // The last values may have been explored by a path that used up `max_followed`. Following what's
-  // left then makes no new values, and lets every choice be judged.
-  everything = List.filled_by(space.size(), id => id)
-  if everything.all(id => space.is_explored(id)) { follow_choices(edit space, everything) }
   space
 }
 

@@ -100,12 +100,17 @@ pub fn Space.moves(self, from: Int) -> List<Move> {
 }
 
 // Groups the values that can all be reached from one another.
-pub fn Space.components(self) -> Components {
-  known = Graph.filled_by(@size(), (edit edges, id) => {
+pub fn Space.components(self) -> Components { @known_moves().strongly_connected_components() }
+
+// For each value, whether it may lead to one that the search didn't see.
+pub fn Space.open_ended(self) -> List<Bool> {
+  @known_moves().ancestors(List.filled_by(@size(), id => not @is_explored(id)))
+}
+
+fn Space.known_moves(self) -> Graph {
+  Graph.filled_by(@size(), (edit edges, id) => {
     for move in @moves(id) { edges.add(move.to) }
   })
-
-  known.strongly_connected_components()
 }
 
 // Spells out a path of moves with its names and values.

@@ -65,3 +65,52 @@ test "choices that couldn't be followed to their ends aren't called a conflict" 
   report = check(passes, ["?."], any_meaning, Limits<Text> { max_steps: 4 })
   expect report.conflicts.is_empty() and report.coverage == [:partial(5)]
 }
+
+test "choices aren't called decisive when the search missed the end that they share" {
+  competing = [
+    rule("drop_d", "d", ""),
+    rule("drop_c", "c", ""),
+    rule("drop_ca", "ca", ""),
+    rule("da", "d", "a"),
+    rule("cd", "c", "d"),
+  ]
+
+  // After either drop_c or drop_ca, the sample can still end with an "a".
+  passes = competing.list() + capitalizers(each("", "mnopqrstuvwxyz"))
+  report = check(passes, ["cca mnopqrstuvwxyz"], any_meaning)
+  expect not report.conflicts.is_empty()
+  expect not report.conflicts.any(found => {
+    found.is_decisive and found.first == "drop_c" and found.second == "drop_ca"
+  })
+}
+
+test "a choice is decisive if all that follows it was seen, though the rest of the search wasn't" {
+  passes = [rule("ab", "a", "b"), rule("ac", "a", "c"), rule("grow", "a", "a-")]
+  report = check(passes, ["a"], any_meaning, Limits<Text> { max_steps: 5 })
+  expect report.coverage == [:partial(6)] and pairs(report) == ["ab ac", "ab grow", "ac grow"]
+  expect report.conflicts.map(found => found.is_decisive) == [true, false, false]
+}
+
+test "a decisive choice is preferred to a nearer one that's in doubt" {
+  // The "x" can grow forever, until "clear" removes it.
+  passes = [
+    rule("ab", "a", "b"),
+    rule("ac", "a", "c"),
+    rule("clear", "x.", ""),
+    rule("grow", "x", "xx"),
+  ]
+
+  report = check(passes, ["ax."], any_meaning, Limits<Text> { max_steps: 4 })
+  expect pairs(report) == ["ab ac"] and report.conflicts[0].is_decisive
+  expect report.conflicts[0].lead_in.passes() == ["clear"]
+}
+
+test "bystanders at the edge of a search aren't blamed for a conflict" {
+  passes = capitalizers("abcdef") + [rule("plus", "?", "+"), rule("minus", "?", "-")]
+  limits = Limits<Text> { max_explored: each(2..40) }
+  expect pairs(check(passes, ["?abcdef"], any_meaning, limits)) == ["plus minus"]
+
+  // This search is too small to compare any two choices, so it only shows the two results.
+  report = check(passes, ["?abcdef"], any_meaning, Limits<Text> { max_explored: 1 })
+  expect report.conflicts.map(found => found.is_decisive) == [false]
+}

@@ -120,6 +120,9 @@ fn expect_only_truths(world: World, report: Report<Int>) {
     }
 
     expect found.first != found.second and found.after_first.end() != found.after_second.end()
+    if found.is_decisive {
+      expect world.part_for_good(found.after_first.after(1), found.after_second.after(1))
+    }
   }
 
   for found in report.breaks {
@@ -212,6 +215,10 @@ test "under tight limits, nothing false is reported and no gap is hidden" (seed:
 
 test "a search that's completed just as max_followed runs out still judges every choice" {
   try_tight_limits(9848400199052378098)
+}
+
+test "a choice whose paths were only partly searched isn't called decisive" {
+  try_tight_limits(88549128568752256)
 }
 
 fn try_tight_limits(seed: u64) {
