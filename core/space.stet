@@ -62,13 +62,17 @@ fn Space.remember(edit self, take value: T, steps: Int) -> Int {
 // Applies the passes in their listed order, round after round, until they settle, loop, reach a
 // limit or join a path that has been followed already. Returns the values on the way.
 pub fn Space.follow(edit self, start: Int) -> Set<Int> {
-  var at = start, visited = Set<Int>()
+  // The path counts its own changes. One that keeps coming back to values near the sample could
+  // otherwise go on almost forever, with each of them within the limits.
+  var at = start, changes = 0, visited = Set<Int>()
   while not @nodes[at].is_followed {
     @nodes[at].is_followed = true
     for pass in 0..@passes.size {
-      if not @is_within_limits(at) { return visited }
+      if changes > @limits.max_steps or not @is_within_limits(at) { return visited }
       visited.add(at)
-      at = @apply(at, pass)
+      next = @apply(at, pass)
+      if next != at { changes += 1 }
+      at = next
     }
   }
 

@@ -1,4 +1,4 @@
-import fixcheck { Limits, check }
+import fixcheck { Limits, Pass, check }
 import ./fixtures { any_meaning, is_short, rule }
 
 test "passes that only reach a few values are covered completely, even if they loop" {
@@ -24,6 +24,20 @@ test "endless growth ends the search, which is then partial" {
 
   limits = Limits<Text> { is_small_enough: is_short }
   expect check([rule("double", "a", "aa")], ["a"], any_meaning, limits).coverage == [:partial(7)]
+}
+
+fn scaled(n: Int, times: Int, plus: Int, over: Int) -> Int { (n * times + plus) / over }
+
+test "endless passes end the search, even if each value that they make is near the sample" {
+  // A round takes n to n + 1, but doubling gets to any n in a few dozen steps.
+  passes: List<Pass<Int>> = [
+    Pass { name: "double", apply: scaled(_, 2, 0, 1) },
+    Pass { name: "add_one", apply: scaled(_, 1, 1, 1) },
+    Pass { name: "halve", apply: scaled(_, 1, 1, 2) },
+  ]
+
+  report = check(passes, [1], (_, _) => true, Limits<Int> { max_steps: 50 })
+  expect report.coverage[0] is :partial(_) and not report.suggestion.is_sufficient()
 }
 
 test "two passes can't share a name" {
