@@ -81,6 +81,30 @@ fn World.rounds(self, order: [Int]) -> Int? {
   most
 }
 
+// The rounds that an order needs for one sample, or none if it fails or goes beyond the limits.
+fn World.rounds_within(self, limits: Limits<Int>, order: [Int], sample: Int) -> Int? {
+  var value = sample, rounds = 0, steps = 0
+  while order.any(pass => @tables[pass][value] != value) {
+    for pass in order {
+      if @tables[pass][value] == value { continue }
+      value = @tables[pass][value]
+      steps += 1
+      if steps > limits.max_steps or not @agree(sample, value) { return none }
+      if limits.is_small_enough is some(fits) and not fits(value) { return none }
+    }
+
+    rounds += 1
+  }
+
+  rounds
+}
+
+// What orders are ranked by: unsettled samples, the most rounds for one, and the total rounds.
+fn World.cost(self, limits: Limits<Int>, order: [Int]) -> (Int, Int, Int) {
+  rounds = @samples.filter_map(sample => @rounds_within(limits, order, sample))
+  (@samples.size - rounds.size, rounds.max() else 0, rounds.sum())
+}
+
 fn orders(count: Int) -> List<List<Int>> {
   if count == 0 { return [[]] }
   orders(count - 1).flat_map(order => List.filled_by(count, at => inserted(order, at, count - 1)))
@@ -149,6 +173,29 @@ fn expect_honest_orders(world: World, report: Report<Int>) {
   }
 }
 
+fn expect_good_orders(world: World, limits: Limits<Int>, report: Report<Int>) {
+  suggested = numbers(report.suggestion)
+  for at, sample in world.samples {
+    rounds = if report.suggestion.runs[at].ending is :settled(n) { some(Int(n)) } else { none }
+    expect rounds == world.rounds_within(limits, suggested, sample)
+  }
+
+  cost = world.cost(limits, suggested)
+  listed = suggested.sorted()
+  expect suggested == listed or cost < world.cost(limits, listed)
+
+  all = orders(world.tables.size)
+  if all.size <= limits.max_orders { expect report.is_best_order }
+  if report.is_best_order { expect all.all(order => cost <= world.cost(limits, order)) }
+
+  kept = report.workaround.map(workaround => numbers(workaround.trial)) else []
+  if cost.0 == 0 { expect report.workaround is none }
+  for pass in listed {
+    if cost.0 == 0 or kept.has(pass) { continue }
+    for at in 0..=kept.size { expect world.cost(limits, inserted(kept, at, pass)).0 > 0 }
+  }
+}
+
 fn expect_every_finding(world: World, report: Report<Int>) {
   var enables = Set<(Int, Int)>(), undoes = Set<(Int, Int)>(), conflicts = Set<(Int, Int)>()
   var looping = Set<Int>(), breaking = Set<Int>(), used = Set<Int>()
@@ -197,6 +244,7 @@ test "with room to search, everything is found and the best order is suggested" 
     expect report.coverage.all(coverage => coverage == :complete) and report.is_best_order
     expect_only_truths(world, report)
     expect_every_finding(world, report)
+    expect_good_orders(world, Limits {}, report)
 
     fewest = orders(world.tables.size).filter_map(order => world.rounds(order)).min()
     expect report.suggestion.rounds() == fewest
@@ -225,16 +273,34 @@ fn try_tight_limits(seed: u64) {
   var rng = random.new(seed)
   for _ in 0..10 {
     world = random_world(edit rng)
-    report = world.check(Limits {
-      max_steps: 1 + rng.below(8),
-      max_explored: 1 + rng.below(4),
-      max_followed: 1 + rng.below(4),
-      max_orders: 1 + rng.below(8),
-    })
-
-    expect_only_truths(world, report)
-    if report.coverage.all(coverage => coverage == :complete) {
-      expect_every_finding(world, report)
-    }
+    expect_agreement(world, tight_limits(edit rng))
   }
+}
+
+fn is_at_most(value: Int, largest: Int) -> Bool { value <= largest }
+
+test "the same holds where some values are too large to run passes on" (seed: u64) {
+  var rng = random.new(seed)
+  for _ in 0..10 {
+    world = random_world(edit rng)
+    largest = rng.below(world.meanings.size)
+    limits = Limits<Int> { ..tight_limits(edit rng), is_small_enough: is_at_most(_, largest) }
+    expect_agreement(world, limits)
+  }
+}
+
+fn tight_limits(edit rng: random.Rng) -> Limits<Int> {
+  Limits {
+    max_steps: 1 + rng.below(8),
+    max_explored: 1 + rng.below(4),
+    max_followed: 1 + rng.below(4),
+    max_orders: 1 + rng.below(8),
+  }
+}
+
+fn expect_agreement(world: World, limits: Limits<Int>) {
+  report = world.check(limits)
+  expect_only_truths(world, report)
+  expect_good_orders(world, limits, report)
+  if report.coverage.all(coverage => coverage == :complete) { expect_every_finding(world, report) }
 }

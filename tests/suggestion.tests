@@ -1,5 +1,13 @@
-import fixcheck { Limits, check }
+import fixcheck { Limits, Pass, check }
 import ./fixtures { any_meaning, capitalizers, rule, same_digits }
+
+fn one(text: Text) -> Text { text.replace("a", "b").replace("y", "z") }
+fn other(text: Text) -> Text { text.replace("b", "c").replace("x", "y") }
+
+// An "a" settles in one round in this order, and an "x" in the opposite order.
+fn opposed_passes() -> List<Pass<Text>> {
+  [Pass { name: "one", apply: one }, Pass { name: "other", apply: other }]
+}
 
 test "a listed order that can't be beaten is kept" {
   report = check([rule("xy", "x", "y"), rule("ab", "a", "b")], ["ax"], any_meaning)
@@ -37,6 +45,20 @@ test "a search that couldn't try every order says so, and moves nothing without 
   report = check(passes, ["a"], any_meaning)
   expect not report.suggestion.is_sufficient() and not report.is_best_order
   expect report.suggestion.names() == passes.map(pass => pass.name)
+}
+
+test "a sufficient order isn't called the best while a better one may be untried" {
+  passes = opposed_passes()
+  report = check(passes, ["a", "x"], any_meaning, Limits<Text> { max_orders: 1 })
+  expect report.suggestion.rounds() == 2 and not report.is_best_order
+  expect report.describe(text => text).contains("Not every order was tried (max_orders)")
+  expect check(passes, ["a", "x"], any_meaning, Limits<Text> { max_orders: 2 }).is_best_order
+}
+
+test "of two orders that need as many rounds, the one that suits more samples is suggested" {
+  passes = opposed_passes()
+  expect check(passes, ["a", "x", "xx"], any_meaning).suggestion.names() == ["other", "one"]
+  expect check(passes, ["a", "aa", "x"], any_meaning).suggestion.names() == ["one", "other"]
 }
 
 test "what an order runs into is reported, even if the search of the sample missed it" {
