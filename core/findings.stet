@@ -64,12 +64,13 @@ pub fn Findings.may_change(self, sample: Int, pass: Int) -> Bool {
 }
 
 // Takes in the run of an order, which may have gone where a partial search didn't.
-pub fn Findings.add_run(edit self, sample: Int, run: Run<T>) {
+pub fn Findings.add_run(edit self, sample: Int, run: Run<T>, has_every_pass: Bool) {
   if @coverage[sample] is :complete { return }
   trace = run.trace
   for step in trace.steps { @used_passes.add(step.pass) }
   match run.ending {
-    :settled(_) => @add_result(sample, trace)
+    // Where a shorter order settles, a pass that it left out might go on.
+    :settled(_) => if has_every_pass { @add_result(sample, trace) }
     :looped(from) => {
       cycle = trace.part(from, trace.steps.size)
       @add_loop(Loop { sample, lead_in: trace.part(0, from), cycle })

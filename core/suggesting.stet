@@ -58,12 +58,7 @@ fn Scores.cost<T: Key + Copy + Owned>(
     relevant = order.filter(pass => findings.may_change(sample, pass))
     ending = @endings.get_or_insert_by((sample, relevant), () => {
       run = run_order(relevant.map(at => passes[at]), value, keeps_meaning, limits)
-
-      // Where a shorter order settles, a pass that it left out might go on.
-      if order.size == passes.size or run.ending is not :settled(_) {
-        findings.add_run(sample, run)
-      }
-
+      findings.add_run(sample, run, has_every_pass: order.size == passes.size)
       run.ending
     })
 

@@ -114,3 +114,8 @@ test "bystanders at the edge of a search aren't blamed for a conflict" {
   report = check(passes, ["?abcdef"], any_meaning, Limits<Text> { max_explored: 1 })
   expect report.conflicts.map(found => found.is_decisive) == [false]
 }
+
+test "a pair's conflict comes from the sample that shows it soonest" {
+  passes = [rule("xa", "x", "a"), rule("ab", "a", "b"), rule("ac", "a", "c")]
+  expect check(passes, ["x", "a", "aa"], any_meaning).conflicts.map(found => found.sample) == [1]
+}

@@ -29,3 +29,13 @@ test "a loop is reported even if another pass offers a way out" {
   passes = [rule("ac", "a", "c"), rule("ab", "a", "b"), rule("ba", "b", "a")]
   expect check(passes, ["a"], any_meaning).loops.map(found => found.cycle.steps.size) == [2]
 }
+
+test "the shortest loop of some passes is kept, and then the one that's nearest its sample" {
+  passes = [rule("xa", "x", "a"), rule("ab", "a", "b"), rule("ba", "b", "a")]
+  expect check(passes, ["x", "a", "b"], any_meaning).loops.map(found => found.sample) == [1]
+
+  rotate = fixcheck.Pass<Text> { name: "rotate", apply: rotated }
+  expect check([rotate], ["abc", "ab", "abcd"], any_meaning).loops.map(found => found.sample) == [1]
+}
+
+fn rotated(text: Text) -> Text { "{text[1..]}{text[..1]}" }

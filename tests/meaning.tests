@@ -19,6 +19,12 @@ test "the break that takes the fewest steps comes first" {
     == ["early", "late"]
 }
 
+test "a pass's shortest break is kept, from the earliest sample that has one" {
+  passes = [rule("ab", "a", "b"), rule("drop", "b1", "")]
+  report = check(passes, ["a1", "b1", "b1-", "a1-"], same_digits)
+  expect report.breaks.map(found => (found.sample, found.trace.passes())) == [(1, ["drop"])]
+}
+
 test "two passes that make the same bad value are both blamed" {
   passes = [rule("one", "a1", "a"), rule("other", "1", "")]
   expect check(passes, ["a1"], same_digits).breaks.map(found => found.pass) == ["one", "other"]

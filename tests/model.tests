@@ -1,6 +1,6 @@
 // Compares the checker with brute force, in small random worlds. A value is a number, a pass is a
 // table of its results, and a pass's name is its position.
-import fixcheck { Limits, Pass, Report, Trace, Trial, check }
+import fixcheck { Interaction, Limits, Pass, Report, Trace, Trial, check }
 import random
 
 data World { tables: List<List<Int>>, meanings: List<Int>, samples: List<Int> }
@@ -45,6 +45,22 @@ fn World.reached(self, start: Int, only_good: Bool = false) -> List<Int> {
   }
 
   values
+}
+
+// The fewest changes that lead from `start` to each value.
+fn World.distances(self, start: Int, only_good: Bool = false) -> Map<Int, Int> {
+  var distances = Map.of_pairs([(start, 0)])
+  for distance in 1..@meanings.size {
+    for value in distances.keys() {
+      for results in @tables {
+        next = results[value]
+        if distances.has(next) or (only_good and not @agree(start, next)) { continue }
+        distances[next] = distance
+      }
+    }
+  }
+
+  distances
 }
 
 fn World.ends(self, start: Int) -> List<Int> { @reached(start).filter(value => @is_final(value)) }
@@ -157,6 +173,26 @@ fn expect_only_truths(world: World, report: Report<Int>) {
   }
 
   expect_honest_orders(world, report)
+  expect_runs_among_findings(report.suggestion, report)
+  if report.workaround is some(workaround) { expect_runs_among_findings(workaround.trial, report) }
+}
+
+// A report never shows something in a run that its findings leave out.
+fn expect_runs_among_findings(trial: Trial<Int>, report: Report<Int>) {
+  for sample, run in trial.runs {
+    passes = run.trace.passes()
+    expect not passes.any(pass => report.idle_passes.has(pass))
+    if run.ending is :looped(from) {
+      expect passes[from..].all(pass => report.loops.any(found => found.cycle.passes().has(pass)))
+    }
+
+    if run.ending is :broke_meaning {
+      expect report.breaks.any(found => {
+        found.pass == passes.last()
+          and (found.trace.steps.size, found.sample) <= (passes.size, sample)
+      })
+    }
+  }
 }
 
 fn expect_honest_orders(world: World, report: Report<Int>) {
@@ -232,6 +268,49 @@ fn expect_every_finding(world: World, report: Report<Int>) {
   expect report.idle_passes.all(name => not used.has(number(name)))
 }
 
+// Whatever shows within the changes that `coverage` says were all tried is reported, by an example
+// that's no longer, and if it's as long, from no later a sample.
+fn expect_covered_findings(world: World, report: Report<Int>) {
+  text = report.describe(value => "{value}")
+  for at, sample in world.samples {
+    expect text.contains("Sample {at} was only partly") == (report.coverage[at] != :complete)
+    covered = if report.coverage[at] is :partial(changes) { changes } else { Int.max_value() }
+    for value, distance in world.distances(sample, true) {
+      for pass, results in world.tables {
+        if distance + 1 > covered or world.agree(sample, results[value]) { continue }
+        expect report.breaks.any(found => {
+          number(found.pass) == pass
+            and (found.trace.steps.size, found.sample) <= (distance + 1, at)
+        })
+      }
+    }
+
+    for value, distance in world.distances(sample) {
+      for a, first in world.tables {
+        next = first[value]
+        if distance + 1 > covered or next == value { continue }
+        expect not report.idle_passes.has("{a}")
+        for b, second in world.tables {
+          if distance + 2 > covered or second[next] == next { continue }
+          if second[value] == value { expect has_pair(report.enables, a, b, (distance, at)) }
+          if second[next] == value { expect has_pair(report.undoes, a, b, (distance, at)) }
+        }
+      }
+    }
+  }
+
+  expect report.breaks.map(found => (found.trace.steps.size, found.sample)).is_sorted()
+  expect report.loops.map(found => found.cycle.steps.size).is_sorted()
+  expect report.conflicts.map(found => not found.is_decisive).is_sorted()
+}
+
+fn has_pair(found: [Interaction<Int>], first: Int, second: Int, longest: (Int, Int)) -> Bool {
+  found.any(each => {
+    (number(each.first), number(each.second)) == (first, second)
+      and (each.lead_in.steps.size, each.sample) <= longest
+  })
+}
+
 fn World.part_for_good(self, a: Int, b: Int) -> Bool {
   @ends(a).size > 0 and @ends(b).size > 0 and not @ends(a).any(end => @ends(b).has(end))
 }
@@ -244,6 +323,7 @@ test "with room to search, everything is found and the best order is suggested" 
     expect report.coverage.all(coverage => coverage == :complete) and report.is_best_order
     expect_only_truths(world, report)
     expect_every_finding(world, report)
+    expect_covered_findings(world, report)
     expect_good_orders(world, Limits {}, report)
 
     fewest = orders(world.tables.size).filter_map(order => world.rounds(order)).min()
@@ -267,6 +347,10 @@ test "a search that's completed just as max_followed runs out still judges every
 
 test "a choice whose paths were only partly searched isn't called decisive" {
   try_tight_limits(88549128568752256)
+}
+
+test "a pass that only has work in the workaround isn't called idle" {
+  try_tight_limits(13229608867337423023)
 }
 
 fn try_tight_limits(seed: u64) {
@@ -301,6 +385,7 @@ fn tight_limits(edit rng: random.Rng) -> Limits<Int> {
 fn expect_agreement(world: World, limits: Limits<Int>) {
   report = world.check(limits)
   expect_only_truths(world, report)
+  expect_covered_findings(world, report)
   expect_good_orders(world, limits, report)
   if report.coverage.all(coverage => coverage == :complete) { expect_every_finding(world, report) }
 }
