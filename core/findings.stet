@@ -101,20 +101,24 @@ fn Findings.add_conflict(edit self, found: Conflict<T>) {
   keep_least(edit @conflict_by_pair, pair, found, conflict_rank)
 }
 
-fn conflict_rank<T: Key + Copy + Owned>(found: Conflict<T>) -> (Bool, Int) {
-  (not found.is_decisive, found.lead_in.steps.size)
+fn conflict_rank<T: Key + Copy + Owned>(found: Conflict<T>) -> (Bool, Int, Int) {
+  (not found.is_decisive, found.lead_in.steps.size, found.sample)
 }
 
 fn Findings.add_break(edit self, found: MeaningBreak<T>) {
-  keep_least(edit @break_by_pass, found.pass, found, each => each.trace.steps.size)
+  keep_least(edit @break_by_pass, found.pass, found, break_rank)
+}
+
+fn break_rank<T: Key + Copy + Owned>(found: MeaningBreak<T>) -> (Int, Int) {
+  (found.trace.steps.size, found.sample)
 }
 
 fn Findings.add_loop(edit self, found: Loop<T>) {
-  for pass in found.cycle.passes() { keep_least(edit @loop_by_pass, pass, found, loop_length) }
+  for pass in found.cycle.passes() { keep_least(edit @loop_by_pass, pass, found, loop_rank) }
 }
 
-fn loop_length<T: Key + Copy + Owned>(found: Loop<T>) -> (Int, Int) {
-  (found.cycle.steps.size, found.lead_in.steps.size)
+fn loop_rank<T: Key + Copy + Owned>(found: Loop<T>) -> (Int, Int, Int) {
+  (found.cycle.steps.size, found.lead_in.steps.size, found.sample)
 }
 
 // Stores an example, unless the one that's there costs no more.
@@ -141,14 +145,14 @@ pub fn Findings.loops(self) -> List<Loop<T>> {
   var loop_by_passes = Map<List<Text>, Loop<T>>()
   for _, found in @loop_by_pass {
     passes = Set.of(found.cycle.passes()).keys().sorted()
-    keep_least(edit loop_by_passes, passes, found, loop_length)
+    keep_least(edit loop_by_passes, passes, found, loop_rank)
   }
 
-  loop_by_passes.values().sorted_by(loop_length)
+  loop_by_passes.values().sorted_by(loop_rank)
 }
 
 pub fn Findings.breaks(self) -> List<MeaningBreak<T>> {
-  @break_by_pass.values().sorted_by(found => (found.trace.steps.size, found.sample))
+  @break_by_pass.values().sorted_by(break_rank)
 }
 
 pub fn Findings.conflicts(self) -> List<Conflict<T>> {

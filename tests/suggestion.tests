@@ -73,6 +73,19 @@ test "what an order runs into is reported, even if the search of the sample miss
   expect report.idle_passes.is_empty()
 }
 
+test "an earlier sample's example is preferred, even if only an order ran into it" {
+  // These use up the search of the first sample.
+  decoys = [rule("xz", "x", "z"), rule("ay", "a", "y"), rule("ax", "a", "x")].list()
+  ways_in = [rule("ab", "a", "b"), rule("cb", "c", "b")].list()
+  limits = Limits<Text> { max_explored: 1, max_followed: 1 }
+
+  breaking = decoys + ways_in + [rule("drop", "b1", "")]
+  expect check(breaking, ["a1", "c1"], same_digits, limits).breaks.map(found => found.sample) == [0]
+
+  looping = decoys + ways_in + [rule("bd", "b", "d"), rule("db", "d", "b")]
+  expect check(looping, ["a", "c"], any_meaning, limits).loops.map(found => found.sample) == [0]
+}
+
 test "with no passes, every sample is already settled" {
   report = check(capitalizers(""), ["a"], any_meaning)
   expect report.suggestion.rounds() == 0 and report.coverage == [:complete]
