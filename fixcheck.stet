@@ -69,7 +69,8 @@ pub fn check<T: Key + Copy + Owned>(
       })
 
   claim if succeeds { auditing.is_true_report(passes, samples, result) }
-  claim if succeeds { trials.is_true_trial(samples, result.suggestion) }
+  claim if succeeds { reports.has_true_trials(samples, limits, result) }
+  claim if succeeds { reports.judges_meaning_in_trials(result, keeps_meaning) }
   claim if succeeds and result.suggestion.is_sufficient() {
     every run in result.suggestion.runs {
       rules.is_final(passes, rules.last_value(run.trace))
@@ -91,12 +92,8 @@ fn investigate<T: Key + Copy + Owned>(
   keeps_meaning: fn(T, T) -> Bool,
   limits: Limits<T>,
 ) -> Report<T> {
-  claim trials.is_true_trial(samples, result.suggestion)
-  claim if result.suggestion.is_sufficient() {
-    every run in result.suggestion.runs {
-      every step in run.trace.steps { keeps_meaning(run.trace.start, step.value) }
-    }
-  }
+  claim reports.has_true_trials(samples, limits, result)
+  claim reports.judges_meaning_in_trials(result, keeps_meaning)
 
   var findings = Findings<T>.new()
   for sample in samples {
@@ -134,8 +131,10 @@ pub fn try_order<T: Key + Copy + Owned>(
 ) -> Trial<T> fails Problem {
   claim fails == (samples.is_empty() or any sample in samples { not keeps_meaning(sample, sample) })
   claim if succeeds {
-    identical(result.order, order) and trials.is_true_trial(samples, result)
+    identical(result.order, order) and trials.is_true_trial(samples, limits, result)
   }
+
+  claim if succeeds { trials.judges_meaning_in_trial(result, keeps_meaning) }
 
   claim if succeeds and result.is_sufficient() {
     every run in result.runs {

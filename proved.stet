@@ -37,8 +37,12 @@ pub fn check_tables(
 
 // Someone who trusts a sufficient order, and just runs it as many times as `rounds` says, is never
 // left with a sample that one of its passes would still change.
-pub proof fn enough_rounds_settle_every_sample(samples: [Int], trial: Trial<Int>) {
-  require is_true_trial(samples, trial)
+pub proof fn enough_rounds_settle_every_sample(
+  samples: [Int],
+  limits: Limits<Int>,
+  trial: Trial<Int>,
+) {
+  require is_true_trial(samples, limits, trial)
   claim if trial.is_sufficient() {
     trial.rounds() is some(rounds) and every sample in samples {
       is_final(trial.order, after_rounds(trial.order, sample, rounds))

@@ -22,6 +22,14 @@ pub type Limit = too_many_steps | too_large
 
 // The limit that stops a path which has reached `value` by this many changes, if any does.
 pub fn Limits.exceeded_by(self, value: T, steps: Int) -> Limit? {
+  claim (result is none) == (steps <= @max_steps and @allows_size_of(value))
+  claim if result == :too_many_steps { steps > @max_steps }
+  claim if result == :too_large { not @allows_size_of(value) }
+
   if steps > @max_steps { return :too_many_steps }
   if @is_small_enough is some(fits) and not fits(value) { :too_large } else { none }
+}
+
+pub spec fn Limits.allows_size_of(self, value: T) -> Bool {
+  if @is_small_enough is some(fits) { fits(value) } else { true }
 }

@@ -5,7 +5,8 @@ import ./exploring { Coverage }
 import ./interactions { Interaction }
 import ./loops { Loop }
 import ./meaning { MeaningBreak }
-import ./trials { Trial }
+import ./trials { Trial, is_true_trial, judges_meaning_in_trial }
+import ./limits { Limits }
 
 pub data Report<T: Key + Copy + Owned> {
   // Each pair in which the second pass had nothing to do until the first one ran.
@@ -39,3 +40,28 @@ pub fn Report.describe(self, show: fn(T) -> Text) -> Text { describing.describe(
 // An order that's sufficient for the passes that are in it. Those that were left out may still
 // change its results, and none of them can be put back by itself, at any place.
 pub data Workaround<T: Key + Copy + Owned> { left_out: List<Text>, trial: Trial<T> }
+
+pub spec fn has_true_trials<T: Key + Copy + Owned>(
+  samples: [T],
+  limits: Limits<T>,
+  report: Report<T>,
+) -> Bool {
+  is_true_trial(samples, limits, report.suggestion)
+    and if report.workaround is some(workaround) {
+      is_true_trial(samples, limits, workaround.trial)
+    } else {
+      true
+    }
+}
+
+pub spec fn judges_meaning_in_trials<T: Key + Copy + Owned>(
+  report: Report<T>,
+  keeps_meaning: fn(T, T) -> Bool,
+) -> Bool {
+  judges_meaning_in_trial(report.suggestion, keeps_meaning)
+    and if report.workaround is some(workaround) {
+      judges_meaning_in_trial(workaround.trial, keeps_meaning)
+    } else {
+      true
+    }
+}

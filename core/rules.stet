@@ -1,5 +1,5 @@
 // The terms that the package's claims are written in. None of this is compiled.
-import ./rewriting { Pass, Trace }
+import ./rewriting { Pass, Step, Trace }
 
 // Whether no pass changes this value.
 pub spec fn is_final<T: Key + Copy + Owned>(passes: [Pass<T>], value: T) -> Bool {
@@ -31,4 +31,55 @@ pub spec fn after_round<T: Key + Copy + Owned>(order: [Pass<T>], value: T) -> T 
 
 pub spec fn after_rounds<T: Key + Copy + Owned>(order: [Pass<T>], value: T, rounds: Int) -> T {
   if rounds <= 0 { value } else { after_round(order, after_rounds(order, value, rounds - 1)) }
+}
+
+// The changes that come of applying each pass once, in order.
+pub spec fn round_steps<T: Key + Copy + Owned>(order: [Pass<T>], value: T) -> [Step<T>] {
+  last = order.last() else return []
+  earlier = order[..order.size - 1]
+  before = after_round(earlier, value)
+  if last.apply(before) == before { return round_steps(earlier, value) }
+  round_steps(earlier, value) + [Step { pass: last.name, value: last.apply(before) }]
+}
+
+pub spec fn steps_of_rounds<T: Key + Copy + Owned>(
+  order: [Pass<T>],
+  value: T,
+  rounds: Int,
+) -> [Step<T>] {
+  if rounds <= 0 { return [] }
+  steps_of_rounds(order, value, rounds - 1)
+    + round_steps(order, after_rounds(order, value, rounds - 1))
+}
+
+// Whether the first `count` steps all keep the meaning of the trace's start.
+pub spec fn keeps_meaning_for<T: Key + Copy + Owned>(
+  trace: Trace<T>,
+  count: Int,
+  keeps_meaning: fn(T, T) -> Bool,
+) -> Bool {
+  every at, step in trace.steps {
+    if at < count { keeps_meaning(trace.start, step.value) }
+  }
+}
+
+// Whether the last step breaks the meaning of the trace's start, and is the first to do so.
+pub spec fn ends_at_first_break<T: Key + Copy + Owned>(
+  trace: Trace<T>,
+  keeps_meaning: fn(T, T) -> Bool,
+) -> Bool {
+  trace.steps.size > 0
+    and keeps_meaning_for(trace, trace.steps.size - 1, keeps_meaning)
+    and not keeps_meaning(trace.start, last_value(trace))
+}
+
+// Whether these are the steps that come of running an order round after round, up to some point.
+pub spec fn follows_order<T: Key + Copy + Owned>(order: [Pass<T>], trace: Trace<T>) -> Bool {
+  any rounds: Int {
+    trace.steps.is_prefix_of(steps_of_rounds(order, trace.start, rounds))
+  }
+}
+
+pub spec fn never_settles<T: Key + Copy + Owned>(order: [Pass<T>], value: T) -> Bool {
+  every rounds: Int { not is_final(order, after_rounds(order, value, rounds)) }
 }

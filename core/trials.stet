@@ -1,7 +1,11 @@
 // Runs one order of passes on the samples, round after round, and says whether it settles them.
 import ./limits { Limit, Limits }
 import ./rewriting { Pass, Step, Trace }
-import ./rules { after_round, after_rounds, is_final, last_value, really_happens, value_after }
+import ./rules {
+  after_round, after_rounds, ends_at_first_break, follows_order, is_final, keeps_meaning_for,
+  last_value, never_settles, really_happens, round_steps, steps_of_rounds, value_after,
+}
+import ./rounds { part_of_round_comes_first, repeating_never_settles }
 
 // How a run ended.
 // - settled: no pass in the order changes the last value. It holds the number of rounds that
@@ -45,12 +49,8 @@ pub fn run_trial<T: Key + Copy + Owned>(
   keeps_meaning: fn(T, T) -> Bool,
   limits: Limits<T>,
 ) -> Trial<T> {
-  claim identical(result.order, order) and is_true_trial(samples, result)
-  claim if result.is_sufficient() {
-    every run in result.runs {
-      every step in run.trace.steps { keeps_meaning(run.trace.start, step.value) }
-    }
-  }
+  claim identical(result.order, order) and is_true_trial(samples, limits, result)
+  claim judges_meaning_in_trial(result, keeps_meaning)
 
   Trial { order, runs: samples.map(sample => run_order(order, sample, keeps_meaning, limits)) }
 }
@@ -61,10 +61,8 @@ pub fn run_order<T: Key + Copy + Owned>(
   keeps_meaning: fn(T, T) -> Bool,
   limits: Limits<T>,
 ) -> Run<T> {
-  claim is_true_run(order, sample, result)
-  claim if result.ending is not :broke_meaning {
-    every step in result.trace.steps { keeps_meaning(sample, step.value) }
-  }
+  claim is_true_run(order, sample, limits, result)
+  claim judges_meaning(result, keeps_meaning)
 
   var trace = Trace<T> { start: sample }, rounds: Size = 0
 
@@ -72,16 +70,37 @@ pub fn run_order<T: Key + Copy + Owned>(
   // in the middle of a round is no proof of a loop, since a different pass may see it next.
   var round_starts = Map<T, Size>()
   loop {
+    invariant trace.start == sample and really_happens(order, trace)
     invariant last_value(trace) == after_rounds(order, sample, rounds)
+    invariant trace.steps == steps_of_rounds(order, sample, rounds)
+    invariant trace.steps.size <= limits.max_steps
+    invariant keeps_meaning_for(trace, trace.steps.size, keeps_meaning)
+    invariant every earlier in 0..rounds {
+      not is_final(order, after_rounds(order, sample, earlier))
+    }
+
     invariant every value, count in round_starts {
       count < trace.steps.size and value_after(trace, count) == value
     }
 
+    invariant every value, _ in round_starts {
+      any earlier in 0..rounds { after_rounds(order, sample, earlier) == value }
+    }
+
+    decreases limits.max_steps - trace.steps.size
+
     steps_before = trace.steps.size
-    if round_starts.get(trace.end()) is some(from) { return Run { trace, ending: :looped(from) } }
+    if round_starts.get(trace.end()) is some(from) {
+      proof repeating_never_settles(order, sample, rounds)
+      prove follows_order(order, trace)
+      return Run { trace, ending: :looped(from) }
+    }
+
     round_starts[trace.end()] = steps_before
 
     if run_round(order, edit trace, keeps_meaning, limits) is some(ending) {
+      prove trace.steps.is_prefix_of(steps_of_rounds(order, sample, rounds + 1))
+      prove follows_order(order, trace)
       return Run { trace, ending }
     }
 
@@ -98,41 +117,48 @@ fn run_round<T: Key + Copy + Owned>(
   keeps_meaning: fn(T, T) -> Bool,
   limits: Limits<T>,
 ) -> Ending? {
+  spec start = last_value(old trace)
+  spec whole_round = old trace.steps + round_steps(order, start)
+
   claim result is none or result == :broke_meaning or result is some(:gave_up(_))
   claim trace.start == old trace.start and (old trace.steps).is_prefix_of(trace.steps)
   claim if really_happens(order, old trace) { really_happens(order, trace) }
+  claim trace.steps.is_prefix_of(whole_round)
   claim if result is none {
-    last_value(trace) == after_round(order, last_value(old trace))
+    trace.steps == whole_round
+      and last_value(trace) == after_round(order, start)
+      and (trace.steps.size == old trace.steps.size) == is_final(order, start)
+      and trace.steps.size <= max(old trace.steps.size, limits.max_steps)
   }
 
-  claim if result is none and trace.steps.size == old trace.steps.size {
-    is_final(order, last_value(trace))
-  }
-
-  claim if result != :broke_meaning {
-    every at in old trace.steps.size..trace.steps.size {
-      keeps_meaning(trace.start, trace.steps[at].value)
+  claim if result is some(:gave_up(limit)) { exceeds(trace, limits, limit) }
+  claim if keeps_meaning_for(old trace, old trace.steps.size, keeps_meaning) {
+    if result == :broke_meaning {
+      ends_at_first_break(trace, keeps_meaning)
+    } else {
+      keeps_meaning_for(trace, trace.steps.size, keeps_meaning)
     }
   }
 
   for done, pass in order {
-    invariant trace.start == old trace.start and (old trace.steps).is_prefix_of(trace.steps)
+    invariant trace.start == old trace.start
+    invariant trace.steps == old trace.steps + round_steps(order[..done], start)
     invariant if really_happens(order, old trace) { really_happens(order, trace) }
-    invariant last_value(trace) == after_round(order[..done], last_value(old trace))
-    invariant if trace.steps.size == old trace.steps.size {
-      identical(trace, old trace) and is_final(order[..done], last_value(old trace))
-    }
-
-    invariant every at in old trace.steps.size..trace.steps.size {
-      keeps_meaning(trace.start, trace.steps[at].value)
+    invariant last_value(trace) == after_round(order[..done], start)
+    invariant (trace.steps.size == old trace.steps.size) == is_final(order[..done], start)
+    invariant trace.steps.size <= max(old trace.steps.size, limits.max_steps)
+    invariant if keeps_meaning_for(old trace, old trace.steps.size, keeps_meaning) {
+      keeps_meaning_for(trace, trace.steps.size, keeps_meaning)
     }
 
     value = pass.apply(trace.end())
     prove trace.end() == last_value(trace)
     prove value == pass.apply(last_value(trace))
-    prove if trace.steps.size == old trace.steps.size { value == pass.apply(last_value(old trace)) }
+    prove if trace.steps.size == old trace.steps.size { value == pass.apply(start) }
     if value == trace.end() { continue }
     trace.steps.push(Step { pass: pass.name, value })
+    prove trace.steps == old trace.steps + round_steps(order[..done + 1], start)
+    proof part_of_round_comes_first(order, start, done + 1)
     if not keeps_meaning(trace.start, trace.end()) { return :broke_meaning }
     if limits.exceeded_by(trace.end(), trace.steps.size) is some(limit) { return :gave_up(limit) }
   }
@@ -140,17 +166,57 @@ fn run_round<T: Key + Copy + Owned>(
   none
 }
 
-// Whether a run tells the truth about what an order does to a sample.
-pub spec fn is_true_run<T: Key + Copy + Owned>(order: [Pass<T>], sample: T, run: Run<T>) -> Bool {
-  end = last_value(run.trace)
-  run.trace.start == sample and really_happens(order, run.trace) and match run.ending {
-    :settled(rounds) => end == after_rounds(order, sample, rounds) and is_final(order, end)
-    :looped(from) => from < run.trace.steps.size and value_after(run.trace, from) == end
-    :broke_meaning | :gave_up(_) => true
+// Whether a run tells the truth about what an order does to a sample, apart from its meaning.
+pub spec fn is_true_run<T: Key + Copy + Owned>(
+  order: [Pass<T>],
+  sample: T,
+  limits: Limits<T>,
+  run: Run<T>,
+) -> Bool {
+  trace = run.trace
+  end = last_value(trace)
+  trace.start == sample and really_happens(order, trace) and match run.ending {
+    :settled(rounds) => trace.steps == steps_of_rounds(order, sample, rounds)
+      and end == after_rounds(order, sample, rounds)
+      and is_final(order, end)
+      and every fewer in 0..rounds { not is_final(order, after_rounds(order, sample, fewer)) }
+    :looped(from) => follows_order(order, trace)
+      and from < trace.steps.size
+      and value_after(trace, from) == end
+      and never_settles(order, sample)
+    :broke_meaning => follows_order(order, trace)
+    :gave_up(limit) => follows_order(order, trace) and exceeds(trace, limits, limit)
   }
 }
 
-pub spec fn is_true_trial<T: Key + Copy + Owned>(samples: [T], trial: Trial<T>) -> Bool {
+spec fn exceeds<T: Key + Copy + Owned>(trace: Trace<T>, limits: Limits<T>, limit: Limit) -> Bool {
+  match limit {
+    :too_many_steps => trace.steps.size > limits.max_steps
+    :too_large => trace.steps.size > 0 and not limits.allows_size_of(last_value(trace))
+  }
+}
+
+// Whether a run stops at the first step that breaks meaning, and only blames a step that does.
+pub spec fn judges_meaning<T: Key + Copy + Owned>(
+  run: Run<T>,
+  keeps_meaning: fn(T, T) -> Bool,
+) -> Bool {
+  if run.ending is :broke_meaning { return ends_at_first_break(run.trace, keeps_meaning) }
+  keeps_meaning_for(run.trace, run.trace.steps.size, keeps_meaning)
+}
+
+pub spec fn judges_meaning_in_trial<T: Key + Copy + Owned>(
+  trial: Trial<T>,
+  keeps_meaning: fn(T, T) -> Bool,
+) -> Bool {
+  every run in trial.runs { judges_meaning(run, keeps_meaning) }
+}
+
+pub spec fn is_true_trial<T: Key + Copy + Owned>(
+  samples: [T],
+  limits: Limits<T>,
+  trial: Trial<T>,
+) -> Bool {
   trial.runs.size == samples.size
-    and every at, sample in samples { is_true_run(trial.order, sample, trial.runs[at]) }
+    and every at, sample in samples { is_true_run(trial.order, sample, limits, trial.runs[at]) }
 }
