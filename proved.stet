@@ -2,8 +2,9 @@
 // that it's given, so these give it passes and a meaning check that are arbitrary tables. Those can
 // behave in any way that passes can on a finite set of values.
 import ./fixcheck { Limits, Pass, Report, Trial }
-import ./core/rules { after_round, after_rounds, is_final }
-import ./core/trials { is_true_trial }
+import ./core/rules { after_rounds, is_final, steps_of_rounds }
+import ./core/rounds { has_no_other_steps, stays_settled }
+import ./core/trials { is_true_trial, judges_meaning_in_trial }
 
 fn look_up(value: Int, results: [Int]) -> Int { results.get(value) else value }
 
@@ -60,19 +61,58 @@ pub proof fn enough_rounds_settle_every_sample(
   }
 }
 
-proof fn stays_settled(order: [Pass<Int>], sample: Int, needed: Int, rounds: Int) {
-  require 0 <= needed <= rounds, is_final(order, after_rounds(order, sample, needed))
-  claim after_rounds(order, sample, rounds) == after_rounds(order, sample, needed)
+// Nor do they ever see a value that means something else, however many rounds they run.
+pub proof fn sufficient_order_keeps_meaning(
+  samples: [Int],
+  equivalent: [(Int, Int)],
+  limits: Limits<Int>,
+  trial: Trial<Int>,
+  rounds: Int,
+) {
+  require is_true_trial(samples, limits, trial), trial.is_sufficient()
+  require judges_meaning_in_trial(trial, (sample, value) => equivalent.has((sample, value)))
+  claim every sample in samples {
+    every step in steps_of_rounds(trial.order, sample, rounds) {
+      equivalent.has((sample, step.value))
+    }
+  }
 
-  if rounds > needed {
-    stays_settled(order, sample, needed, rounds - 1)
-    round_changes_nothing(order, after_rounds(order, sample, needed))
+  prove every at, sample in samples {
+    steps_of_rounds(trial.order, sample, rounds).is_prefix_of(trial.runs[at].trace.steps)
+  } by {
+    if trial.runs[at].ending is :settled(needed) {
+      has_no_other_steps(trial.order, sample, needed, rounds)
+    }
   }
 }
 
-proof fn round_changes_nothing(order: [Pass<Int>], value: Int) {
-  require is_final(order, value)
-  claim after_round(order, value) == value
+// An order that settles every sample within the limits, and keeps its meaning, is never refused.
+pub proof fn working_order_is_called_sufficient(
+  samples: [Int],
+  equivalent: [(Int, Int)],
+  limits: Limits<Int>,
+  trial: Trial<Int>,
+  rounds: Int,
+) {
+  require is_true_trial(samples, limits, trial)
+  require judges_meaning_in_trial(trial, (sample, value) => equivalent.has((sample, value)))
+  require every sample in samples {
+    steps = steps_of_rounds(trial.order, sample, rounds)
+    is_final(trial.order, after_rounds(trial.order, sample, rounds))
+      and steps.size <= limits.max_steps
+      and every step in steps {
+        equivalent.has((sample, step.value)) and limits.allows_size_of(step.value)
+      }
+  }
 
-  if order.size > 0 { round_changes_nothing(order[..order.size - 1], value) }
+  claim trial.is_sufficient()
+
+  prove every at, sample in samples { trial.runs[at].ending is :settled(_) } by {
+    prove every other: Int {
+      steps_of_rounds(trial.order, sample, other)
+        .is_prefix_of(steps_of_rounds(trial.order, sample, rounds))
+    } by {
+      has_no_other_steps(trial.order, sample, rounds, other)
+    }
+  }
 }

@@ -173,6 +173,7 @@ pub spec fn is_true_run<T: Key + Copy + Owned>(
   limits: Limits<T>,
   run: Run<T>,
 ) -> Bool {
+  opaque
   trace = run.trace
   end = last_value(trace)
   trace.start == sample and really_happens(order, trace) and match run.ending {

@@ -17,17 +17,21 @@ fn passes() -> List<Pass<Text>> {
   all + [rule("<up>", "<down>"), rule("<down>", "<up>"), rule("<x", "<y"), rule("x>", "z>")]
 }
 
+// A text's meaning is how many tags it has.
+fn has_same_tags(sample: Text, value: Text) -> Bool { sample.count("<") == value.count("<") }
+
 fn timed_check(title: Str, passes: [Pass<Text>], samples: [Text]) -> Report<Text> {
   started = Clock.monotonic()
-  report = fixcheck.check(passes, samples, (_, _) => true)
+  report = fixcheck.check(passes, samples, has_same_tags)
   Console.print("{title}: {(Clock.monotonic() - started).ms()} ms")
   report
 }
 
 data WrongReport { text: Text }
 
-fn confirm(report: Report<Text>, conflicts: Int, left_out: Int) {
+fn confirm(report: Report<Text>, conflicts: Int, left_out: Int, breaks: Int = 0) {
   is_right = report.loops.size == 1
+    and report.breaks.size == breaks
     and report.conflicts.size == conflicts
     and report.workaround is some(workaround)
     and workaround.left_out.size == left_out
@@ -40,6 +44,14 @@ fn main() {
   var rng = random.new(1)
   ordinary = List.filled_by(1000, _ => List.filled_by(4, _ => "<a{rng.below(18)}>").join(" "))
   confirm(timed_check("1,000 small samples", passes(), ordinary + ["<up>", "<x>"]), 1, 1)
+
+  with_wrong_pass = passes() + [rule("<c7>", "")]
+  confirm(
+    timed_check("100 with a wrong pass", with_wrong_pass, ordinary[..100] + ["<up>"]),
+    0,
+    2,
+    breaks: 1,
+  )
 
   everything = List.filled_by(18, n => "<a{n}>").join(" ")
   wide = List.filled_by(10, n => "{n} <x> {everything}") + ["<up>"]
