@@ -24,6 +24,8 @@ pub fn try_tables(
   equivalent: [(Int, Int)],
   limits: Limits<Int>,
 ) -> Trial<Int> {
+  claim terminates
+
   fixcheck.try_order(order, samples, (sample, value) => equivalent.has((sample, value)), limits)
 }
 
@@ -33,6 +35,8 @@ pub fn check_tables(
   equivalent: [(Int, Int)],
   limits: Limits<Int>,
 ) -> Report<Int> {
+  claim terminates
+
   fixcheck.check(passes, samples, (sample, value) => equivalent.has((sample, value)), limits)
 }
 

@@ -30,6 +30,8 @@ pub fn explore<T: Key + Copy + Owned>(passes: [Pass<T>], sample: T, limits: Limi
 fn try_sequences<T: Key + Copy + Owned>(edit space: Space<T>, starts: [Int]) -> List<Int> {
   var queue = Set.of(starts), done = 0
   while done < min(queue.size, space.limits.max_explored) {
+    decreases space.limits.max_explored - done
+
     from = queue.key_at(done)
     for pass in 0..space.passes.size {
       to = space.apply(from, pass)

@@ -54,7 +54,7 @@ fn improve(
   best.consider(enablers_first(start, enables), cost_of)
   if has_at_most_orders(start.size, max_orders) {
     var order = start.sorted()
-    loop {
+    for _ in 0..max_orders {
       best.consider(order, cost_of)
       if best.cost.is_ideal() or not next_permutation(edit order) { break }
     }
@@ -77,9 +77,11 @@ fn keep_what_settles(
 ) -> List<Int> {
   var kept = List<Int>(), waiting = copy passes
   loop {
-    size_before = kept.size
+    decreases waiting.size
+
+    size_before = waiting.size
     waiting.retain(pass => not insert_if_it_settles(edit kept, pass, cost_of))
-    if kept.size == size_before { return kept }
+    if waiting.size == size_before { return kept }
     kept = improve(kept, enables, max_orders, cost_of).order
   }
 }

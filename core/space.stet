@@ -5,6 +5,7 @@
 import graph { Components, Graph }
 import ./limits { Limits }
 import ./rewriting { Pass, Step, Trace }
+import ./rules { really_happens }
 
 // The number of the sample itself.
 pub const origin = 0
@@ -27,8 +28,21 @@ pub type Space<T: Key + Copy + Owned> {
   values: Set<T>,
   nodes: List<Node>,
 }
+  claim @nodes.size == @values.size and @nodes.size > 0
+  claim every node in @nodes { node.results.size == @passes.size }
+  // What's remembered is what the passes really do.
+  claim every from, node in @nodes {
+    every pass, known in node.results {
+      if known is some(to) {
+        0 <= to < @values.size and @passes[pass].apply(@values.key_at(from)) == @values.key_at(to)
+      }
+    }
+  }
 
 pub fn Space.new(take passes: List<Pass<T>>, sample: T, take limits: Limits<T>) -> Space<T> {
+  claim identical(result.passes, old passes) and identical(result.limits, old limits)
+  claim result.size() == 1 and result.value(origin) == sample
+
   node = Node { results: List.filled(passes.size, none), steps: 0, is_within_limits: true }
   Space { passes, limits, values: Set.of([sample]), nodes: [node] }
 }
@@ -43,6 +57,8 @@ pub fn Space.is_within_limits(self, id: Int) -> Bool { @nodes[id].is_within_limi
 // Returns what a pass makes of a value, and runs it only if that isn't known yet.
 pub fn Space.apply(edit self, from: Int, pass: Int) -> Int {
   require @is_within_limits(from)
+  claim @size() <= old @size() + Int(result != from)
+  claim every id in 0..old @size() { @nodes[id].is_followed == (old @nodes)[id].is_followed }
 
   if @result(from, pass) is some(known) { return known }
   value = @passes[pass].apply(@value(from))
@@ -66,8 +82,15 @@ pub fn Space.follow(edit self, start: Int) -> Set<Int> {
   // otherwise go on almost forever, with each of them within the limits.
   var at = start, changes = 0, visited = Set<Int>()
   while not @nodes[at].is_followed {
+    invariant 0 <= changes <= @limits.max_steps + 1
+    decreases (@limits.max_steps + 1 - changes, Int(not @nodes[at].is_followed))
+
     @nodes[at].is_followed = true
+    spec changes_before = changes
     for pass in 0..@passes.size {
+      invariant changes_before <= changes <= @limits.max_steps + 1
+      invariant changes > changes_before or @nodes[at].is_followed
+
       if changes > @limits.max_steps or not @is_within_limits(at) { return visited }
       visited.add(at)
       next = @apply(at, pass)
@@ -95,6 +118,11 @@ pub fn Space.is_final(self, id: Int) -> Bool { @nodes[id].results.all(to => to =
 
 // The changes that passes are known to make to a value.
 pub fn Space.moves(self, from: Int) -> List<Move> {
+  claim every move in result { move.from == from and @has_move(move) }
+  claim every pass in 0..@passes.size {
+    if @result(from, pass) is some(to) and to != from { result.has(Move { from, pass, to }) }
+  }
+
   var moves = List<Move>()
   for pass, known in @nodes[from].results {
     if known is some(to) and to != from { moves.push(Move { from, pass, to }) }
@@ -119,8 +147,45 @@ fn Space.known_moves(self) -> Graph {
 
 // Spells out a path of moves with its names and values.
 pub fn Space.trace(self, start: Int, moves: [Move]) -> Trace<T> {
+  claim result.start == @value(start) and result.steps.size == moves.size
+  claim every at, move in moves {
+    result.steps[at].pass == @passes[move.pass].name and result.steps[at].value == @value(move.to)
+  }
+
+  claim if @is_path(start, moves) { really_happens(@passes, result) }
+
+  prove every move in moves {
+    if @has_move(move) { @value(move.to) != @value(move.from) }
+  } by {
+    has_each_value_once(self, move.from, move.to)
+  }
+
   Trace {
     start: @value(start),
     steps: moves.map(move => Step { pass: @passes[move.pass].name, value: @value(move.to) }),
   }
+}
+
+// Whether this is one of the known moves.
+pub spec fn Space.has_move(self, move: Move) -> Bool {
+  0 <= move.from < @nodes.size
+    and 0 <= move.to < @nodes.size
+    and 0 <= move.pass < @passes.size
+    and move.to != move.from
+    and @nodes[move.from].results[move.pass] == move.to
+}
+
+// Whether these are known moves, and each begins where the one before it ended.
+pub spec fn Space.is_path(self, start: Int, moves: [Move]) -> Bool {
+  every at, move in moves {
+    @has_move(move) and move.from == if at == 0 { start } else { moves[at - 1].to }
+  }
+}
+
+pub proof fn has_each_value_once<T: Key + Copy + Owned>(space: Space<T>, one: Int, other: Int) {
+  require 0 <= one < space.size(), 0 <= other < space.size()
+  claim if space.value(one) == space.value(other) { one == other }
+
+  prove space.values.position(space.value(one)) == one
+  prove space.values.position(space.value(other)) == other
 }
