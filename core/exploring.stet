@@ -11,6 +11,12 @@ import ./space { Space, origin }
 pub type Coverage = complete | partial(Size)
 
 pub fn explore<T: Key + Copy + Owned>(passes: [Pass<T>], sample: T, limits: Limits<T>) -> Space<T> {
+  // Termination alone would allow a search that outlasts any memory.
+  spec path = limits.max_steps + 1
+  spec search = limits.max_explored * passes.size + limits.max_followed + path
+  claim result.size() <= 1 + path + 2 * search
+  claim identical(result.passes, passes) and result.value(origin) == sample
+
   var space = Space.new(passes, sample, limits)
   near_sample = try_sequences(edit space, [origin])
   listed_path = space.follow(origin).keys()
@@ -28,12 +34,19 @@ pub fn explore<T: Key + Copy + Owned>(passes: [Pass<T>], sample: T, limits: Limi
 
 // Tries every pass on the values that are nearest to `starts`, and returns those values.
 fn try_sequences<T: Key + Copy + Owned>(edit space: Space<T>, starts: [Int]) -> List<Int> {
+  claim space.size() <= old space.size() + space.limits.max_explored * space.passes.size
+  claim space.value(origin) == old space.value(origin)
+
   var queue = Set.of(starts), done = 0
   while done < min(queue.size, space.limits.max_explored) {
+    invariant done <= space.limits.max_explored
+    invariant space.size() <= old space.size() + done * space.passes.size
     decreases space.limits.max_explored - done
 
     from = queue.key_at(done)
     for pass in 0..space.passes.size {
+      invariant space.size() <= old space.size() + done * space.passes.size + pass
+
       to = space.apply(from, pass)
       if space.is_within_limits(to) { queue.add(to) }
     }
@@ -46,6 +59,9 @@ fn try_sequences<T: Key + Copy + Owned>(edit space: Space<T>, starts: [Int]) -> 
 
 // Follows each change that a pass makes to one of these values.
 fn follow_choices<T: Key + Copy + Owned>(edit space: Space<T>, explored: [Int]) {
+  claim space.size() <= old space.size() + space.limits.max_followed + space.limits.max_steps
+  claim space.value(origin) == old space.value(origin)
+
   size_before = space.size()
   for from in explored {
     for move in space.moves(from) {

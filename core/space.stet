@@ -58,6 +58,7 @@ pub fn Space.is_within_limits(self, id: Int) -> Bool { @nodes[id].is_within_limi
 pub fn Space.apply(edit self, from: Int, pass: Int) -> Int {
   require @is_within_limits(from)
   claim @size() <= old @size() + Int(result != from)
+  claim @size() >= old @size() and @value(origin) == old @value(origin)
   claim every id in 0..old @size() { @nodes[id].is_followed == (old @nodes)[id].is_followed }
 
   if @result(from, pass) is some(known) { return known }
@@ -78,17 +79,21 @@ fn Space.remember(edit self, take value: T, steps: Int) -> Int {
 // Applies the passes in their listed order, round after round, until they settle, loop, reach a
 // limit or join a path that has been followed already. Returns the values on the way.
 pub fn Space.follow(edit self, start: Int) -> Set<Int> {
+  claim @size() <= old @size() + @limits.max_steps + 1
+  claim @value(origin) == old @value(origin)
+
   // The path counts its own changes. One that keeps coming back to values near the sample could
   // otherwise go on almost forever, with each of them within the limits.
   var at = start, changes = 0, visited = Set<Int>()
   while not @nodes[at].is_followed {
-    invariant 0 <= changes <= @limits.max_steps + 1
+    invariant 0 <= changes <= @limits.max_steps + 1 and @size() <= old @size() + changes
     decreases (@limits.max_steps + 1 - changes, Int(not @nodes[at].is_followed))
 
     @nodes[at].is_followed = true
     spec changes_before = changes
     for pass in 0..@passes.size {
       invariant changes_before <= changes <= @limits.max_steps + 1
+        and @size() <= old @size() + changes
       invariant changes > changes_before or @nodes[at].is_followed
 
       if changes > @limits.max_steps or not @is_within_limits(at) { return visited }
