@@ -1,5 +1,6 @@
 // Finds the passes that are the first to break a sample's meaning.
-import ./rewriting { Trace }
+import ./rewriting { Pass, Trace }
+import ./rules { ends_at_first_break, really_happens }
 import ./routes { find_routes }
 import ./space { Space, origin }
 
@@ -17,20 +18,39 @@ pub fn find_breaks<T: Key + Copy + Owned>(
   sample: Int,
   keeps_meaning: fn(T, T) -> Bool,
 ) -> List<MeaningBreak<T>> {
-  // The check may be slow, so it's asked about each value at most once.
-  var verdicts = Map<Int, Bool>()
-  good_routes = find_routes(space, origin, id => {
-    verdicts.get_or_insert_by(id, () => keeps_meaning(space.value(origin), space.value(id)))
-  })
+  claim every found in result {
+    found.sample == sample
+      and is_true_break(space.passes, space.value(origin), found, keeps_meaning)
+  }
+
+  good_routes =
+    find_routes(space, origin, id => keeps_meaning(space.value(origin), space.value(id)))
 
   var found = List<MeaningBreak<T>>(), blamed = Set<Int>()
   for id in good_routes.nearest_first() {
     for move in space.moves(id) {
       if good_routes.reaches(move.to) or not blamed.add(move.pass) { continue }
-      trace = space.trace(origin, good_routes.path_to(id) + [move])
+      path = good_routes.path_to(id) + [move]
+      trace = space.trace(origin, path)
+      prove space.is_path(origin, path)
+      prove ends_at_first_break(trace, keeps_meaning)
       found.push(MeaningBreak { pass: space.passes[move.pass].name, sample, trace })
     }
   }
 
   found
+}
+
+// A path from the sample ends with the pass that's blamed, which is the first on it to break
+// meaning.
+pub spec fn is_true_break<T: Key + Copy + Owned>(
+  passes: [Pass<T>],
+  sample: T,
+  found: MeaningBreak<T>,
+  keeps_meaning: fn(T, T) -> Bool,
+) -> Bool {
+  found.trace.start == sample
+    and really_happens(passes, found.trace)
+    and ends_at_first_break(found.trace, keeps_meaning)
+    and found.trace.steps[found.trace.steps.size - 1].pass == found.pass
 }
