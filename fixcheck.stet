@@ -14,6 +14,7 @@ import ./core/meaning
 import ./core/reports
 import ./core/rewriting
 import ./core/rules
+import ./core/space { origin }
 import ./core/suggesting
 import ./core/trials
 
@@ -71,6 +72,10 @@ pub fn check<T: Key + Copy + Owned>(
   claim if succeeds { auditing.is_true_report(passes, samples, result) }
   claim if succeeds { reports.has_true_trials(samples, limits, result) }
   claim if succeeds { reports.judges_meaning_in_trials(result, keeps_meaning) }
+  claim if succeeds {
+    reports.has_true_breaks(passes, samples, result, keeps_meaning)
+  }
+
   claim if succeeds and result.suggestion.is_sufficient() {
     every run in result.suggestion.runs {
       rules.is_final(passes, rules.last_value(run.trace))
@@ -94,10 +99,16 @@ fn investigate<T: Key + Copy + Owned>(
 ) -> Report<T> {
   claim reports.has_true_trials(samples, limits, result)
   claim reports.judges_meaning_in_trials(result, keeps_meaning)
+  claim reports.has_true_breaks(passes, samples, result, keeps_meaning)
 
   var findings = Findings<T>.new()
-  for sample in samples {
-    findings.add_sample(exploring.explore(passes, sample, limits), keeps_meaning)
+  for at, sample in samples {
+    invariant findings.coverage.size == at
+    invariant findings.has_true_breaks(passes, samples, keeps_meaning)
+
+    explored = exploring.explore(passes, sample, limits)
+    prove identical(explored.value(origin), sample)
+    findings.add_sample(explored, keeps_meaning)
   }
 
   suggested = suggesting.suggest(passes, samples, keeps_meaning, limits, edit findings)

@@ -3,7 +3,7 @@ import ./conflicts { Conflict, conflict_between, find_conflicts }
 import ./exploring { Coverage, coverage }
 import ./interactions { Interaction, Relation, find_interactions }
 import ./loops { Loop, find_loops }
-import ./meaning { MeaningBreak, find_breaks }
+import ./meaning { MeaningBreak, find_breaks, is_true_break }
 import ./rewriting { Pass, Trace }
 import ./routes { all_routes }
 import ./space { Space, origin }
@@ -22,11 +22,20 @@ pub type Findings<T: Key + Copy + Owned> {
   // A path to a final value for each sample, to compare later ones with.
   first_results: Map<Int, Trace<T>> = Map(),
 }
+  claim every pass, found in @break_by_pass { found.pass == pass }
 
 pub fn Findings.new() -> Findings<T> { Findings {} }
 
 // Takes in the space of the next sample, which can then be dropped.
 pub fn Findings.add_sample(edit self, space: Space<T>, keeps_meaning: fn(T, T) -> Bool) {
+  claim @coverage.size == old @coverage.size + 1
+  claim every found: MeaningBreak<T> {
+    if @has_break(found) and not (old self).has_break(found) {
+      found.sample == old @coverage.size
+        and is_true_break(space.passes, space.value(origin), found, keeps_meaning)
+    }
+  }
+
   sample = @coverage.size
   from_sample = all_routes(space, origin)
   @coverage.push(coverage(space, from_sample))
@@ -65,6 +74,15 @@ pub fn Findings.may_change(self, sample: Int, pass: Int) -> Bool {
 
 // Takes in the run of an order, which may have gone where a partial search didn't.
 pub fn Findings.add_run(edit self, sample: Int, run: Run<T>, has_every_pass: Bool) {
+  claim every found: MeaningBreak<T> {
+    if @has_break(found) and not (old self).has_break(found) {
+      run.ending is :broke_meaning
+        and found.sample == sample
+        and identical(found.trace, run.trace)
+        and found.pass == run.trace.steps.last()?.pass
+    }
+  }
+
   if @coverage[sample] is :complete { return }
   trace = run.trace
   for step in trace.steps { @used_passes.add(step.pass) }
@@ -106,6 +124,10 @@ fn conflict_rank<T: Key + Copy + Owned>(found: Conflict<T>) -> (Bool, Int, Int) 
 }
 
 fn Findings.add_break(edit self, found: MeaningBreak<T>) {
+  claim every other: MeaningBreak<T> {
+    if @has_break(other) { (old self).has_break(other) or identical(other, found) }
+  }
+
   keep_least(edit @break_by_pass, found.pass, found, break_rank)
 }
 
@@ -152,9 +174,29 @@ pub fn Findings.loops(self) -> List<Loop<T>> {
 }
 
 pub fn Findings.breaks(self) -> List<MeaningBreak<T>> {
+  claim every found in result { @has_break(found) }
+
   @break_by_pass.values().sorted_by(break_rank)
 }
 
 pub fn Findings.conflicts(self) -> List<Conflict<T>> {
   @conflict_by_pair.values().sorted_by(conflict_rank)
+}
+
+pub spec fn Findings.has_break(self, found: MeaningBreak<T>) -> Bool {
+  @break_by_pass.get(found.pass) is some(kept) and identical(kept, found)
+}
+
+pub spec fn Findings.has_true_breaks(
+  self,
+  passes: [Pass<T>],
+  samples: [T],
+  keeps_meaning: fn(T, T) -> Bool,
+) -> Bool {
+  every found: MeaningBreak<T> {
+    if @has_break(found) {
+      0 <= found.sample < samples.size
+        and is_true_break(passes, samples[found.sample], found, keeps_meaning)
+    }
+  }
 }

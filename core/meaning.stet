@@ -28,13 +28,25 @@ pub fn find_breaks<T: Key + Copy + Owned>(
 
   var found = List<MeaningBreak<T>>(), blamed = Set<Int>()
   for id in good_routes.nearest_first() {
+    invariant every each in found {
+      each.sample == sample
+        and is_true_break(space.passes, space.value(origin), each, keeps_meaning)
+    }
+
     for move in space.moves(id) {
+      invariant every each in found {
+        each.sample == sample
+          and is_true_break(space.passes, space.value(origin), each, keeps_meaning)
+      }
+
       if good_routes.reaches(move.to) or not blamed.add(move.pass) { continue }
       path = good_routes.path_to(id) + [move]
       trace = space.trace(origin, path)
       prove space.is_path(origin, path)
       prove ends_at_first_break(trace, keeps_meaning)
-      found.push(MeaningBreak { pass: space.passes[move.pass].name, sample, trace })
+      example = MeaningBreak { pass: space.passes[move.pass].name, sample, trace }
+      prove is_true_break(space.passes, space.value(origin), example, keeps_meaning)
+      found.push(example)
     }
   }
 
@@ -49,6 +61,7 @@ pub spec fn is_true_break<T: Key + Copy + Owned>(
   found: MeaningBreak<T>,
   keeps_meaning: fn(T, T) -> Bool,
 ) -> Bool {
+  opaque
   found.trace.start == sample
     and really_happens(passes, found.trace)
     and ends_at_first_break(found.trace, keeps_meaning)

@@ -4,7 +4,8 @@ import ./describing
 import ./exploring { Coverage }
 import ./interactions { Interaction }
 import ./loops { Loop }
-import ./meaning { MeaningBreak }
+import ./meaning { MeaningBreak, is_true_break }
+import ./rewriting { Pass }
 import ./trials { Trial, is_true_trial, judges_meaning_in_trial }
 import ./limits { Limits }
 
@@ -64,4 +65,16 @@ pub spec fn judges_meaning_in_trials<T: Key + Copy + Owned>(
     } else {
       true
     }
+}
+
+pub spec fn has_true_breaks<T: Key + Copy + Owned>(
+  passes: [Pass<T>],
+  samples: [T],
+  report: Report<T>,
+  keeps_meaning: fn(T, T) -> Bool,
+) -> Bool {
+  every found in report.breaks {
+    0 <= found.sample < samples.size
+      and is_true_break(passes, samples[found.sample], found, keeps_meaning)
+  }
 }

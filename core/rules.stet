@@ -6,6 +6,10 @@ pub spec fn is_final<T: Key + Copy + Owned>(passes: [Pass<T>], value: T) -> Bool
   every pass in passes { pass.apply(value) == value }
 }
 
+pub spec fn makes<T: Key + Copy + Owned>(pass: Pass<T>, from: T, to: T) -> Bool {
+  pass.apply(from) == to
+}
+
 // Whether each step is a change, and is what the pass that it names makes of the value before it.
 pub spec fn really_happens<T: Key + Copy + Owned>(passes: [Pass<T>], trace: Trace<T>) -> Bool {
   every at, step in trace.steps {

@@ -5,7 +5,7 @@
 import graph { Components, Graph }
 import ./limits { Limits }
 import ./rewriting { Pass, Step, Trace }
-import ./rules { really_happens }
+import ./rules { makes, really_happens }
 
 // The number of the sample itself.
 pub const origin = 0
@@ -34,7 +34,7 @@ pub type Space<T: Key + Copy + Owned> {
   claim every from, node in @nodes {
     every pass, known in node.results {
       if known is some(to) {
-        0 <= to < @values.size and @passes[pass].apply(@values.key_at(from)) == @values.key_at(to)
+        0 <= to < @values.size and makes(@passes[pass], @values.key_at(from), @values.key_at(to))
       }
     }
   }
@@ -69,6 +69,12 @@ pub fn Space.apply(edit self, from: Int, pass: Int) -> Int {
 }
 
 fn Space.remember(edit self, take value: T, steps: Int) -> Int {
+  claim old @size() <= @size() <= old @size() + 1 and 0 <= result < @size()
+  claim @value(result) == old value
+  claim every id in 0..old @size() {
+    identical(@value(id), (old self).value(id)) and identical(@nodes[id], (old @nodes)[id])
+  }
+
   if @values.position(value) is some(id) { return id }
   is_within_limits = @limits.exceeded_by(value, steps) is none
   @nodes.push(Node { results: List.filled(@passes.size, none), steps, is_within_limits })

@@ -3,6 +3,7 @@ import ./findings { Findings }
 import ./limits { Limits }
 import ./ordering { Cost, choose_order }
 import ./rewriting { Pass }
+import ./rules { really_happens }
 import ./trials { Ending, run_order }
 
 pub data Suggestion<T: Key + Copy + Owned> {
@@ -23,6 +24,9 @@ pub fn suggest<T: Key + Copy + Owned>(
   limits: Limits<T>,
   edit findings: Findings<T>,
 ) -> Suggestion<T> {
+  spec was_true = (old findings).has_true_breaks(passes, samples, keeps_meaning)
+  claim if was_true { findings.has_true_breaks(passes, samples, keeps_meaning) }
+
   positions = Set.of(passes.map(pass => pass.name))
   enables = findings.interactions(:enables).map(found => {
     (position(positions, found.first), position(positions, found.second))
@@ -30,6 +34,8 @@ pub fn suggest<T: Key + Copy + Owned>(
 
   var scores = Scores {}
   choice = choose_order(passes.size, enables, limits.max_orders, order => {
+    invariant if was_true { findings.has_true_breaks(passes, samples, keeps_meaning) }
+
     scores.cost(order, passes, samples, keeps_meaning, limits, edit findings)
   })
 
@@ -53,11 +59,17 @@ fn Scores.cost<T: Key + Copy + Owned>(
   limits: Limits<T>,
   edit findings: Findings<T>,
 ) -> Cost {
+  spec was_true = (old findings).has_true_breaks(passes, samples, keeps_meaning)
+  claim if was_true { findings.has_true_breaks(passes, samples, keeps_meaning) }
+
   var cost = Cost {}
   for sample, value in samples {
+    invariant if was_true { findings.has_true_breaks(passes, samples, keeps_meaning) }
+
     relevant = order.filter(pass => findings.may_change(sample, pass))
     ending = @endings.get_or_insert_by((sample, relevant), () => {
       run = run_order(relevant.map(at => passes[at]), value, keeps_meaning, limits)
+      prove really_happens(passes, run.trace)
       findings.add_run(sample, run, has_every_pass: order.size == passes.size)
       run.ending
     })
