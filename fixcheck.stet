@@ -76,6 +76,10 @@ pub fn check<T: Key + Copy + Owned>(
     reports.has_true_breaks(passes, samples, result, keeps_meaning)
   }
 
+  claim if succeeds {
+    reports.has_true_coverage(passes, samples, result, keeps_meaning)
+  }
+
   claim if succeeds and result.suggestion.is_sufficient() {
     every run in result.suggestion.runs {
       rules.is_final(passes, rules.last_value(run.trace))
@@ -97,14 +101,19 @@ fn investigate<T: Key + Copy + Owned>(
   keeps_meaning: fn(T, T) -> Bool,
   limits: Limits<T>,
 ) -> Report<T> {
+  spec has_good_samples = every sample in samples { keeps_meaning(sample, sample) }
   claim reports.has_true_trials(samples, limits, result)
   claim reports.judges_meaning_in_trials(result, keeps_meaning)
   claim reports.has_true_breaks(passes, samples, result, keeps_meaning)
+  claim if has_good_samples {
+    reports.has_true_coverage(passes, samples, result, keeps_meaning)
+  }
 
   var findings = Findings<T>.new()
   for at, sample in samples {
     invariant findings.coverage.size == at
     invariant findings.has_true_breaks(passes, samples, keeps_meaning)
+    invariant if has_good_samples { findings.has_true_coverage(passes, samples, keeps_meaning) }
 
     explored = exploring.explore(passes, sample, limits)
     prove identical(explored.value(origin), sample)
@@ -112,6 +121,8 @@ fn investigate<T: Key + Copy + Owned>(
   }
 
   suggested = suggesting.suggest(passes, samples, keeps_meaning, limits, edit findings)
+  prove findings.coverage.size == samples.size
+  prove if has_good_samples { findings.has_true_coverage(passes, samples, keeps_meaning) }
   workaround = suggested.shorter.map(order => Workaround<T> {
     left_out: passes.map(pass => pass.name).filter(name => order.all(kept => kept.name != name)),
     trial: trials.run_trial(order, samples, keeps_meaning, limits),

@@ -72,7 +72,10 @@ fn follow_choices<T: Key + Copy + Owned>(edit space: Space<T>, explored: [Int]) 
 }
 
 pub fn coverage<T: Key + Copy + Owned>(space: Space<T>, from_sample: Routes) -> Coverage {
-  nearest_gap =
-    from_sample.nearest_first().first_where(id => not space.is_explored(id)) else return :complete
+  claim (result == :complete) == space.is_complete()
+
+  if space.is_complete() { return :complete }
+  nearest_gap = from_sample.nearest_first().first_where(id => not space.is_explored(id))
+    else panic("every value in a space was reached from its sample")
   :partial(from_sample.path_to(nearest_gap).size)
 }

@@ -5,8 +5,9 @@ import ./interactions { Interaction, Relation, find_interactions }
 import ./loops { Loop, find_loops }
 import ./meaning { MeaningBreak, find_breaks, is_true_break }
 import ./rewriting { Pass, Trace }
-import ./routes { all_routes }
-import ./space { Space, origin }
+import ./routes { Routes, all_routes, end_is_reached, pass_without_moves_is_idle }
+import ./rules { has_one_result, is_idle, is_path_to_end, last_value }
+import ./space { Move, Space, has_each_value_once, origin }
 import ./trials { Run }
 
 pub type Findings<T: Key + Copy + Owned> {
@@ -23,12 +24,19 @@ pub type Findings<T: Key + Copy + Owned> {
   first_results: Map<Int, Trace<T>> = Map(),
 }
   claim every pass, found in @break_by_pass { found.pass == pass }
+  claim @samples_with_conflicts.size == 0 or @conflict_by_pair.size > 0
 
 pub fn Findings.new() -> Findings<T> { Findings {} }
 
 // Takes in the space of the next sample, which can then be dropped.
 pub fn Findings.add_sample(edit self, space: Space<T>, keeps_meaning: fn(T, T) -> Bool) {
-  claim @coverage.size == old @coverage.size + 1
+  claim @coverage.size == old @coverage.size + 1 and (old @coverage).is_prefix_of(@coverage)
+  claim @includes(old self)
+  claim if @coverage[old @coverage.size] == :complete
+      and keeps_meaning(space.value(origin), space.value(origin)) {
+    @misses_nothing_in(space.passes, space.value(origin), keeps_meaning)
+  }
+
   claim every found: MeaningBreak<T> {
     if @has_break(found) and not (old self).has_break(found) {
       found.sample == old @coverage.size
@@ -47,16 +55,60 @@ pub fn Findings.add_sample(edit self, space: Space<T>, keeps_meaning: fn(T, T) -
   }
 
   for found in find_loops(space, from_sample, sample) { @add_loop(found) }
-  for found in find_breaks(space, sample, keeps_meaning) { @add_break(found) }
+  @add_breaks(find_breaks(space, sample, keeps_meaning))
   for found in find_conflicts(space, from_sample, sample) { @add_conflict(found) }
-  for id in from_sample.nearest_first().filter(id => space.is_final(id)).first_items(2) {
+  @add_ends(sample, space, from_sample)
+
+  prove every name: Text {
+    if space.is_complete() and not @used_passes.has(name) {
+      is_idle(space.passes, space.value(origin), name)
+    }
+  } by {
+    pass_without_moves_is_idle(space, from_sample, name)
+  }
+}
+
+fn Findings.add_ends(edit self, sample: Int, space: Space<T>, from_sample: Routes) {
+  spec is_exhaustive = from_sample.start == origin and from_sample.is_exhaustive(space)
+  claim if old @conflict_by_pair.size > 0 { @conflict_by_pair.size > 0 }
+  claim if is_exhaustive {
+    @conflict_by_pair.size > 0 or has_one_result(space.passes, space.value(origin))
+  }
+
+  ends = from_sample.nearest_first().filter(id => space.is_final(id))
+  for done, id in ends.first_items(2) {
+    invariant if old @conflict_by_pair.size > 0 { @conflict_by_pair.size > 0 }
+    invariant if from_sample.start == origin {
+      every earlier in ends[..done] { @accounts_for_end(sample, space.value(earlier)) }
+    }
+
     @add_result(sample, space.trace(origin, from_sample.path_to(id)))
+  }
+
+  prove every trace: Trace<T> {
+    if is_exhaustive and is_path_to_end(space.passes, space.value(origin), trace) {
+      any id in ends { space.value(id) == last_value(trace) }
+    }
+  } by {
+    end_is_reached(space, from_sample, trace)
+  }
+
+  prove if ends.size >= 2 { space.value(ends[0]) != space.value(ends[1]) } by {
+    has_each_value_once(space, ends[0], ends[1])
   }
 }
 
 fn Findings.add_active_passes(edit self, space: Space<T>) {
+  claim every name: Text {
+    if (old @used_passes).has(name) or space.shows_work_for(name) { @used_passes.has(name) }
+  }
+
   var is_active = List.filled(space.passes.size, false)
   for id in 0..space.size() {
+    invariant every move: Move {
+      if space.has_move(move) and move.from < id { is_active[move.pass] }
+    }
+
     for move in space.moves(id) { is_active[move.pass] = true }
   }
 
@@ -74,6 +126,7 @@ pub fn Findings.may_change(self, sample: Int, pass: Int) -> Bool {
 
 // Takes in the run of an order, which may have gone where a partial search didn't.
 pub fn Findings.add_run(edit self, sample: Int, run: Run<T>, has_every_pass: Bool) {
+  claim @includes(old self)
   claim every found: MeaningBreak<T> {
     if @has_break(found) and not (old self).has_break(found) {
       run.ending is :broke_meaning
@@ -103,12 +156,20 @@ pub fn Findings.add_run(edit self, sample: Int, run: Run<T>, has_every_pass: Boo
 // Takes in a path to a final value. A sample that has two results is always reported, even if no
 // one choice was found to decide between them.
 fn Findings.add_result(edit self, sample: Int, trace: Trace<T>) {
+  claim if old @conflict_by_pair.size > 0 { @conflict_by_pair.size > 0 }
+  claim @accounts_for_end(sample, last_value(trace))
+  claim every end: T {
+    if (old self).accounts_for_end(sample, end) { @accounts_for_end(sample, end) }
+  }
+
   if @samples_with_conflicts.has(sample) { return }
   earlier = @first_results.get_or_insert(sample, trace)
   if conflict_between(sample, earlier, trace) is some(found) { @add_conflict(found) }
 }
 
 fn Findings.add_conflict(edit self, found: Conflict<T>) {
+  claim @conflict_by_pair.size > 0
+
   @samples_with_conflicts.add(found.sample)
   pair = if found.first < found.second {
     (found.first, found.second)
@@ -123,7 +184,23 @@ fn conflict_rank<T: Key + Copy + Owned>(found: Conflict<T>) -> (Bool, Int, Int) 
   (not found.is_decisive, found.lead_in.steps.size, found.sample)
 }
 
+fn Findings.add_breaks(edit self, breaks: [MeaningBreak<T>]) {
+  claim every pass, _ in old @break_by_pass { @break_by_pass.has(pass) }
+  claim every found in breaks { @break_by_pass.has(found.pass) }
+  claim every other: MeaningBreak<T> {
+    if @has_break(other) {
+      (old self).has_break(other) or any found in breaks { identical(other, found) }
+    }
+  }
+
+  for found in breaks { @add_break(found) }
+}
+
 fn Findings.add_break(edit self, found: MeaningBreak<T>) {
+  claim every pass: Text {
+    @break_by_pass.has(pass) == ((old @break_by_pass).has(pass) or pass == found.pass)
+  }
+
   claim every other: MeaningBreak<T> {
     if @has_break(other) { (old self).has_break(other) or identical(other, found) }
   }
@@ -155,6 +232,8 @@ fn keep_least<K: Key + Copy + Owned, V: Copy + Owned, Cost: Ordered>(
 }
 
 pub fn Findings.idle_passes(self, passes: [Pass<T>]) -> List<Text> {
+  claim every name in result { not @used_passes.has(name) }
+
   passes.map(pass => pass.name).filter(name => not @used_passes.has(name))
 }
 
@@ -175,11 +254,16 @@ pub fn Findings.loops(self) -> List<Loop<T>> {
 
 pub fn Findings.breaks(self) -> List<MeaningBreak<T>> {
   claim every found in result { @has_break(found) }
+  claim every pass, _ in @break_by_pass {
+    any found in result { found.pass == pass }
+  }
 
   @break_by_pass.values().sorted_by(break_rank)
 }
 
 pub fn Findings.conflicts(self) -> List<Conflict<T>> {
+  claim result.size == @conflict_by_pair.size
+
   @conflict_by_pair.values().sorted_by(conflict_rank)
 }
 
@@ -198,5 +282,47 @@ pub spec fn Findings.has_true_breaks(
       0 <= found.sample < samples.size
         and is_true_break(passes, samples[found.sample], found, keeps_meaning)
     }
+  }
+}
+
+// Whether no conflict can go unreported for want of knowing that the sample can end here.
+spec fn Findings.accounts_for_end(self, sample: Int, end: T) -> Bool {
+  @conflict_by_pair.size > 0
+    or (@first_results.get(sample) is some(first) and last_value(first) == end)
+}
+
+// Whether every pass that had work or broke meaning is still on record, and so is some conflict.
+pub spec fn Findings.includes(self, earlier: Findings<T>) -> Bool {
+  (every name in earlier.used_passes { @used_passes.has(name) })
+    and (every pass, _ in earlier.break_by_pass { @break_by_pass.has(pass) })
+    and (earlier.conflict_by_pair.size == 0 or @conflict_by_pair.size > 0)
+}
+
+pub spec fn Findings.misses_nothing_in(
+  self,
+  passes: [Pass<T>],
+  sample: T,
+  keeps_meaning: fn(T, T) -> Bool,
+) -> Bool {
+  (every name: Text { @used_passes.has(name) or is_idle(passes, sample, name) })
+    and (every found: MeaningBreak<T> {
+      if is_true_break(passes, sample, found, keeps_meaning) { @break_by_pass.has(found.pass) }
+    })
+    and (@conflict_by_pair.size > 0 or has_one_result(passes, sample))
+}
+
+pub spec fn Findings.has_true_coverage(
+  self,
+  passes: [Pass<T>],
+  samples: [T],
+  keeps_meaning: fn(T, T) -> Bool,
+) -> Bool {
+  every at, each in @coverage {
+    at < samples.size
+      and if each == :complete {
+        @misses_nothing_in(passes, samples[at], keeps_meaning)
+      } else {
+        true
+      }
   }
 }

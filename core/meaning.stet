@@ -1,8 +1,8 @@
 // Finds the passes that are the first to break a sample's meaning.
 import ./rewriting { Pass, Trace }
-import ./rules { ends_at_first_break, really_happens }
-import ./routes { find_routes }
-import ./space { Space, origin }
+import ./rules { ends_at_first_break, really_happens, value_after }
+import ./routes { Routes, find_routes, trace_stays_on_routes }
+import ./space { Move, Space, origin, step_is_known }
 
 pub data MeaningBreak<T: Key + Copy + Owned> {
   pass: Text,
@@ -23,17 +23,51 @@ pub fn find_breaks<T: Key + Copy + Owned>(
       and is_true_break(space.passes, space.value(origin), found, keeps_meaning)
   }
 
+  claim if space.is_complete() and keeps_meaning(space.value(origin), space.value(origin)) {
+    every missed: MeaningBreak<T> {
+      if is_true_break(space.passes, space.value(origin), missed, keeps_meaning) {
+        any found in result { found.pass == missed.pass }
+      }
+    }
+  }
+
   good_routes =
     find_routes(space, origin, id => keeps_meaning(space.value(origin), space.value(id)))
 
   var found = List<MeaningBreak<T>>(), blamed = Set<Int>()
-  for id in good_routes.nearest_first() {
+  good = good_routes.nearest_first()
+  for done, id in good {
+    invariant every pass in blamed {
+      0 <= pass < space.passes.size and any each in found { each.pass == space.passes[pass].name }
+    }
+
+    invariant every move: Move {
+      if space.has_move(move) and good[..done].has(move.from) {
+        good_routes.reaches(move.to) or blamed.has(move.pass)
+      }
+    }
+
     invariant every each in found {
       each.sample == sample
         and is_true_break(space.passes, space.value(origin), each, keeps_meaning)
     }
 
-    for move in space.moves(id) {
+    moves = space.moves(id)
+    for tried, move in moves {
+      invariant every pass in blamed {
+        0 <= pass < space.passes.size and any each in found { each.pass == space.passes[pass].name }
+      }
+
+      invariant every other: Move {
+        if space.has_move(other) and good[..done].has(other.from) {
+          good_routes.reaches(other.to) or blamed.has(other.pass)
+        }
+      }
+
+      invariant every other in moves[..tried] {
+        good_routes.reaches(other.to) or blamed.has(other.pass)
+      }
+
       invariant every each in found {
         each.sample == sample
           and is_true_break(space.passes, space.value(origin), each, keeps_meaning)
@@ -50,7 +84,61 @@ pub fn find_breaks<T: Key + Copy + Owned>(
     }
   }
 
+  prove every missed: MeaningBreak<T> {
+    if space.is_complete()
+        and keeps_meaning(space.value(origin), space.value(origin))
+        and is_true_break(space.passes, space.value(origin), missed, keeps_meaning) {
+      any each in found { each.pass == missed.pass }
+    }
+  } by {
+    break_leaves_good_routes(space, good_routes, missed, keeps_meaning)
+  }
+
   found
+}
+
+proof fn break_leaves_good_routes<T: Key + Copy + Owned>(
+  space: Space<T>,
+  good_routes: Routes,
+  found: MeaningBreak<T>,
+  keeps_meaning: fn(T, T) -> Bool,
+) {
+  spec sample = space.value(origin)
+
+  require space.is_complete(), is_true_break(space.passes, sample, found, keeps_meaning)
+  require good_routes.start == origin, good_routes.lies_in(space)
+  require good_routes.goes_wherever(
+    space,
+    id => keeps_meaning(space.value(origin), space.value(id)),
+  )
+  require every id in 0..space.size() {
+    if good_routes.reaches(id) { keeps_meaning(sample, space.value(id)) }
+  }
+
+  claim any move: Move {
+    space.has_move(move)
+      and good_routes.reaches(move.from)
+      and not good_routes.reaches(move.to)
+      and space.passes[move.pass].name == found.pass
+  }
+
+  last = found.trace.steps.size - 1
+  trace_stays_on_routes(
+    space,
+    good_routes,
+    id => keeps_meaning(space.value(origin), space.value(id)),
+    found.trace,
+    last,
+  )
+  prove every id in 0..space.size() {
+    if good_routes.reaches(id) and space.value(id) == value_after(found.trace, last) {
+      any move: Move {
+        space.has_move(move) and move.from == id and space.is_step(move, found.trace.steps[last])
+      }
+    }
+  } by {
+    step_is_known(space, id, found.trace, last)
+  }
 }
 
 // A path from the sample ends with the pass that's blamed, which is the first on it to break

@@ -6,6 +6,7 @@ import ./interactions { Interaction }
 import ./loops { Loop }
 import ./meaning { MeaningBreak, is_true_break }
 import ./rewriting { Pass }
+import ./rules { has_one_result, is_idle }
 import ./trials { Trial, is_true_trial, judges_meaning_in_trial }
 import ./limits { Limits }
 
@@ -76,5 +77,26 @@ pub spec fn has_true_breaks<T: Key + Copy + Owned>(
   every found in report.breaks {
     0 <= found.sample < samples.size
       and is_true_break(passes, samples[found.sample], found, keeps_meaning)
+  }
+}
+
+// Where coverage is complete, whatever sequence of passes is run on that sample, the report hasn't
+// missed a pass that gets work, a pass that's first to break meaning, or that the results differ.
+pub spec fn has_true_coverage<T: Key + Copy + Owned>(
+  passes: [Pass<T>],
+  samples: [T],
+  report: Report<T>,
+  keeps_meaning: fn(T, T) -> Bool,
+) -> Bool {
+  report.coverage.size == samples.size and every at, sample in samples {
+    if report.coverage[at] == :complete {
+      (every name in report.idle_passes { is_idle(passes, sample, name) })
+        and (every possible: MeaningBreak<T> {
+          if is_true_break(passes, sample, possible, keeps_meaning) {
+            any found in report.breaks { found.pass == possible.pass }
+          }
+        })
+        and (report.conflicts.size > 0 or has_one_result(passes, sample))
+    }
   }
 }

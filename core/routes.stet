@@ -1,5 +1,9 @@
 // Shortest paths along the known moves of a space.
-import ./space { Move, Space }
+import ./rewriting { Trace }
+import ./rules {
+  is_idle, is_path_from, is_path_to_end, last_value, really_happens, uses_pass, value_after,
+}
+import ./space { Move, Space, final_value_is_known, step_is_known }
 
 // The length of a shortest path to a value, and its last move. The start itself has no move.
 data Arrival { distance: Size, move: Move? }
@@ -35,11 +39,7 @@ pub fn find_routes<T: Key + Copy + Owned>(
     if result.reaches(id) and id != start { may_enter(id) }
   }
 
-  claim every move: Move {
-    if space.has_move(move) and result.reaches(move.from) {
-      result.reaches(move.to) or not may_enter(move.to)
-    }
-  }
+  claim result.goes_wherever(space, may_enter)
 
   var arrivals = Map<Int, Arrival>(), refused = Set<Int>(), done = 0
   arrivals[start] = Arrival { distance: 0, move: none }
@@ -87,11 +87,14 @@ pub fn find_routes<T: Key + Copy + Owned>(
 }
 
 pub fn all_routes<T: Key + Copy + Owned>(space: Space<T>, start: Int) -> Routes {
+  claim result.start == start and result.lies_in(space) and result.goes_wherever(space, _ => true)
+
   find_routes(space, start, _ => true)
 }
 
 pub fn Routes.nearest_first(self) -> List<Int> {
   claim every id: Int { result.has(id) == @reaches(id) }
+  claim result.all_distinct(id => id)
 
   @arrivals.keys()
 }
@@ -128,7 +131,7 @@ pub spec fn Routes.arrives_by(self, move: Move) -> Bool {
 }
 
 pub spec fn Routes.lies_in<T: Key + Copy + Owned>(self, space: Space<T>) -> Bool {
-  uses_known_moves(@arrivals, space)
+  0 <= @start < space.size() and uses_known_moves(@arrivals, space)
 }
 
 spec fn uses_known_moves<T: Key + Copy + Owned>(
@@ -137,5 +140,120 @@ spec fn uses_known_moves<T: Key + Copy + Owned>(
 ) -> Bool {
   every id, arrival in arrivals {
     0 <= id < space.size() and if arrival.move is some(move) { space.has_move(move) } else { true }
+  }
+}
+
+// Whether the routes take every known move that they may.
+pub spec fn Routes.goes_wherever<T: Key + Copy + Owned>(
+  self,
+  space: Space<T>,
+  may_enter: fn(Int) -> Bool,
+) -> Bool {
+  every move: Move {
+    if space.has_move(move) and @reaches(move.from) { @reaches(move.to) or not may_enter(move.to) }
+  }
+}
+
+pub spec fn Routes.reaches_value<T: Key + Copy + Owned>(self, space: Space<T>, value: T) -> Bool {
+  any id: Int { @reaches(id) and space.holds(id, value) }
+}
+
+// If every pass has been tried wherever the routes go, the passes can't lead anywhere else.
+pub proof fn trace_stays_on_routes<T: Key + Copy + Owned>(
+  space: Space<T>,
+  routes: Routes,
+  may_enter: fn(Int) -> Bool,
+  trace: Trace<T>,
+  count: Int,
+) {
+  require routes.lies_in(space), routes.goes_wherever(space, may_enter)
+  require every id in 0..space.size() {
+    if routes.reaches(id) { space.is_explored(id) }
+  }
+
+  require space.holds(routes.start, trace.start), really_happens(space.passes, trace)
+  require 0 <= count <= trace.steps.size
+  require every at in 0..count {
+    every id: Int {
+      if space.holds(id, trace.steps[at].value) { may_enter(id) }
+    }
+  }
+
+  claim routes.reaches_value(space, value_after(trace, count))
+  decreases count
+
+  if count == 0 {
+    prove routes.reaches(routes.start)
+    return
+  }
+
+  trace_stays_on_routes(space, routes, may_enter, trace, count - 1)
+  prove every id in 0..space.size() {
+    if routes.reaches(id) and space.holds(id, value_after(trace, count - 1)) {
+      routes.reaches_value(space, value_after(trace, count))
+    }
+  } by {
+    step_is_known(space, id, trace, count - 1)
+  }
+}
+
+// Whether these are all the routes from their start, and every pass has been tried along them.
+pub spec fn Routes.is_exhaustive<T: Key + Copy + Owned>(self, space: Space<T>) -> Bool {
+  @lies_in(space) and @goes_wherever(space, _ => true) and every id in 0..space.size() {
+    if @reaches(id) { space.is_explored(id) }
+  }
+}
+
+pub proof fn end_is_reached<T: Key + Copy + Owned>(
+  space: Space<T>,
+  routes: Routes,
+  trace: Trace<T>,
+) {
+  require routes.is_exhaustive(space),
+    is_path_to_end(space.passes, space.value(routes.start), trace)
+  claim any id in 0..space.size() {
+    routes.reaches(id) and space.is_final(id) and space.value(id) == last_value(trace)
+  }
+
+  trace_stays_on_routes(space, routes, _ => true, trace, trace.steps.size)
+  prove every id in 0..space.size() {
+    if routes.reaches(id) and space.value(id) == last_value(trace) { space.is_final(id) }
+  } by {
+    final_value_is_known(space, id)
+  }
+}
+
+pub proof fn all_work_is_seen<T: Key + Copy + Owned>(
+  space: Space<T>,
+  routes: Routes,
+  trace: Trace<T>,
+) {
+  require routes.is_exhaustive(space), is_path_from(space.passes, space.value(routes.start), trace)
+  claim every step in trace.steps { space.shows_work_for(step.pass) }
+
+  prove every at in 0..trace.steps.size { space.shows_work_for(trace.steps[at].pass) } by {
+    trace_stays_on_routes(space, routes, _ => true, trace, at)
+    prove every id in 0..space.size() {
+      if routes.reaches(id) and space.value(id) == value_after(trace, at) {
+        space.shows_work_for(trace.steps[at].pass)
+      }
+    } by {
+      step_is_known(space, id, trace, at)
+    }
+  }
+}
+
+pub proof fn pass_without_moves_is_idle<T: Key + Copy + Owned>(
+  space: Space<T>,
+  routes: Routes,
+  name: Text,
+) {
+  require routes.is_exhaustive(space), not space.shows_work_for(name)
+  claim is_idle(space.passes, space.value(routes.start), name)
+
+  prove every trace: Trace<T> {
+    if is_path_from(space.passes, space.value(routes.start), trace) { not uses_pass(trace, name) }
+  } by {
+    all_work_is_seen(space, routes, trace)
   }
 }

@@ -87,3 +87,45 @@ pub spec fn follows_order<T: Key + Copy + Owned>(order: [Pass<T>], trace: Trace<
 pub spec fn never_settles<T: Key + Copy + Owned>(order: [Pass<T>], value: T) -> Bool {
   every rounds: Int { not is_final(order, after_rounds(order, value, rounds)) }
 }
+
+// Whether the passes can really make these changes to a value.
+pub spec fn is_path_from<T: Key + Copy + Owned>(
+  passes: [Pass<T>],
+  start: T,
+  trace: Trace<T>,
+) -> Bool {
+  trace.start == start and really_happens(passes, trace)
+}
+
+// Whether they can, and no pass changes the last value.
+pub spec fn is_path_to_end<T: Key + Copy + Owned>(
+  passes: [Pass<T>],
+  start: T,
+  trace: Trace<T>,
+) -> Bool {
+  is_path_from(passes, start, trace) and is_final(passes, last_value(trace))
+}
+
+// Whether the passes lead from `start` to one final value at most, in whatever order they run.
+pub spec fn has_one_result<T: Key + Copy + Owned>(passes: [Pass<T>], start: T) -> Bool {
+  opaque
+  every one: Trace<T> {
+    every other: Trace<T> {
+      if is_path_to_end(passes, start, one) and is_path_to_end(passes, start, other) {
+        last_value(one) == last_value(other)
+      }
+    }
+  }
+}
+
+// Whether the pass with this name changes neither `start` nor anything that the passes make of it.
+pub spec fn is_idle<T: Key + Copy + Owned>(passes: [Pass<T>], start: T, name: Text) -> Bool {
+  opaque
+  every trace: Trace<T> {
+    if uses_pass(trace, name) { not is_path_from(passes, start, trace) }
+  }
+}
+
+pub spec fn uses_pass<T: Key + Copy + Owned>(trace: Trace<T>, name: Text) -> Bool {
+  any step in trace.steps { step.pass == name }
+}

@@ -5,7 +5,7 @@
 import graph { Components, Graph }
 import ./limits { Limits }
 import ./rewriting { Pass, Step, Trace }
-import ./rules { makes, really_happens }
+import ./rules { is_final, makes, really_happens, value_after }
 
 // The number of the sample itself.
 pub const origin = 0
@@ -119,6 +119,13 @@ pub fn Space.result(self, from: Int, pass: Int) -> Int? { @nodes[from].results[p
 // Whether every pass has been tried on this value.
 pub fn Space.is_explored(self, id: Int) -> Bool { @nodes[id].results.all(to => to is not none) }
 
+// Whether every pass has been tried on every value, so that there are no others to find.
+pub fn Space.is_complete(self) -> Bool {
+  claim result == every id in 0..@size() { @is_explored(id) }
+
+  @nodes.all(node => node.results.all(to => to is not none))
+}
+
 // Whether every pass has been tried on this value, and every result followed.
 pub fn Space.is_searched(self, id: Int) -> Bool {
   @is_explored(id) and @moves(id).all(move => @nodes[move.to].is_followed)
@@ -199,4 +206,52 @@ pub proof fn has_each_value_once<T: Key + Copy + Owned>(space: Space<T>, one: In
 
   prove space.values.position(space.value(one)) == one
   prove space.values.position(space.value(other)) == other
+}
+
+// Where every pass has been tried, a step that really happens is one of the known moves.
+pub proof fn step_is_known<T: Key + Copy + Owned>(
+  space: Space<T>,
+  from: Int,
+  trace: Trace<T>,
+  at: Int,
+) {
+  require 0 <= from < space.size(), space.is_explored(from)
+  require really_happens(space.passes, trace), 0 <= at < trace.steps.size
+  require space.value(from) == value_after(trace, at)
+  claim any move: Move {
+    space.has_move(move) and move.from == from and space.is_step(move, trace.steps[at])
+  }
+
+  step = trace.steps[at]
+  prove every pass in 0..space.passes.size {
+    if space.passes[pass].name == step.pass
+        and makes(space.passes[pass], value_after(trace, at), step.value) {
+      space.result(from, pass) is some(to)
+        and space.has_move(Move { from, pass, to })
+        and space.is_step(Move { from, pass, to }, step)
+    }
+  }
+}
+
+// Whether one of the known moves is spelled out by this step.
+pub spec fn Space.is_step(self, move: Move, step: Step<T>) -> Bool {
+  @has_move(move) and @passes[move.pass].name == step.pass and @value(move.to) == step.value
+}
+
+pub spec fn Space.shows_work_for(self, name: Text) -> Bool {
+  any move: Move { @has_move(move) and @passes[move.pass].name == name }
+}
+
+pub proof fn final_value_is_known<T: Key + Copy + Owned>(space: Space<T>, id: Int) {
+  require 0 <= id < space.size(), space.is_explored(id), is_final(space.passes, space.value(id))
+  claim space.is_final(id)
+
+  prove every pass in 0..space.passes.size { space.result(id, pass) == id } by {
+    if space.result(id, pass) is some(to) { has_each_value_once(space, id, to) }
+  }
+}
+
+// Whether this is the number of a value.
+pub spec fn Space.holds(self, id: Int, value: T) -> Bool {
+  0 <= id < @values.size and @values.key_at(id) == value
 }
