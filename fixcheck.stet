@@ -70,6 +70,7 @@ pub fn check<T: Key + Copy + Owned>(
       })
 
   claim if succeeds { auditing.is_true_report(passes, samples, result) }
+  claim if succeeds { reports.has_true_verdicts(passes, result) }
   claim if succeeds { reports.has_true_trials(samples, limits, result) }
   claim if succeeds { reports.judges_meaning_in_trials(result, keeps_meaning) }
   claim if succeeds {
@@ -102,6 +103,7 @@ fn investigate<T: Key + Copy + Owned>(
   limits: Limits<T>,
 ) -> Report<T> {
   spec has_good_samples = every sample in samples { keeps_meaning(sample, sample) }
+  claim reports.has_true_verdicts(passes, result)
   claim reports.has_true_trials(samples, limits, result)
   claim reports.judges_meaning_in_trials(result, keeps_meaning)
   claim reports.has_true_breaks(passes, samples, result, keeps_meaning)
@@ -111,7 +113,7 @@ fn investigate<T: Key + Copy + Owned>(
 
   var findings = Findings<T>.new()
   for at, sample in samples {
-    invariant findings.coverage.size == at
+    invariant findings.coverage.size == at and findings.has_true_verdicts(passes)
     invariant findings.has_true_breaks(passes, samples, keeps_meaning)
     invariant if has_good_samples { findings.has_true_coverage(passes, samples, keeps_meaning) }
 

@@ -1,6 +1,7 @@
 // Finds the choices between two passes that lead to different final values.
-import ./rewriting { Trace }
-import ./routes { Routes, all_routes }
+import ./rewriting { Pass, Trace }
+import ./rules { share_no_result, value_after }
+import ./routes { Routes, all_routes, apart_routes_share_no_result }
 import ./space { Move, Space, origin }
 
 // Two passes that both change one value, and the different results that they lead to.
@@ -28,6 +29,10 @@ pub fn find_conflicts<T: Key + Copy + Owned>(
   from_sample: Routes,
   sample: Int,
 ) -> List<Conflict<T>> {
+  claim every found in result {
+    if found.is_decisive { decides_result(space.passes, found) }
+  }
+
   ends = reachable_ends(space)
   is_open = space.open_ended()
   var found = List<Conflict<T>>(), seen = Set<(Int, Int, Bool)>()
@@ -39,19 +44,10 @@ pub fn find_conflicts<T: Key + Copy + Owned>(
 
     for at, first in choices {
       for second in choices[at + 1..] {
-        is_decisive = not is_open[first.to] and not is_open[second.to]
-        key = (first.pass, second.pass, is_decisive)
+        key = (first.pass, second.pass, is_open[first.to] or is_open[second.to])
         if seen.has(key) or ends[first.to].has_any(ends[second.to]) { continue }
         seen.add(key)
-        found.push(Conflict {
-          first: space.passes[first.pass].name,
-          second: space.passes[second.pass].name,
-          sample,
-          lead_in: space.trace(origin, from_sample.path_to(id)),
-          after_first: trace_to_end(space, first),
-          after_second: trace_to_end(space, second),
-          is_decisive,
-        })
+        found.push(follow_both(space, from_sample, sample, first, second))
       }
     }
   }
@@ -79,8 +75,47 @@ fn reachable_ends<T: Key + Copy + Owned>(space: Space<T>) -> List<Set<Int>> {
   ends
 }
 
-fn trace_to_end<T: Key + Copy + Owned>(space: Space<T>, choice: Move) -> Trace<T> {
-  onward = all_routes(space, choice.to)
+// Spells out a choice, and judges it by the routes that lead on from its two sides.
+fn follow_both<T: Key + Copy + Owned>(
+  space: Space<T>,
+  from_sample: Routes,
+  sample: Int,
+  first: Move,
+  second: Move,
+) -> Conflict<T> {
+  claim if result.is_decisive { decides_result(space.passes, result) }
+
+  from_first = all_routes(space, first.to)
+  from_second = all_routes(space, second.to)
+  Conflict {
+    first: space.passes[first.pass].name,
+    second: space.passes[second.pass].name,
+    sample,
+    lead_in: space.trace(origin, from_sample.path_to(first.from)),
+    after_first: trace_to_end(space, first, from_first),
+    after_second: trace_to_end(space, second, from_second),
+    is_decisive: surely_part(space, from_first, from_second),
+  }
+}
+
+// Whether everything along both sets of routes was explored, and they share no final value.
+fn surely_part<T: Key + Copy + Owned>(space: Space<T>, one: Routes, other: Routes) -> Bool {
+  proved require one.lies_in(space) and one.goes_wherever(space, _ => true)
+  proved require other.lies_in(space) and other.goes_wherever(space, _ => true)
+  claim if result {
+    share_no_result(space.passes, space.value(one.start), space.value(other.start))
+  }
+
+  if not one.nearest_first().all(id => space.is_explored(id)) { return false }
+  if not other.nearest_first().all(id => space.is_explored(id)) { return false }
+  if one.nearest_first().any(id => space.is_final(id) and other.reaches(id)) { return false }
+  proof apart_routes_share_no_result(space, one, other)
+  true
+}
+
+fn trace_to_end<T: Key + Copy + Owned>(space: Space<T>, choice: Move, onward: Routes) -> Trace<T> {
+  claim value_after(result, 1) == space.value(choice.to)
+
   end = onward.nearest_first().first_where(id => space.is_final(id))
     else panic("only choices that lead to a final value are compared")
   space.trace(choice.from, [choice].list() + onward.path_to(end))
@@ -107,4 +142,9 @@ pub fn conflict_between<T: Key + Copy + Owned>(
     after_second: other.part(common, other.steps.size),
     is_decisive: false,
   }
+}
+
+// Whatever runs after the two passes, they can't lead to the same final value.
+pub spec fn decides_result<T: Key + Copy + Owned>(passes: [Pass<T>], found: Conflict<T>) -> Bool {
+  share_no_result(passes, value_after(found.after_first, 1), value_after(found.after_second, 1))
 }

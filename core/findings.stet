@@ -1,5 +1,5 @@
 // Gathers what the samples showed, and keeps the shortest example of each finding.
-import ./conflicts { Conflict, conflict_between, find_conflicts }
+import ./conflicts { Conflict, conflict_between, decides_result, find_conflicts }
 import ./exploring { Coverage, coverage }
 import ./interactions { Interaction, Relation, find_interactions }
 import ./loops { Loop, find_loops }
@@ -32,6 +32,7 @@ pub fn Findings.new() -> Findings<T> { Findings {} }
 pub fn Findings.add_sample(edit self, space: Space<T>, keeps_meaning: fn(T, T) -> Bool) {
   claim @coverage.size == old @coverage.size + 1 and (old @coverage).is_prefix_of(@coverage)
   claim @includes(old self)
+  claim if (old self).has_true_verdicts(space.passes) { @has_true_verdicts(space.passes) }
   claim if @coverage[old @coverage.size] == :complete
       and keeps_meaning(space.value(origin), space.value(origin)) {
     @misses_nothing_in(space.passes, space.value(origin), keeps_meaning)
@@ -56,7 +57,12 @@ pub fn Findings.add_sample(edit self, space: Space<T>, keeps_meaning: fn(T, T) -
 
   for found in find_loops(space, from_sample, sample) { @add_loop(found) }
   @add_breaks(find_breaks(space, sample, keeps_meaning))
-  for found in find_conflicts(space, from_sample, sample) { @add_conflict(found) }
+  for found in find_conflicts(space, from_sample, sample) {
+    invariant if (old self).has_true_verdicts(space.passes) { @has_true_verdicts(space.passes) }
+
+    @add_conflict(found)
+  }
+
   @add_ends(sample, space, from_sample)
 
   prove every name: Text {
@@ -71,12 +77,14 @@ pub fn Findings.add_sample(edit self, space: Space<T>, keeps_meaning: fn(T, T) -
 fn Findings.add_ends(edit self, sample: Int, space: Space<T>, from_sample: Routes) {
   spec is_exhaustive = from_sample.start == origin and from_sample.is_exhaustive(space)
   claim if old @conflict_by_pair.size > 0 { @conflict_by_pair.size > 0 }
+  claim @has_no_new_verdict(old self)
   claim if is_exhaustive {
     @conflict_by_pair.size > 0 or has_one_result(space.passes, space.value(origin))
   }
 
   ends = from_sample.nearest_first().filter(id => space.is_final(id))
   for done, id in ends.first_items(2) {
+    invariant @has_no_new_verdict(old self)
     invariant if old @conflict_by_pair.size > 0 { @conflict_by_pair.size > 0 }
     invariant if from_sample.start == origin {
       every earlier in ends[..done] { @accounts_for_end(sample, space.value(earlier)) }
@@ -126,6 +134,7 @@ pub fn Findings.may_change(self, sample: Int, pass: Int) -> Bool {
 
 // Takes in the run of an order, which may have gone where a partial search didn't.
 pub fn Findings.add_run(edit self, sample: Int, run: Run<T>, has_every_pass: Bool) {
+  claim @has_no_new_verdict(old self)
   claim @includes(old self)
   claim every found: MeaningBreak<T> {
     if @has_break(found) and not (old self).has_break(found) {
@@ -156,6 +165,7 @@ pub fn Findings.add_run(edit self, sample: Int, run: Run<T>, has_every_pass: Boo
 // Takes in a path to a final value. A sample that has two results is always reported, even if no
 // one choice was found to decide between them.
 fn Findings.add_result(edit self, sample: Int, trace: Trace<T>) {
+  claim @has_no_new_verdict(old self)
   claim if old @conflict_by_pair.size > 0 { @conflict_by_pair.size > 0 }
   claim @accounts_for_end(sample, last_value(trace))
   claim every end: T {
@@ -169,6 +179,9 @@ fn Findings.add_result(edit self, sample: Int, trace: Trace<T>) {
 
 fn Findings.add_conflict(edit self, found: Conflict<T>) {
   claim @conflict_by_pair.size > 0
+  claim every pair, kept in @conflict_by_pair {
+    identical(kept, found) or identical((old @conflict_by_pair).get(pair), kept)
+  }
 
   @samples_with_conflicts.add(found.sample)
   pair = if found.first < found.second {
@@ -263,6 +276,9 @@ pub fn Findings.breaks(self) -> List<MeaningBreak<T>> {
 
 pub fn Findings.conflicts(self) -> List<Conflict<T>> {
   claim result.size == @conflict_by_pair.size
+  claim every found in result {
+    any _, kept in @conflict_by_pair { identical(kept, found) }
+  }
 
   @conflict_by_pair.values().sorted_by(conflict_rank)
 }
@@ -324,5 +340,20 @@ pub spec fn Findings.has_true_coverage(
       } else {
         true
       }
+  }
+}
+
+// Whether each conflict that's called decisive is so.
+pub spec fn Findings.has_true_verdicts(self, passes: [Pass<T>]) -> Bool {
+  every _, found in @conflict_by_pair {
+    if found.is_decisive { decides_result(passes, found) }
+  }
+}
+
+pub spec fn Findings.has_no_new_verdict(self, earlier: Findings<T>) -> Bool {
+  every pair, found in @conflict_by_pair {
+    if found.is_decisive {
+      earlier.conflict_by_pair.get(pair) is some(kept) and identical(kept, found)
+    }
   }
 }

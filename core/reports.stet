@@ -1,5 +1,5 @@
 // What a check returns.
-import ./conflicts { Conflict }
+import ./conflicts { Conflict, decides_result }
 import ./describing
 import ./exploring { Coverage }
 import ./interactions { Interaction }
@@ -98,5 +98,11 @@ pub spec fn has_true_coverage<T: Key + Copy + Owned>(
         })
         and (report.conflicts.size > 0 or has_one_result(passes, sample))
     }
+  }
+}
+
+pub spec fn has_true_verdicts<T: Key + Copy + Owned>(passes: [Pass<T>], report: Report<T>) -> Bool {
+  every found in report.conflicts {
+    if found.is_decisive { decides_result(passes, found) }
   }
 }

@@ -1,9 +1,10 @@
 // Shortest paths along the known moves of a space.
 import ./rewriting { Trace }
 import ./rules {
-  is_idle, is_path_from, is_path_to_end, last_value, really_happens, uses_pass, value_after,
+  is_idle, is_path_from, is_path_to_end, last_value, really_happens, share_no_result, uses_pass,
+  value_after,
 }
-import ./space { Move, Space, final_value_is_known, step_is_known }
+import ./space { Move, Space, final_value_is_known, has_each_value_once, step_is_known }
 
 // The length of a shortest path to a value, and its last move. The start itself has no move.
 data Arrival { distance: Size, move: Move? }
@@ -255,5 +256,37 @@ pub proof fn pass_without_moves_is_idle<T: Key + Copy + Owned>(
     if is_path_from(space.passes, space.value(routes.start), trace) { not uses_pass(trace, name) }
   } by {
     all_work_is_seen(space, routes, trace)
+  }
+}
+
+pub proof fn apart_routes_share_no_result<T: Key + Copy + Owned>(
+  space: Space<T>,
+  first: Routes,
+  second: Routes,
+) {
+  require first.is_exhaustive(space), second.is_exhaustive(space)
+  require every id in 0..space.size() {
+    not (first.reaches(id) and second.reaches(id) and space.is_final(id))
+  }
+
+  claim share_no_result(space.passes, space.value(first.start), space.value(second.start))
+
+  prove every one: Trace<T> {
+    every other: Trace<T> {
+      if is_path_to_end(space.passes, space.value(first.start), one)
+          and is_path_to_end(space.passes, space.value(second.start), other) {
+        last_value(one) != last_value(other)
+      }
+    }
+  } by {
+    end_is_reached(space, first, one)
+    end_is_reached(space, second, other)
+    prove every a in 0..space.size() {
+      every b in 0..space.size() {
+        if space.value(a) == space.value(b) { a == b }
+      }
+    } by {
+      has_each_value_once(space, a, b)
+    }
   }
 }

@@ -118,6 +118,18 @@ pub spec fn has_one_result<T: Key + Copy + Owned>(passes: [Pass<T>], start: T) -
   }
 }
 
+// Whether there's no final value that the passes can make from both of these.
+pub spec fn share_no_result<T: Key + Copy + Owned>(passes: [Pass<T>], first: T, second: T) -> Bool {
+  opaque
+  every one: Trace<T> {
+    every other: Trace<T> {
+      if last_value(one) == last_value(other) {
+        not (is_path_to_end(passes, first, one) and is_path_to_end(passes, second, other))
+      }
+    }
+  }
+}
+
 // Whether the pass with this name changes neither `start` nor anything that the passes make of it.
 pub spec fn is_idle<T: Key + Copy + Owned>(passes: [Pass<T>], start: T, name: Text) -> Bool {
   opaque

@@ -25,7 +25,7 @@ pub fn suggest<T: Key + Copy + Owned>(
   edit findings: Findings<T>,
 ) -> Suggestion<T> {
   spec was_true = (old findings).has_true_breaks(passes, samples, keeps_meaning)
-  claim findings.includes(old findings)
+  claim findings.includes(old findings) and findings.has_no_new_verdict(old findings)
   claim if was_true { findings.has_true_breaks(passes, samples, keeps_meaning) }
 
   positions = Set.of(passes.map(pass => pass.name))
@@ -35,7 +35,7 @@ pub fn suggest<T: Key + Copy + Owned>(
 
   var scores = Scores {}
   choice = choose_order(passes.size, enables, limits.max_orders, order => {
-    invariant findings.includes(old findings)
+    invariant findings.includes(old findings) and findings.has_no_new_verdict(old findings)
     invariant if was_true { findings.has_true_breaks(passes, samples, keeps_meaning) }
 
     scores.cost(order, passes, samples, keeps_meaning, limits, edit findings)
@@ -62,12 +62,12 @@ fn Scores.cost<T: Key + Copy + Owned>(
   edit findings: Findings<T>,
 ) -> Cost {
   spec was_true = (old findings).has_true_breaks(passes, samples, keeps_meaning)
-  claim findings.includes(old findings)
+  claim findings.includes(old findings) and findings.has_no_new_verdict(old findings)
   claim if was_true { findings.has_true_breaks(passes, samples, keeps_meaning) }
 
   var cost = Cost {}
   for sample, value in samples {
-    invariant findings.includes(old findings)
+    invariant findings.includes(old findings) and findings.has_no_new_verdict(old findings)
     invariant if was_true { findings.has_true_breaks(passes, samples, keeps_meaning) }
 
     relevant = order.filter(pass => findings.may_change(sample, pass))
