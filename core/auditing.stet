@@ -12,7 +12,7 @@ pub fn is_confirmed<T: Key + Copy + Owned>(
   passes: [Pass<T>],
   samples: [T],
 ) -> Bool {
-  claim if result { is_true_report(passes, samples, report) }
+  claim result == is_true_report(passes, samples, report)
 
   report.loops.all(found => confirms_loop(passes, samples, found))
     and report.conflicts.all(found => confirms_conflict(passes, samples, found))
