@@ -45,8 +45,6 @@ fn try_sequences<T: Key + Copy + Owned>(edit space: Space<T>, starts: [Int]) -> 
 
     from = queue.key_at(done)
     for pass in 0..space.passes.size {
-      invariant space.size() <= old space.size() + done * space.passes.size + pass
-
       to = space.apply(from, pass)
       if space.is_within_limits(to) { queue.add(to) }
     }

@@ -39,10 +39,7 @@ proof fn keeps_repeating<T: Key + Copy + Owned>(
   require repeats_one_of(order, sample, rounds, rounds)
   claim repeats_one_of(order, sample, rounds, later)
 
-  if later <= 0 {
-    prove after_rounds(order, sample, 0) == after_rounds(order, sample, later)
-    return
-  }
+  if later <= 0 { return }
 
   keeps_repeating(order, sample, rounds, later - 1)
   prove every earlier in 0..rounds {

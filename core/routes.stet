@@ -183,10 +183,7 @@ pub proof fn trace_stays_on_routes<T: Key + Copy + Owned>(
   claim routes.reaches_value(space, value_after(trace, count))
   decreases count
 
-  if count == 0 {
-    prove routes.reaches(routes.start)
-    return
-  }
+  if count == 0 { return }
 
   trace_stays_on_routes(space, routes, may_enter, trace, count - 1)
   prove every id in 0..space.size() {

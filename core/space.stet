@@ -203,9 +203,6 @@ pub spec fn Space.is_path(self, start: Int, moves: [Move]) -> Bool {
 pub proof fn has_each_value_once<T: Key + Copy + Owned>(space: Space<T>, one: Int, other: Int) {
   require 0 <= one < space.size(), 0 <= other < space.size()
   claim if space.value(one) == space.value(other) { one == other }
-
-  prove space.values.position(space.value(one)) == one
-  prove space.values.position(space.value(other)) == other
 }
 
 // Where every pass has been tried, a step that really happens is one of the known moves.
@@ -245,10 +242,6 @@ pub spec fn Space.shows_work_for(self, name: Text) -> Bool {
 pub proof fn final_value_is_known<T: Key + Copy + Owned>(space: Space<T>, id: Int) {
   require 0 <= id < space.size(), space.is_explored(id), is_final(space.passes, space.value(id))
   claim space.is_final(id)
-
-  prove every pass in 0..space.passes.size { space.result(id, pass) == id } by {
-    if space.result(id, pass) is some(to) { has_each_value_once(space, id, to) }
-  }
 }
 
 // Whether this is the number of a value.

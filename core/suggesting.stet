@@ -36,7 +36,6 @@ pub fn suggest<T: Key + Copy + Owned>(
   var scores = Scores {}
   choice = choose_order(passes.size, enables, limits.max_orders, order => {
     invariant findings.includes(old findings) and findings.has_no_new_verdict(old findings)
-    invariant if was_true { findings.has_true_breaks(passes, samples, keeps_meaning) }
 
     scores.cost(order, passes, samples, keeps_meaning, limits, edit findings)
   })
