@@ -3,7 +3,7 @@
 // behave in any way that passes can on a finite set of values.
 import ./fixcheck { Limits, Pass, Report, Trial }
 import ./core/rules { after_rounds, is_final, steps_of_rounds }
-import ./core/rounds { has_no_other_steps, stays_settled }
+import ./core/proofs/rounds { has_no_other_steps, stays_settled }
 import ./core/trials { is_true_trial, judges_meaning_in_trial }
 
 fn look_up(value: Int, results: [Int]) -> Int { results.get(value) else value }

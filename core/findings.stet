@@ -74,6 +74,7 @@ pub fn Findings.add_sample(edit self, space: Space<T>, keeps_meaning: fn(T, T) -
   }
 }
 
+// Takes in the two nearest final values, which is enough to show that a sample has more than one.
 fn Findings.add_ends(edit self, sample: Int, space: Space<T>, from_sample: Routes) {
   spec is_exhaustive = from_sample.start == origin and from_sample.is_exhaustive(space)
   claim if old @conflict_by_pair.size > 0 { @conflict_by_pair.size > 0 }
@@ -283,6 +284,8 @@ pub fn Findings.conflicts(self) -> List<Conflict<T>> {
   @conflict_by_pair.values().sorted_by(conflict_rank)
 }
 
+// The terms that the claims above are written in. A verdict is a conflict's `is_decisive`.
+
 pub spec fn Findings.has_break(self, found: MeaningBreak<T>) -> Bool {
   @break_by_pass.get(found.pass) is some(kept) and identical(kept, found)
 }
@@ -301,7 +304,7 @@ pub spec fn Findings.has_true_breaks(
   }
 }
 
-// Whether no conflict can go unreported for want of knowing that the sample can end here.
+// Whether there's a conflict already, or any other end for this sample will give one.
 spec fn Findings.accounts_for_end(self, sample: Int, end: T) -> Bool {
   @conflict_by_pair.size > 0
     or (@first_results.get(sample) is some(first) and last_value(first) == end)

@@ -1,8 +1,10 @@
 // Finds the passes that are the first to break a sample's meaning.
 import ./rewriting { Pass, Trace }
-import ./rules { ends_at_first_break, really_happens, value_after }
 import ./routes { Routes, find_routes, trace_stays_on_routes }
+import ./rules { ends_at_first_break, really_happens, value_after }
 import ./space { Move, Space, origin, step_is_known }
+
+part proofs/meaning
 
 pub data MeaningBreak<T: Key + Copy + Owned> {
   pass: Text,
@@ -37,16 +39,8 @@ pub fn find_breaks<T: Key + Copy + Owned>(
   var found = List<MeaningBreak<T>>(), blamed = Set<Int>()
   good = good_routes.nearest_first()
   for done, id in good {
-    invariant every pass in blamed {
-      0 <= pass < space.passes.size and any each in found { each.pass == space.passes[pass].name }
-    }
-
-    invariant every move: Move {
-      if space.has_move(move) and good[..done].has(move.from) {
-        good_routes.reaches(move.to) or blamed.has(move.pass)
-      }
-    }
-
+    invariant shows_each(blamed, found, space.passes)
+    invariant blames_exits_from(good[..done], space, good_routes, blamed)
     invariant every each in found {
       each.sample == sample
         and is_true_break(space.passes, space.value(origin), each, keeps_meaning)
@@ -54,16 +48,8 @@ pub fn find_breaks<T: Key + Copy + Owned>(
 
     moves = space.moves(id)
     for tried, move in moves {
-      invariant every pass in blamed {
-        0 <= pass < space.passes.size and any each in found { each.pass == space.passes[pass].name }
-      }
-
-      invariant every other: Move {
-        if space.has_move(other) and good[..done].has(other.from) {
-          good_routes.reaches(other.to) or blamed.has(other.pass)
-        }
-      }
-
+      invariant shows_each(blamed, found, space.passes)
+      invariant blames_exits_from(good[..done], space, good_routes, blamed)
       invariant every other in moves[..tried] {
         good_routes.reaches(other.to) or blamed.has(other.pass)
       }
@@ -95,50 +81,6 @@ pub fn find_breaks<T: Key + Copy + Owned>(
   }
 
   found
-}
-
-proof fn break_leaves_good_routes<T: Key + Copy + Owned>(
-  space: Space<T>,
-  good_routes: Routes,
-  found: MeaningBreak<T>,
-  keeps_meaning: fn(T, T) -> Bool,
-) {
-  spec sample = space.value(origin)
-
-  require space.is_complete(), is_true_break(space.passes, sample, found, keeps_meaning)
-  require good_routes.start == origin, good_routes.lies_in(space)
-  require good_routes.goes_wherever(
-    space,
-    id => keeps_meaning(space.value(origin), space.value(id)),
-  )
-  require every id in 0..space.size() {
-    if good_routes.reaches(id) { keeps_meaning(sample, space.value(id)) }
-  }
-
-  claim any move: Move {
-    space.has_move(move)
-      and good_routes.reaches(move.from)
-      and not good_routes.reaches(move.to)
-      and space.passes[move.pass].name == found.pass
-  }
-
-  last = found.trace.steps.size - 1
-  trace_stays_on_routes(
-    space,
-    good_routes,
-    id => keeps_meaning(space.value(origin), space.value(id)),
-    found.trace,
-    last,
-  )
-  prove every id in 0..space.size() {
-    if good_routes.reaches(id) and space.value(id) == value_after(found.trace, last) {
-      any move: Move {
-        space.has_move(move) and move.from == id and space.is_step(move, found.trace.steps[last])
-      }
-    }
-  } by {
-    step_is_known(space, id, found.trace, last)
-  }
 }
 
 // A path from the sample ends with the pass that's blamed, which is the first on it to break

@@ -3,12 +3,12 @@ import ./conflicts { Conflict, decides_result }
 import ./describing
 import ./exploring { Coverage }
 import ./interactions { Interaction }
+import ./limits { Limits }
 import ./loops { Loop }
 import ./meaning { MeaningBreak, is_true_break }
 import ./rewriting { Pass }
 import ./rules { has_one_result, is_idle }
 import ./trials { Trial, is_true_trial, judges_meaning_in_trial }
-import ./limits { Limits }
 
 pub data Report<T: Key + Copy + Owned> {
   // Each pair in which the second pass had nothing to do until the first one ran.
@@ -43,6 +43,7 @@ pub fn Report.describe(self, show: fn(T) -> Text) -> Text { describing.describe(
 // change its results, and none of them can be put back by itself, at any place.
 pub data Workaround<T: Key + Copy + Owned> { left_out: List<Text>, trial: Trial<T> }
 
+// The runs of the suggestion and the workaround show what those orders do.
 pub spec fn has_true_trials<T: Key + Copy + Owned>(
   samples: [T],
   limits: Limits<T>,
@@ -68,6 +69,7 @@ pub spec fn judges_meaning_in_trials<T: Key + Copy + Owned>(
     }
 }
 
+// Each break really happens, and the pass that's blamed is the first on its path to break meaning.
 pub spec fn has_true_breaks<T: Key + Copy + Owned>(
   passes: [Pass<T>],
   samples: [T],
@@ -101,6 +103,7 @@ pub spec fn has_true_coverage<T: Key + Copy + Owned>(
   }
 }
 
+// Each conflict that's called decisive is so.
 pub spec fn has_true_verdicts<T: Key + Copy + Owned>(passes: [Pass<T>], report: Report<T>) -> Bool {
   every found in report.conflicts {
     if found.is_decisive { decides_result(passes, found) }

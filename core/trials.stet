@@ -1,11 +1,11 @@
 // Runs one order of passes on the samples, round after round, and says whether it settles them.
 import ./limits { Limit, Limits }
 import ./rewriting { Pass, Step, Trace }
+import ./proofs/rounds { part_of_round_comes_first, repeating_never_settles }
 import ./rules {
   after_round, after_rounds, ends_at_first_break, follows_order, is_final, keeps_meaning_for,
   last_value, never_settles, really_happens, round_steps, steps_of_rounds, value_after,
 }
-import ./rounds { part_of_round_comes_first, repeating_never_settles }
 
 // How a run ended.
 // - settled: no pass in the order changes the last value. It holds the number of rounds that

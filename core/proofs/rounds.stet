@@ -1,6 +1,6 @@
 // Lemmas about running an order round after round.
-import ./rewriting { Pass }
-import ./rules { after_round, after_rounds, is_final, never_settles, round_steps, steps_of_rounds }
+import ../rewriting { Pass }
+import ../rules { after_round, after_rounds, is_final, never_settles, round_steps, steps_of_rounds }
 
 pub proof fn part_of_round_comes_first<T: Key + Copy + Owned>(
   order: [Pass<T>],
