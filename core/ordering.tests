@@ -19,3 +19,7 @@ test "every order is tried when max_orders is just enough" {
 
   expect tried.size == 120 and choice.is_best and choice.order == [0, 1, 2, 3, 4]
 }
+
+// Fewer unsettled samples count for most, and the total rounds for least.
+expect Cost { most_rounds: 9, total_rounds: 9 } < Cost { unsettled: 1 }
+expect Cost { most_rounds: 2, total_rounds: 9 } < Cost { most_rounds: 3, total_rounds: 3 }

@@ -40,6 +40,12 @@ test "endless passes end the search, even if each value that they make is near t
   expect report.coverage[0] is :partial(_) and not report.suggestion.is_sufficient()
 }
 
+test "the default limits are those that README.md lists" {
+  limits = Limits<Text> {}
+  expect (limits.max_steps, limits.max_explored, limits.max_followed, limits.max_orders)
+    == (200, 1000, 20_000, 1000)
+}
+
 test "two passes can't share a name" {
   passes = [rule("tidy", "a", "b"), rule("tidy", "b", "c")]
   expect check(passes, ["a"], any_meaning) fails :duplicate_name("tidy")

@@ -257,6 +257,11 @@ fn expect_every_finding(world: World, report: Report<Int>) {
     }
   }
 
+  // A conflict that's in doubt is only shown for a sample that has nothing better.
+  for found in report.conflicts {
+    expect found.is_decisive or not world.has_decisive_choice(world.samples[found.sample])
+  }
+
   decisive = report.conflicts.filter(found => found.is_decisive)
   expect Set.of(report.enables.map(each => (number(each.first), number(each.second)))) == enables
   expect Set.of(report.undoes.map(each => (number(each.first), number(each.second)))) == undoes
@@ -299,15 +304,27 @@ fn expect_covered_findings(world: World, report: Report<Int>) {
     }
   }
 
+  expect are_distinct(report.conflicts.map(found => [found.first, found.second].sorted()))
+  expect are_distinct(report.loops.map(found => Set.of(found.cycle.passes()).keys().sorted()))
+  expect are_distinct(report.breaks.map(found => found.pass))
   expect report.breaks.map(found => (found.trace.steps.size, found.sample)).is_sorted()
   expect report.loops.map(found => found.cycle.steps.size).is_sorted()
   expect report.conflicts.map(found => not found.is_decisive).is_sorted()
 }
 
+fn are_distinct<K: Key + Copy>(keys: [K]) -> Bool { Set.of(keys).size == keys.size }
+
 fn has_pair(found: [Interaction<Int>], first: Int, second: Int, longest: (Int, Int)) -> Bool {
   found.any(each => {
     (number(each.first), number(each.second)) == (first, second)
       and (each.lead_in.steps.size, each.sample) <= longest
+  })
+}
+
+fn World.has_decisive_choice(self, sample: Int) -> Bool {
+  @reached(sample).any(value => {
+    choices = @tables.map(results => results[value]).filter(next => next != value)
+    choices.any(a => choices.any(b => @part_for_good(a, b)))
   })
 }
 

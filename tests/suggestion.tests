@@ -86,6 +86,20 @@ test "an earlier sample's example is preferred, even if only an order ran into i
   expect check(looping, ["a", "c"], any_meaning, limits).loops.map(found => found.sample) == [0]
 }
 
+test "a second result is reported, even if only an order ran into it" {
+  // These use up the search, and all end at "y".
+  decoys = [rule("ay", "a", "y"), rule("ax", "a", "x"), rule("xz", "x", "z"), rule("zy", "z", "y")]
+
+  // No order suits the second sample, so every order is tried.
+  passes = decoys.list() + [rule("ab", "a", "b"), rule("wrong", "2", "3")]
+  limits = Limits<Text> { max_explored: 1, max_followed: 1 }
+  expect check(passes, ["a"], same_digits, limits).conflicts.is_empty()
+
+  conflicts = check(passes, ["a", "2"], same_digits, limits).conflicts
+  expect conflicts.map(found => (found.first, found.second, found.is_decisive))
+    == [("ay", "ab", false)]
+}
+
 test "with no passes, every sample is already settled" {
   report = check(capitalizers(""), ["a"], any_meaning)
   expect report.suggestion.rounds() == 0 and report.coverage == [:complete]

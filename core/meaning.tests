@@ -1,0 +1,15 @@
+import ./exploring { explore }
+import ./limits { Limits }
+
+fn with_bit(n: Int, bit: Int) -> Int { n | bit }
+
+test "the search asks about each value's meaning once, however many ways lead to it" {
+  passes = [1, 2, 4].map(bit => Pass<Int> { name: "{bit}", apply: with_bit(_, bit) })
+  var asked = List<Int>()
+  found = find_breaks(explore(passes, 0, Limits<Int> {}), 0, (_, value) => {
+    asked.push(value)
+    value != 7
+  })
+
+  expect found.size == 3 and asked.sorted() == [1, 2, 3, 4, 5, 6, 7]
+}

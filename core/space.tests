@@ -1,0 +1,29 @@
+fn plus(n: Int, amount: Int) -> Int { n + amount }
+
+fn counting_space(max_steps: Int) -> Space<Int> {
+  passes: List<Pass<Int>> = [
+    Pass { name: "one", apply: plus(_, 1) },
+    Pass { name: "hundred", apply: plus(_, 100) },
+  ]
+
+  Space.new(passes, 0, Limits<Int> { max_steps })
+}
+
+test "passes are run on a followed path until it has made more than max_steps changes" {
+  var space = counting_space(3)
+  visited = space.follow(origin)
+  expect visited.map(id => space.value(id)) == [0, 1, 101, 102]
+}
+
+test "a value is searched once every pass has been tried on it, and each result followed" {
+  var space = counting_space(5)
+  one = space.apply(origin, 0)
+  _ = space.follow(one)
+  expect not space.is_searched(origin)
+
+  hundred = space.apply(origin, 1)
+  expect space.is_explored(origin) and not space.is_searched(origin)
+
+  _ = space.follow(hundred)
+  expect space.is_searched(origin)
+}
