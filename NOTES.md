@@ -12,6 +12,8 @@
 4. The pass that's blamed for breaking meaning is the first on its path to do so.
 5. A search that was cut short never looks like one that found nothing.
 6. Passes that never stop rewriting don't keep the checker from stopping.
+7. A conflict is called decisive only if no final value can be reached after both of its choices.
+8. An order that settles every sample within the limits, and keeps its meaning, is called sufficient.
 
 ## Other rules that a user would notice
 - The meaning check is always given the sample and a later value, never two neighboring steps, so small drifts add up.
@@ -19,7 +21,8 @@
 - A round whose passes cancel out is a loop, even though a driver that compares whole rounds would stop there.
 - A choice that never reaches a final value isn't a conflict. It shows up as a loop, or as partial coverage.
 - A sample that's seen to have two final results always gives a conflict, even if no one choice is decisive.
-- One example is kept for each pair of passes, each breaking pass and each set of looping passes. Shorter ones are preferred, and then earlier samples.
+- A search that's cut short still reports two choices that it tried every pass after and found no common end for, but not as decisive.
+- One example is kept for each pair of passes, each breaking pass and each set of looping passes. Shorter ones are preferred, and then earlier samples. A decisive conflict is preferred to a shorter one that isn't.
 - Orders are ranked by unsettled samples, then by the most rounds that a sample needs, then by total rounds. The listed order is kept unless another does better.
 - A workaround keeps passes in the suggestion's order of priority, so of two that fight, the later one is left out. It may not be the largest set that works.
 - `max_orders` limits each search for a better order. Tidying the winner and building a workaround try more orders.

@@ -65,13 +65,24 @@ Both calls fail if there are no samples, or if the meaning check says that a sam
 With 40 cheap passes, 1,000 small samples take under a second. A sample that reaches the limits takes 0.1 to 0.3 seconds.
 
 ## What's proved, checked and tested
-**Proved,** for calls that return. The proofs are checked for passes that are arbitrary tables of numbers (proved.stet), and for the demo's.
-- If `try_order`'s order or the suggestion is called sufficient, running it `rounds()` times takes every sample to a value that none of its passes changes. Every step on the way passes your meaning check, provided that the check has no side effects.
-- Their runs show only changes that the passes really make, and a run that's said to loop ends at exactly the earlier value that it names.
+**Proved,** for calls that return. The proofs are checked for passes and a meaning check that are arbitrary tables of numbers (proved.stet), and for those of the demo and of test/scale.stet. They don't cover a meaning check that has side effects.
+- **Sufficient orders.** If `try_order`'s order, the suggestion or the workaround is called sufficient, running it `rounds()` times takes every sample to a value that none of its passes changes. Every step on the way passes your meaning check.
+- **Refused orders.** An order that settles every sample within the limits, and keeps its meaning, is always called sufficient. A run shows exactly the changes that its order makes, up to where it stops. It only gives up beyond the limit that it names, and one that's said to loop ends at exactly the earlier value that it names, and would never settle.
+- **Blame.** Each of `breaks` really happens to its sample. There, and in a run that ends as `broke_meaning`, the last step fails your meaning check and every earlier step passes it.
+- **Decisive conflicts.** Whatever passes run after the two choices, they can't reach the same final value. That holds even if the search was cut short.
+- **Complete coverage.** If a sample's coverage is complete, no sequence of passes on it gives work to one of `idle_passes`. Every pass that can be the first to break its meaning is in `breaks`, and if it has two final results, `conflicts` isn't empty.
+- **Stopping.** `check` and `try_order` come to an end, which is only proved for the tables, since your passes might not. Whatever the passes do, the searches of one sample make no more values than the limits allow: with n passes, `2 * (n * max_explored + max_followed) + 3 * (max_steps + 1)`. Nothing is proved about time, the size of a value, or panics.
 
-**Checked on every call.** `check` replays these with your passes, and would panic if one were false. It's proved that no report gets past that replay unless they hold.
+**Checked on every call.** `check` replays these with your passes, and would panic if one were false. It's proved that a report gets past that replay exactly when they hold.
 - Each loop is reached from its sample, makes at least one change, and returns to exactly the value that it started from.
 - Both sides of each conflict are reached from its sample, and end at different values that no pass changes.
 - The suggestion names every pass, and none of them changes a value that it settled on.
 
-**Only tested,** by examples and against brute force in small random worlds: that a complete search misses nothing, that `enables`, `undoes` and `breaks` are right, that an order which works is recognized and the best one is found, and the workaround. The limits, the lengths in `coverage` and the text of `describe` are tested by examples.
+**Only tested,** by examples and against brute force in small random worlds, with generous limits and with tight ones:
+- That a search with enough room is complete, and then finds every looping pass and every decisive pair.
+- That `enables` and `undoes` are right, and the lengths in partial `coverage`.
+- That the best order is found, and `is_best_order`.
+- That the workaround is sufficient, and has no room for another pass.
+- Which examples are kept, and their order.
+
+`max_orders` and the text of `describe` are tested by examples.
