@@ -39,7 +39,6 @@ fn try_sequences<T: Key + Copy + Owned>(edit space: Space<T>, starts: [Int]) -> 
 
   var queue = Set.of(starts), done = 0
   while done < min(queue.size, space.limits.max_explored) {
-    invariant done <= space.limits.max_explored
     invariant space.size() <= old space.size() + done * space.passes.size
     decreases space.limits.max_explored - done
 
