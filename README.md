@@ -79,7 +79,7 @@ With 40 cheap passes, 1,000 small samples take under a second. A sample that rea
 - The suggestion names every pass, and none of them changes a value that it settled on.
 
 **Only tested,** by examples and against brute force in small random worlds, with generous limits and with tight ones:
-- That a search with enough room is complete, and then finds every looping pass and every decisive pair.
+- That a search with enough room is complete, and then finds every looping pass, idle pass and decisive pair.
 - That `enables` and `undoes` are right, and the lengths in partial `coverage`.
 - That the best order is found, and `is_best_order`.
 - That the workaround is sufficient, and has no room for another pass.
