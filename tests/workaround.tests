@@ -54,3 +54,15 @@ test "passes are told apart by name, since one that stores a NaN isn't equal to 
   report = check([odd, rule("wrong", "2", "3")], ["a2"], same_digits)
   expect report.workaround?.left_out == ["wrong"]
 }
+
+test "the pass at fault is left out, and not one that only gives it work" {
+  enabler = rule("xa", "x", "a")
+  wrong = check([rule("wrong", "a1", "a2"), enabler], ["x1"], same_digits)
+  expect wrong.workaround?.left_out == ["wrong"]
+
+  fight = check([rule("ab", "a", "b"), rule("ba", "b", "a"), enabler], ["x"], any_meaning)
+  expect fight.workaround?.left_out == ["ba"]
+
+  growth = check([rule("grow", "a", "a-"), enabler], ["x"], any_meaning)
+  expect growth.workaround?.left_out == ["grow"]
+}
