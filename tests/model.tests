@@ -354,6 +354,17 @@ test "with room to search, everything is found and the best order is suggested" 
   }
 }
 
+test "a workaround only leaves out passes that loop or break meaning" (seed: u64) {
+  var rng = random.new(seed)
+  for _ in 0..10 {
+    report = random_world(edit rng).check(Limits {})
+    for name in report.workaround.map(workaround => workaround.left_out) else [] {
+      expect report.breaks.any(found => found.pass == name)
+        or report.loops.any(found => found.cycle.passes().has(name))
+    }
+  }
+}
+
 test "under tight limits, nothing false is reported and no gap is hidden" (seed: u64) {
   try_tight_limits(seed)
 }

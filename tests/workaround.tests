@@ -1,5 +1,6 @@
-import fixcheck { Limits, check }
-import ./fixtures { any_meaning, rule, same_digits }
+import fixcheck { Limits, Pass, check }
+import random
+import ./fixtures { any_meaning, is_short, rule, same_digits }
 
 test "of two passes that always fight, one is left out" {
   passes = [rule("ab", "a", "b"), rule("ba", "b", "a"), rule("xy", "x", "y")]
@@ -65,4 +66,36 @@ test "the pass at fault is left out, and not one that only gives it work" {
 
   growth = check([rule("grow", "a", "a-"), enabler], ["x"], any_meaning)
   expect growth.workaround?.left_out == ["grow"]
+}
+
+type Fault = wrong | fight | growth | doubling
+
+// Passes that go wrong once they're given a "!". Leaving out any one of them is enough.
+fn Fault.passes(self) -> List<Pass<Text>> {
+  match self {
+    :wrong => [rule("wrong", "!", "1")]
+    :fight => [rule("ask", "!", "?"), rule("shout", "?", "!")]
+    :growth => [rule("grow", "!", "!-")]
+    :doubling => [rule("double", "!", "!!")]
+  }
+}
+
+test "sound passes are all kept, however they're listed" (fault: Fault, seed: u64) {
+  var rng = random.new(seed)
+  links = 1 + rng.below(4)
+  chain = List.filled_by(links, n => rule("link {n}", "{"abcd"[n..n + 1]}>", "{"bcde"[n..n + 1]}>"))
+
+  // This starts the chain again for each ".", so sound passes have work in several rounds too.
+  var passes = chain + [rule("eat", "{"bcde"[links - 1..links]}>.", "!a>")] + fault.passes()
+  rng.shuffle(edit passes)
+
+  limits = Limits<Text> {
+    max_steps: 60,
+    max_explored: 20,
+    max_orders: 6,
+    is_small_enough: is_short,
+  }
+
+  workaround = check(passes, ["a>.."], same_digits, limits).workaround else panic("no workaround")
+  expect workaround.left_out is [name] and fault.passes().any(pass => pass.name == name)
 }
