@@ -24,7 +24,8 @@
 - A search that's cut short still reports two choices that it tried every pass after and found no common end for, but not as decisive.
 - One example is kept for each pair of passes, each breaking pass and each set of looping passes. Shorter ones are preferred, and then earlier samples. A decisive conflict is preferred to a shorter one that isn't.
 - Orders are ranked by unsettled samples, then by the most rounds that a sample needs, then by total rounds. The listed order is kept unless another does better.
-- A workaround keeps passes in the suggestion's order of priority, so of two that fight, the later one is left out. It may not be the largest set that works.
+- A workaround finds room for the sound passes first, then for those that loop or seem to run away, and last for those that break meaning. Of two that fight, the later one in the suggestion is left out. It may not be the largest set that works.
+- A pass seems to run away if it made the value too large, or was at work in the second half of a run that reached `max_steps`.
 - `max_orders` limits each search for a better order. Tidying the winner and building a workaround try more orders.
 - `is_small_enough` isn't asked about the samples themselves.
 - The same input always gives the same report.

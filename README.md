@@ -82,7 +82,7 @@ With 40 cheap passes, 1,000 small samples take under a second. A sample that rea
 - That a search with enough room is complete, and then finds every looping pass, idle pass and decisive pair.
 - That `enables` and `undoes` are right, and the lengths in partial `coverage`.
 - That the best order is found, and `is_best_order`.
-- That the workaround is sufficient, and has no room for another pass.
+- That the workaround is sufficient, has no room for another pass, and leaves out the passes at fault.
 - Which examples are kept, and their order.
 
 `max_orders` and the text of `describe` are tested by examples.

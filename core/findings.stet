@@ -2,6 +2,7 @@
 import ./conflicts { Conflict, conflict_between, decides_result, find_conflicts }
 import ./exploring { Coverage, coverage }
 import ./interactions { Interaction, Relation, find_interactions }
+import ./limits { Limit }
 import ./loops { Loop, find_loops }
 import ./meaning { MeaningBreak, find_breaks, is_true_break }
 import ./rewriting { Pass, Trace }
@@ -18,6 +19,8 @@ pub type Findings<T: Key + Copy + Owned> {
   interaction_by_pair: Map<(Relation, Text, Text), Interaction<T>> = Map(),
   loop_by_pass: Map<Text, Loop<T>> = Map(),
   break_by_pass: Map<Text, MeaningBreak<T>> = Map(),
+  // The passes that seemed to be the reason that a run gave up.
+  runaways: Set<Text> = Set(),
   conflict_by_pair: Map<(Text, Text), Conflict<T>> = Map(),
   samples_with_conflicts: Set<Int> = Set(),
   // A path to a final value for each sample, to compare later ones with.
@@ -159,8 +162,31 @@ pub fn Findings.add_run(edit self, sample: Int, run: Run<T>, has_every_pass: Boo
     :broke_meaning => {
       @add_break(MeaningBreak { pass: trace.steps[trace.steps.size - 1].pass, sample, trace })
     }
-    :gave_up(_) => {}
+    :gave_up(limit) => @runaways.extend(likely_runaways(trace, limit))
   }
+}
+
+// A guess at the passes that took a run beyond a limit. Sound ones tend to finish early, but a
+// value can outgrow its limit before they do.
+fn likely_runaways<T: Key + Copy + Owned>(trace: Trace<T>, limit: Limit) -> List<Text> {
+  late_steps = match limit {
+    :too_many_steps => trace.steps.size.ceil_div(2)
+    :too_large => 1
+  }
+
+  trace.steps.last_items(late_steps).map(step => step.pass)
+}
+
+// The worst that a pass was seen to do.
+pub table Fault  | severity: Int {
+  sound          | 0
+  never_settles  | 1
+  breaks_meaning | 2
+}
+
+pub fn Findings.fault_of(self, pass: Str) -> Fault {
+  if @break_by_pass.has(pass) { return :breaks_meaning }
+  if @loop_by_pass.has(pass) or @runaways.has(pass) { :never_settles } else { :sound }
 }
 
 // Takes in a path to a final value. A sample that has two results is always reported, even if no

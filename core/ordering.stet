@@ -14,10 +14,11 @@ type Candidate { order: List<Int>, cost: Cost }
 
 pub data Choice {
   order: List<Int>,
+  cost: Cost,
   // Whether no other order costs less.
   is_best: Bool,
   // If the order leaves a sample unsettled, some of its passes in an order that doesn't.
-  shorter: List<Int>?,
+  shorter: List<Int>? = none,
 }
 
 // Each pair in `enables` is a pass and one that it gives work to.
@@ -27,17 +28,30 @@ pub fn choose_order(
   max_orders: Int,
   cost_of: fn([Int]) -> Cost,
 ) -> Choice {
-  var best = improve(List.filled_by(count, pass => pass), enables, max_orders, cost_of)
-  var shorter: List<Int>? = none
-  if best.cost.unsettled > 0 {
-    kept = keep_what_settles(best.order, enables, max_orders, cost_of)
-
-    // Building an order up can find a place for every pass where moving them around didn't.
-    if kept.size == count { best.consider(kept, cost_of) } else if kept.size > 0 { shorter = kept }
-  }
-
+  best = improve(List.filled_by(count, pass => pass), enables, max_orders, cost_of)
   is_best = best.cost.is_ideal() or has_at_most_orders(count, max_orders)
-  Choice { order: best.order, is_best, shorter }
+  Choice { order: best.order, cost: best.cost, is_best }
+}
+
+// If the order leaves a sample unsettled, looks for one that doesn't. `by_priority` has every pass,
+// and ends with those that it's best to leave out.
+pub fn Choice.work_around(
+  edit self,
+  by_priority: [Int],
+  enables: [(Int, Int)],
+  max_orders: Int,
+  cost_of: fn([Int]) -> Cost,
+) {
+  if @cost.unsettled == 0 { return }
+  kept = keep_what_settles(@order, by_priority, enables, max_orders, cost_of)
+
+  // Building an order up can find a place for every pass where moving them around didn't.
+  if kept.size == @order.size {
+    cost = cost_of(kept)
+    self = Choice { order: kept, cost, is_best: @is_best or cost.is_ideal() }
+  } else if kept.size > 0 {
+    @shorter = kept
+  }
 }
 
 // Looks for a better order of the same passes, and keeps `start` if it finds none.
@@ -70,24 +84,33 @@ fn improve(
 // Builds an order that settles every sample, by adding passes until none of the rest fits anywhere.
 // One that didn't fit is tried again later, since another may have cleared its way.
 fn keep_what_settles(
-  passes: [Int],
+  suggested: [Int],
+  by_priority: [Int],
   enables: [(Int, Int)],
   max_orders: Int,
   cost_of: fn([Int]) -> Cost,
 ) -> List<Int> {
-  var kept = List<Int>(), waiting = copy passes
+  var kept = List<Int>(), waiting = copy by_priority
   loop {
     decreases waiting.size
 
     size_before = waiting.size
-    waiting.retain(pass => not insert_if_it_settles(edit kept, pass, cost_of))
+    waiting.retain(pass => not insert_if_it_settles(edit kept, pass, suggested, cost_of))
     if waiting.size == size_before { return kept }
     kept = improve(kept, enables, max_orders, cost_of).order
   }
 }
 
-fn insert_if_it_settles(edit order: List<Int>, pass: Int, cost_of: fn([Int]) -> Cost) -> Bool {
-  for at in reverse 0..=order.size {
+// Tries the place that the pass has in the suggested order, and then each of the others.
+fn insert_if_it_settles(
+  edit order: List<Int>,
+  pass: Int,
+  suggested: [Int],
+  cost_of: fn([Int]) -> Cost,
+) -> Bool {
+  rank = suggested.find(pass) else panic("the suggested order has every pass")
+  usual = order.count(other => suggested[..rank].has(other))
+  for at in List.filled_by(order.size + 1, at => at).sorted_by(at => (at != usual, -at)) {
     order.insert(at, pass)
     if cost_of(order).unsettled == 0 { return true }
     _ = order.remove(at)

@@ -34,7 +34,16 @@ pub fn suggest<T: Key + Copy + Owned>(
   })
 
   var scores = Scores {}
-  choice = choose_order(passes.size, enables, limits.max_orders, order => {
+  var choice = choose_order(passes.size, enables, limits.max_orders, order => {
+    invariant findings.includes(old findings) and findings.has_no_new_verdict(old findings)
+
+    scores.cost(order, passes, samples, keeps_meaning, limits, edit findings)
+  })
+
+  // A faulty pass does no harm until it's given work, so it would fit if it were added first, and
+  // then keep out the sound pass that gives it that work.
+  by_priority = choice.order.sorted_by(at => findings.fault_of(passes[at].name).severity)
+  choice.work_around(by_priority, enables, limits.max_orders, order => {
     invariant findings.includes(old findings) and findings.has_no_new_verdict(old findings)
 
     scores.cost(order, passes, samples, keeps_meaning, limits, edit findings)

@@ -68,6 +68,11 @@ test "the pass at fault is left out, and not one that only gives it work" {
   expect growth.workaround?.left_out == ["grow"]
 }
 
+test "a pass that breaks meaning is left out sooner than one that only fights" {
+  passes = [rule("wrong", "b1", "b2"), rule("ab", "a", "b"), rule("ba", "b", "a")]
+  expect check(passes, ["a1", "b"], same_digits).workaround?.left_out == ["wrong", "ba"]
+}
+
 type Fault = wrong | fight | growth | doubling
 
 // Passes that go wrong once they're given a "!". Leaving out any one of them is enough.
