@@ -55,18 +55,27 @@ pub fn find_conflicts<T: Key + Copy + Owned>(
   found
 }
 
-// For each value, the final values that it's known to lead to.
-fn reachable_ends<T: Key + Copy + Owned>(space: Space<T>) -> List<Set<Int>> {
+// For each value, the final values that it's known to lead to. Thousands of values may lead to the
+// same thousands of ends, so a value shares its set with a later one wherever it can.
+fn reachable_ends<T: Key + Copy + Owned>(space: Space<T>) -> List<Frozen<Set<Int>>> {
   components = space.components()
-  var ends = List.filled(space.size(), Set<Int>())
+  no_ends = Frozen.of(Set<Int>())
+  var ends = List.filled(space.size(), no_ends)
 
   // A component comes after all those that it leads to, so theirs are ready.
   for component in 0..components.count {
     members = components.members(component)
-    var reached = Set<Int>()
+    var reached = no_ends
     for id in members {
-      if space.is_final(id) { reached.add(id) }
-      for move in space.moves(id) { reached.add_all(ends[move.to]) }
+      if space.is_final(id) { reached = Frozen.of(Set.of([id])) }
+      for move in space.moves(id) {
+        onward = ends[move.to]
+        if onward.has_all(reached) {
+          reached = onward
+        } else if not reached.has_all(onward) {
+          reached.edit_value(all => all.add_all(onward))
+        }
+      }
     }
 
     for id in members { ends[id] = reached }
