@@ -1,4 +1,4 @@
-import fixcheck { Limits, Report, check }
+import fixcheck { Limits, Pass, Report, check }
 import ./fixtures { any_meaning, capitalizers, rule }
 
 fn pairs(report: Report<Text>) -> List<Text> {
@@ -118,4 +118,21 @@ test "bystanders at the edge of a search aren't blamed for a conflict" {
 test "a pair's conflict comes from the sample that shows it soonest" {
   passes = [rule("xa", "x", "a"), rule("ab", "a", "b"), rule("ac", "a", "c")]
   expect check(passes, ["x", "a", "aa"], any_meaning).conflicts.map(found => found.sample) == [1]
+}
+
+// From "a", these loop until they leave by "x" or by "y".
+fn loop_with_two_ways_out() -> List<Pass<Text>> {
+  [rule("ax", "a", "x"), rule("ab", "a", "b"), rule("ba", "b", "a"), rule("by", "b", "y")]
+}
+
+test "two ways out of a loop aren't hidden by another conflict in the same sample" {
+  passes = loop_with_two_ways_out() + [rule("pq", "p", "q"), rule("pr", "p", "r")]
+  report = check(passes, ["ap"], any_meaning)
+  expect report.coverage == [:complete] and pairs(report) == ["pq pr", "ax ab"]
+}
+
+test "a bystander isn't blamed for two ways out of a loop" {
+  var passes = loop_with_two_ways_out()
+  passes.insert(each(0..=4), rule("mn", "m", "n"))
+  expect pairs(check(passes, ["am"], any_meaning)) == ["ax ab"]
 }
