@@ -417,3 +417,50 @@ fn expect_agreement(world: World, limits: Limits<Int>) {
   expect_good_orders(world, limits, report)
   if report.coverage.all(coverage => coverage == :complete) { expect_every_finding(world, report) }
 }
+
+// A world whose values have two parts, each with its own passes. `is_first` says whose each pass
+// is.
+fn side_by_side(first: World, second: World, is_first: [Bool]) -> World {
+  width = second.meanings.size
+  size = first.meanings.size * width
+  World {
+    tables: List.filled_by(is_first.size, at => {
+      pass = is_first[..at].count(other => other == is_first[at])
+      List.filled_by(size, value => {
+        (a, b) = (value / width, value % width)
+        if is_first[at] {
+          first.tables[pass][a] * width + b
+        } else {
+          a * width + second.tables[pass][b]
+        }
+      })
+    }),
+    meanings: List.filled(size, 0),
+    samples: [first.samples[0] * width + second.samples[0]],
+  }
+}
+
+// Few random worlds have a result that depends on where a loop is left, so this looks for them.
+fn world_with_results(edit rng: random.Rng, has_loop: Bool) -> World {
+  loop {
+    world = random_world(edit rng)
+    sample = world.samples[0]
+    if not has_loop and world.ends(sample).size > 0 { return world }
+    if world.ends(sample).size > 1 and not world.has_decisive_choice(sample) { return world }
+  }
+}
+
+test "unrelated passes neither hide a conflict nor get the blame for it" (seed: u64) {
+  var rng = random.new(seed)
+  first = world_with_results(edit rng, has_loop: true)
+  second = world_with_results(edit rng, has_loop: rng.below(2) == 0)
+  var is_first = first.tables.map(_ => true) + second.tables.map(_ => false)
+  rng.shuffle(edit is_first)
+
+  report = side_by_side(first, second, is_first).check(Limits { max_orders: 1 })
+  sides =
+    report.conflicts.map(found => (is_first[number(found.first)], is_first[number(found.second)]))
+  expect sides.all(((one, other)) => one == other)
+  expect sides.has((true, true))
+  expect sides.has((false, false)) == (second.ends(second.samples[0]).size > 1)
+}
