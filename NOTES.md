@@ -20,6 +20,7 @@
 - The search goes on past a value whose meaning is broken, so loops and conflicts may include one. Only the blame stops there.
 - A round whose passes cancel out is a loop, even though a driver that compares whole rounds would stop there.
 - A choice that never reaches a final value isn't a conflict. It shows up as a loop, or as partial coverage.
+- If the result depends on where a loop is left, the conflict names a pass that leaves it and one that stays in it, and isn't decisive. In each loop, only the nearest way out by each pass is tried.
 - A sample that's seen to have two final results always gives a conflict, even if no one choice is decisive.
 - A search that's cut short still reports two choices that it tried every pass after and found no common end for, but not as decisive.
 - One example is kept for each pair of passes, each breaking pass and each set of looping passes. Shorter ones are preferred, and then earlier samples. A decisive conflict is preferred to a shorter one that isn't.

@@ -80,6 +80,7 @@ With 40 cheap passes, 1,000 small samples take under a second. A sample that rea
 
 **Only tested,** by examples and against brute force in small random worlds, with generous limits and with tight ones:
 - That a search with enough room is complete, and then finds every looping pass, idle pass and decisive pair.
+- That in a complete search, unrelated passes neither hide a conflict nor get the blame for one.
 - That `enables` and `undoes` are right, and the lengths in partial `coverage`.
 - That the best order is found, and `is_best_order`.
 - That the workaround is sufficient, has no room for another pass, and leaves out the passes at fault.

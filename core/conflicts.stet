@@ -1,7 +1,8 @@
 // Finds the choices between two passes that lead to different final values.
+import graph { Components }
 import ./rewriting { Pass, Trace }
 import ./rules { share_no_result, value_after }
-import ./routes { Routes, all_routes, apart_routes_share_no_result }
+import ./routes { Routes, all_routes, apart_routes_share_no_result, find_routes }
 import ./space { Move, Space, origin }
 
 // Two passes that both change one value, and the different results that they lead to.
@@ -20,7 +21,7 @@ pub data Conflict<T: Key + Copy + Owned> {
 }
 
 // Returns, for each pair of passes, the nearest choice between them that's decisive, and the
-// nearest that looks so as far as the search went.
+// nearest that looks so as far as the search went. Then come the choices of where to leave a loop.
 //
 // It isn't enough that two choices can reach different ends. That's also true of two harmless
 // passes that happen to run before a real conflict.
@@ -33,7 +34,8 @@ pub fn find_conflicts<T: Key + Copy + Owned>(
     if found.is_decisive { decides_result(space.passes, found) }
   }
 
-  ends = reachable_ends(space)
+  components = space.components()
+  ends = reachable_ends(space, components)
   is_open = space.open_ended()
   var found = List<Conflict<T>>(), seen = Set<(Int, Int, Bool)>()
   for id in from_sample.nearest_first() {
@@ -52,13 +54,82 @@ pub fn find_conflicts<T: Key + Copy + Owned>(
     }
   }
 
+  found + find_loop_choices(space, from_sample, sample, Outlook { components, ends, is_open })
+}
+
+// Where each value of a space can lead.
+data Outlook { components: Components, ends: List<Frozen<Set<Int>>>, is_open: List<Bool> }
+
+// Returns the choices between leaving a loop, and going on round it to a way out with other
+// results. None is decisive, since staying in a loop rules nothing out.
+fn find_loop_choices<T: Key + Copy + Owned>(
+  space: Space<T>,
+  from_sample: Routes,
+  sample: Int,
+  outlook: Outlook,
+) -> List<Conflict<T>> {
+  claim every found in result { not found.is_decisive }
+
+  var found = List<Conflict<T>>(), tried = Set<(u32, Int)>(), seen = Set<(Int, Int)>()
+  for id in from_sample.nearest_first() {
+    component = outlook.components.labels[id]
+    if outlook.components.members(component).size == 1 { continue }
+
+    // A large loop can have thousands of ways out, so only each pass's nearest is tried.
+    for way_out in outlook.ways_out(space, id) {
+      if not tried.add((component, way_out.pass)) { continue }
+      detour = outlook.path_to_other_results(space, way_out) else continue
+      tried.add((component, detour[detour.size - 1].pass))
+      if not seen.add((way_out.pass, detour[0].pass)) { continue }
+      found.push(Conflict {
+        first: space.passes[way_out.pass].name,
+        second: space.passes[detour[0].pass].name,
+        sample,
+        lead_in: space.trace(origin, from_sample.path_to(id)),
+        after_first: trace_to_end(space, [way_out], all_routes(space, way_out.to)),
+        after_second: trace_to_end(space, detour, all_routes(space, detour[detour.size - 1].to)),
+        is_decisive: false,
+      })
+    }
+  }
+
   found
+}
+
+// The moves from a value that give up some of its ends, but not all, and were seen through.
+fn Outlook.ways_out<T: Key + Copy + Owned>(self, space: Space<T>, id: Int) -> List<Move> {
+  space.moves(id).filter(move => {
+    not @is_open[move.to] and 0 < @ends[move.to].size < @ends[id].size
+  })
+}
+
+// The shortest path round a loop and out of it, by a way that shares no end with `way_out`. Ends
+// that another choice offers on the spot don't count, since that's a decisive conflict.
+fn Outlook.path_to_other_results<T: Key + Copy + Owned>(
+  self,
+  space: Space<T>,
+  way_out: Move,
+) -> List<Move>? {
+  on_the_spot = @ways_out(space, way_out.from)
+  component = @components.labels[way_out.from]
+  inside = find_routes(space, way_out.from, id => @components.labels[id] == component)
+  for id in inside.nearest_first() {
+    for other in @ways_out(space, id) {
+      if @ends[other.to].has_any(@ends[way_out.to]) { continue }
+      if on_the_spot.any(move => @ends[move.to] == @ends[other.to]) { continue }
+      return inside.path_to(id) + [other]
+    }
+  }
+
+  none
 }
 
 // For each value, the final values that it's known to lead to. Thousands of values may lead to the
 // same thousands of ends, so a value shares its set with a later one wherever it can.
-fn reachable_ends<T: Key + Copy + Owned>(space: Space<T>) -> List<Frozen<Set<Int>>> {
-  components = space.components()
+fn reachable_ends<T: Key + Copy + Owned>(
+  space: Space<T>,
+  components: Components,
+) -> List<Frozen<Set<Int>>> {
   no_ends = Frozen.of(Set<Int>())
   var ends = List.filled(space.size(), no_ends)
 
@@ -101,8 +172,8 @@ fn follow_both<T: Key + Copy + Owned>(
     second: space.passes[second.pass].name,
     sample,
     lead_in: space.trace(origin, from_sample.path_to(first.from)),
-    after_first: trace_to_end(space, first, from_first),
-    after_second: trace_to_end(space, second, from_second),
+    after_first: trace_to_end(space, [first], from_first),
+    after_second: trace_to_end(space, [second], from_second),
     is_decisive: surely_part(space, from_first, from_second),
   }
 }
@@ -122,12 +193,14 @@ fn surely_part<T: Key + Copy + Owned>(space: Space<T>, one: Routes, other: Route
   true
 }
 
-fn trace_to_end<T: Key + Copy + Owned>(space: Space<T>, choice: Move, onward: Routes) -> Trace<T> {
-  claim value_after(result, 1) == space.value(choice.to)
+// Spells out a path, and then the shortest of the routes `onward` from there to a final value.
+fn trace_to_end<T: Key + Copy + Owned>(space: Space<T>, path: [Move], onward: Routes) -> Trace<T> {
+  require not path.is_empty()
+  claim value_after(result, 1) == space.value(path[0].to)
 
   end = onward.nearest_first().first_where(id => space.is_final(id))
     else panic("only choices that lead to a final value are compared")
-  space.trace(choice.from, [choice].list() + onward.path_to(end))
+  space.trace(path[0].from, path.list() + onward.path_to(end))
 }
 
 // Given two paths from a sample to final values, returns the choice at which they part, or none if

@@ -17,7 +17,7 @@ pub data Report<T: Key + Copy + Owned> {
   undoes: List<Interaction<T>>,
   // Shortest first. Every pass that was seen to be part of a loop is in at least one of these.
   loops: List<Loop<T>>,
-  // Each pair of passes whose order changes the final result, with the decisive ones first.
+  // The choices between two passes that change the final result, with the decisive ones first.
   conflicts: List<Conflict<T>>,
   // Each pass that was the first on some path to break meaning, starting with the one that does so
   // in the fewest steps.

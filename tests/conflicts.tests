@@ -131,6 +131,11 @@ test "two ways out of a loop aren't hidden by another conflict in the same sampl
   expect report.coverage == [:complete] and pairs(report) == ["pq pr", "ax ab"]
 }
 
+test "where a loop is left is reported, even if each place also has a conflict of its own" {
+  passes = loop_with_two_ways_out() + [rule("aw", "a", "w"), rule("bz", "b", "z")]
+  expect pairs(check(passes, ["a"], any_meaning))[..3] == ["ax aw", "by bz", "ax ab"]
+}
+
 test "a bystander isn't blamed for two ways out of a loop" {
   var passes = loop_with_two_ways_out()
   passes.insert(each(0..=4), rule("mn", "m", "n"))

@@ -257,9 +257,14 @@ fn expect_every_finding(world: World, report: Report<Int>) {
     }
   }
 
-  // A conflict that's in doubt is only shown for a sample that has nothing better.
+  // A conflict that's in doubt is a choice between leaving a loop and staying in it, and the two
+  // ways out that it shows have no result in common.
   for found in report.conflicts {
-    expect found.is_decisive or not world.has_decisive_choice(world.samples[found.sample])
+    if found.is_decisive { continue }
+    (start, steps) = (found.lead_in.end(), found.after_second.steps)
+    expect steps.find_where(step => not world.reached(step.value).has(start)) is some(out)
+      and out > 0
+      and world.part_for_good(found.after_first.after(1), steps[out].value)
   }
 
   decisive = report.conflicts.filter(found => found.is_decisive)
