@@ -4,6 +4,10 @@
 - **Does an order settle in one go, or by being repeated?** We repeat it, as linters and optimizers do, until a whole round changes nothing. The report says how many rounds that took, and the search prefers the fewest. To ask for one go, check that `rounds <= 1`.
 - **Is an order sufficient if it settles on a wrong value?** The spec only asks that it settle. We also ask that every step keep the sample's meaning, since nobody should be told to use an order that breaks their code.
 - **May a suggested order leave passes out?** No. If no order of all the passes is found to be sufficient, a shorter one is offered separately, as a workaround.
+- **Should `is_small_enough` be required?** It's optional, so a pass that keeps doubling a value, such as one that escapes quotes again each time, fills the memory and gives no report. That's the exception to rule 6. A package can't measure a value of any type, so the only cure is to make every caller supply the test.
+- **Should the search stop at a value whose meaning is broken?** It goes on, so loops and conflicts may include one, and only the blame stops there. But a pass that panics on a malformed value then ends the check, with no report of the pass that made it. Stopping would avoid that, and would miss whatever happens after a break.
+- **Should a conflict be listed if its two choices share some results?** It isn't. The later choices that decide the result are listed, so mending those may bring another pair to light. Listing it would also name harmless passes that run before a conflict.
+- **Should a search that's cut short list conflicts that it isn't sure of?** It does, and says that they're in doubt. Both results are real, but a pass that's named may be a bystander. Leaving them out would hide real conflicts in most large samples.
 
 ## Rules that must always hold
 1. A reported loop really happens, and returns to exactly the value that it started from.
@@ -17,15 +21,15 @@
 
 ## Other rules that a user would notice
 - The meaning check is always given the sample and a later value, never two neighboring steps, so small drifts add up.
-- The search goes on past a value whose meaning is broken, so loops and conflicts may include one. Only the blame stops there.
 - A round whose passes cancel out is a loop, even though a driver that compares whole rounds would stop there.
 - A choice that never reaches a final value isn't a conflict. It shows up as a loop, or as partial coverage.
 - If the result depends on where a loop is left, the conflict names a pass that leaves it and one that stays in it, and isn't decisive. In each loop, only the nearest way out by each pass is tried.
 - A sample that's seen to have two final results always gives a conflict, even if no one choice is decisive.
 - A search that's cut short still reports two choices that it tried every pass after and found no common end for, but not as decisive.
 - One example is kept for each pair of passes, each breaking pass and each set of looping passes. Shorter ones are preferred, and then earlier samples. A decisive conflict is preferred to a shorter one that isn't.
+- Within one sample, only each pass's nearest loop is looked at, so a shorter one further on may not be listed.
 - Orders are ranked by unsettled samples, then by the most rounds that a sample needs, then by total rounds. The listed order is kept unless another does better.
-- A workaround finds room for the sound passes first, then for those that loop or seem to run away, and last for those that break meaning. Of two that fight, the later one in the suggestion is left out. It may not be the largest set that works.
+- A workaround finds room for the sound passes first, then for those that loop or seem to run away, and last for those that break meaning. Within each group it follows the suggestion, so of two that fight, the earlier one gets the first chance. It may not be the largest set that works.
 - A pass seems to run away if it made the value too large, or was at work in the second half of a run that reached `max_steps`.
 - `max_orders` limits each search for a better order. Tidying the winner and building a workaround try more orders.
 - `is_small_enough` isn't asked about the samples themselves.

@@ -32,7 +32,7 @@ expand_tabs enables trim_lines.
 Suggested order: expand_tabs, trim_lines
 It's sufficient: every sample settles within 1 round.
 ```
-A pass returns its argument where it has nothing to do. A value can be of any type that can be a Map's key, such as a text or a syntax tree, so store a float as its bits. demo/main.stet checks a small optimizer that has a loop, a conflict and a wrong pass, and demo/expected.txt is what it prints.
+A pass returns its argument where it has nothing to do. A value can be of any type that can be a Map's key, such as a text or a syntax tree, so store a float as its bits. The meaning check should always give the same answer for the same values. demo/main.stet checks a small optimizer that has a loop, a conflict and a wrong pass, and demo/expected.txt is what it prints.
 
 ## The report
 Each finding names a sample by its index, and has the steps and values that show it.
@@ -42,14 +42,14 @@ Each finding names a sample by its index, and has the steps and values that show
 | `enables` | Pairs in which the second pass had nothing to do until the first one ran. |
 | `undoes` | Pairs in which the second pass restored exactly what the first one was given. |
 | `loops` | Sequences that return to the value that they started from. Every pass that was seen to loop is in at least one. |
-| `conflicts` | Pairs that compete for a value and lead to different final results. `is_decisive` says that all that can follow both choices was seen, and they have no result in common. Otherwise a later choice may be the real cause. |
+| `conflicts` | Pairs that compete for a value and lead to different final results. `is_decisive` says that all that can follow both choices was seen, and they have no result in common. Otherwise a later choice may be the real cause, and if the search was partial, a pass that's named may be a bystander. |
 | `breaks` | Each pass that was the first on some path to break meaning, with the shortest path first. |
 | `suggestion` | The best `order` of all the passes that was found, and its `runs` on the samples. Ask it `is_sufficient()` and `rounds()`. `is_best_order` says that no order does better. |
-| `workaround` | If that isn't sufficient, an order that works with some passes `left_out`. |
+| `workaround` | If that isn't sufficient, an order that works with some passes `left_out`. It leaves out faulty passes before sound ones. |
 | `coverage` | For each sample, `:complete`, or `:partial(n)` if a limit was reached and sequences of more than n changes were only partly tried. **An empty list of findings only rules something out where this is complete.** |
 | `idle_passes` | Passes that no sample was seen to give any work. |
 
-An order is run round after round, until none of its passes changes the value. It's *sufficient* if that happens for every sample, and every step keeps the sample's meaning. To test an order of your own, say in a regression test, call `try_order` with the same arguments as `check`. It may list a pass more than once.
+An order is run round after round, until none of its passes changes the value. It's *sufficient* if that happens for every sample, and every step keeps the sample's meaning. It may still include a pass from `breaks`, if that does no harm to these samples in this order. To test an order of your own, say in a regression test, call `try_order` with the same arguments as `check`. It may list a pass more than once.
 
 Both calls fail if there are no samples, or if the meaning check says that a sample differs from itself. `check` also fails if two passes have the same name.
 
@@ -57,12 +57,14 @@ Both calls fail if there are no samples, or if the meaning check says that a sam
 | Field of `Limits` | Default | What it limits |
 |-|-|-|
 | `max_steps` | 200 | The changes along one path. |
-| `is_small_enough` | none | The results that passes are run on. **Set it if a pass might keep doubling a value,** or memory can run out before `max_steps`. |
+| `is_small_enough` | none | The results that passes are run on. **Set it if a pass might keep doubling a value,** or memory can run out before `max_steps`. Passes are also run on values whose meaning is broken, so have it refuse any that a pass would panic on. |
 | `max_explored` | 1,000 | The values near a sample that every pass is tried on. If that runs out, there's a second search along the listed order's path. |
 | `max_followed` | 20,000 | The further values that each search makes as it follows choices to their ends. |
 | `max_orders` | 1,000 | The orders that the search for a suggestion tries, which is all of them for up to six passes. |
 
-With 40 cheap passes, 1,000 small samples take under a second. A sample that reaches the limits takes 0.1 to 0.3 seconds.
+With 40 cheap passes, 1,000 small samples take under a second. A small sample that reaches the limits takes 0.1 to 0.3 seconds.
+
+**The limits count values, and not bytes.** A search keeps every value that it makes, which can be 40,000 or more. For a 50 KB text that's 2 GB, so use small samples, or lower `max_explored` and `max_followed`.
 
 ## What's proved, checked and tested
 **Proved,** for calls that return. The proofs are checked for passes and a meaning check that are arbitrary tables of numbers (proved.stet), and for those of the demo and of test/scale.stet. They don't cover a meaning check that has side effects.

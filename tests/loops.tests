@@ -38,4 +38,9 @@ test "the shortest loop of some passes is kept, and then the one that's nearest 
   expect check([rotate], ["abc", "ab", "abcd"], any_meaning).loops.map(found => found.sample) == [1]
 }
 
+test "within one sample, a pass's nearest loop is kept, though a later one may be shorter" {
+  passes = [fixcheck.Pass<Text> { name: "rotate", apply: rotated }, rule("cut", "cde", "")]
+  expect check(passes, ["abcde"], any_meaning).loops.map(found => found.cycle.steps.size) == [5]
+}
+
 fn rotated(text: Text) -> Text { "{text[1..]}{text[..1]}" }
