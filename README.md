@@ -62,7 +62,7 @@ Both calls fail if there are no samples, or if the meaning check says that a sam
 | `max_followed` | 20,000 | The further values that each search makes as it follows choices to their ends. |
 | `max_orders` | 1,000 | The orders that the search for a suggestion tries, which is all of them for up to six passes. |
 
-With 40 cheap passes, 1,000 small samples take under a second. A small sample that reaches the limits takes 0.1 to 0.3 seconds.
+With 40 cheap passes, 1,000 small samples take under a second. A small sample that reaches the limits takes 0.1 to 0.4 seconds.
 
 **The limits count values, and not bytes.** A search keeps every value that it makes, which can be 40,000 or more. For a 50 KB text that's 2 GB, so use small samples, or lower `max_explored` and `max_followed`.
 

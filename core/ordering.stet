@@ -43,9 +43,14 @@ pub fn Choice.work_around(
   cost_of: fn([Int]) -> Cost,
 ) {
   if @cost.unsettled == 0 { return }
-  kept = keep_what_settles(@order, by_priority, enables, max_orders, cost_of)
 
-  // Building an order up can find a place for every pass where moving them around didn't.
+  // Building an order up can find a place for every pass where moving them around didn't. Adding a
+  // faulty pass early helps with that, since the others are then placed around it.
+  var kept = keep_what_settles(@order, @order, enables, max_orders, cost_of)
+  if kept.size < @order.size and by_priority != @order {
+    kept = keep_what_settles(@order, by_priority, enables, max_orders, cost_of)
+  }
+
   if kept.size == @order.size {
     cost = cost_of(kept)
     self = Choice { order: kept, cost, is_best: @is_best or cost.is_ideal() }

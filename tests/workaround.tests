@@ -34,6 +34,12 @@ test "an order that turns out to have room for every pass becomes the suggestion
   expect report.suggestion.is_sufficient() and report.workaround is none
 }
 
+test "a faulty pass is kept if reordering the sound ones clears its way" {
+  passes = [rule("drop", "b1", ""), rule("ab", "a", "b"), rule("ac", "a", "c")]
+  report = check(passes, ["a1"], same_digits, Limits<Text> { max_orders: 1 })
+  expect report.suggestion.is_sufficient() and report.workaround is none
+}
+
 test "where a shorter order stops isn't taken for a final result" {
   passes = [rule("ab", "a", "b"), rule("grow", "b", "b-")]
   report = check(passes, ["a"], any_meaning, Limits<Text> { max_steps: 5 })
