@@ -23,15 +23,25 @@ END
   output=$(stet check "$program" 2>&1)
 }
 
+status=0
 for call in check try_order; do
-  # The size test is all that the refused program lacks.
+  # The size test is all that the refused programs lack.
   if ! compile $call ", fixcheck.Limits<Text> { is_small_enough: is_short }"; then
     echo "$call was refused with a size test: $output"
     exit 1
   fi
 
-  if compile $call ""; then
-    echo "$call was accepted with no size test"
-    exit 1
-  fi
+  for limits in \
+    "" \
+    ", fixcheck.Limits<Text> {}" \
+    ", fixcheck.Limits<Text> { max_steps: 5, max_explored: 5, max_followed: 5, max_orders: 5 }" \
+    ", fixcheck.Limits<Text> { is_small_enough: none }"
+  do
+    if compile $call "$limits"; then
+      echo "$call was accepted with no size test: $call(passes, samples, keeps_meaning$limits)"
+      status=1
+    fi
+  done
 done
+
+exit $status
