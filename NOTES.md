@@ -4,7 +4,6 @@
 - **Does an order settle in one go, or by being repeated?** We repeat it, as linters and optimizers do, until a whole round changes nothing. The report says how many rounds that took, and the search prefers the fewest. To ask for one go, check that `rounds <= 1`.
 - **Is an order sufficient if it settles on a wrong value?** The spec only asks that it settle. We also ask that every step keep the sample's meaning, since nobody should be told to use an order that breaks their code.
 - **May a suggested order leave passes out?** No. If no order of all the passes is found to be sufficient, a shorter one is offered separately, as a workaround.
-- **Should `is_small_enough` be required?** It's optional, so a pass that keeps doubling a value, such as one that escapes quotes again each time, fills the memory and gives no report. That's the exception to rule 6. A package can't measure a value of any type, so the only cure is to make every caller supply the test.
 - **Should the search stop at a value whose meaning is broken?** It goes on, so loops and conflicts may include one, and only the blame stops there. But a pass that panics on a malformed value then ends the check, with no report of the pass that made it. Stopping would avoid that, and would miss whatever happens after a break.
 - **Should a conflict be listed if its two choices share some results?** It isn't. The later choices that decide the result are listed, so mending those may bring another pair to light. Listing it would also name harmless passes that run before a conflict.
 - **Should a search that's cut short list conflicts that it isn't sure of?** It does, and says that they're in doubt. Both results are real, but a pass that's named may be a bystander. Leaving them out would hide real conflicts in most large samples.
@@ -15,7 +14,7 @@
 3. An order is called sufficient only if it settles every sample, and keeps its meaning on the way.
 4. The pass that's blamed for breaking meaning is the first on its path to do so.
 5. A search that was cut short never looks like one that found nothing.
-6. Passes that never stop rewriting don't keep the checker from stopping.
+6. Passes that never stop rewriting don't keep the checker from stopping. That includes a pass that doubles a value which the size test limits, so `check` and `try_order` both require that test.
 7. A conflict is called decisive only if no final value can be reached after both of its choices.
 8. An order that settles every sample within the limits, and keeps its meaning, is called sufficient.
 

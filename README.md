@@ -1,5 +1,5 @@
 # fixcheck
-Cleanup rules and optimization passes can each be correct, and still behave badly together. Give this Stet package your passes, some sample values and a check of their meaning. It runs the passes in many orders, reports which enable, undo or conflict with one another, and suggests an order that settles.
+Cleanup rules and optimization passes can each be correct, and still behave badly together. Give this Stet package your passes, some sample values, a check of their meaning and a test of their size. It runs the passes in many orders, reports which enable, undo or conflict with one another, and suggests an order that settles.
 
 Add it to a project with `stet add PATH/TO/THIS/FOLDER tools/fixcheck`.
 
@@ -57,7 +57,7 @@ Both calls fail if there are no samples, or if the meaning check says that a sam
 | Field of `Limits` | Default | What it limits |
 |-|-|-|
 | `max_steps` | 200 | The changes along one path. |
-| `is_small_enough` | none | The results that passes are run on. **Set it if a pass might keep doubling a value,** or memory can run out before `max_steps`. Passes are also run on values whose meaning is broken, so have it refuse any that a pass would panic on. |
+| `is_small_enough` | **required** | The results that passes are run on. Without it, a pass that keeps doubling a value would fill the memory before `max_steps`. If your values can't grow, give a test that accepts everything. Passes are also run on values whose meaning is broken, so have it refuse any that a pass would panic on. |
 | `max_explored` | 1,000 | The values near a sample that every pass is tried on. If that runs out, there's a second search along the listed order's path. |
 | `max_followed` | 20,000 | The further values that each search makes as it follows choices to their ends. |
 | `max_orders` | 1,000 | The orders that the search for a suggestion tries, which is all of them for up to six passes. |
@@ -88,4 +88,4 @@ With 40 cheap passes, 1,000 small samples take under a second. A small sample th
 - That the workaround is sufficient, has no room for another pass, and leaves out the passes at fault.
 - Which examples are kept, and their order.
 
-`max_orders` and the text of `describe` are tested by examples.
+`max_orders` and the text of `describe` are tested by examples. Random passes that multiply a value are tested to stop at the size test, and test/size_test_required.sh checks that a call without one doesn't compile.

@@ -60,7 +60,7 @@ pub fn check<T: Key + Copy + Owned>(
   passes: [Pass<T>],
   samples: [T],
   keeps_meaning: fn(T, T) -> Bool,
-  limits: Limits<T> = Limits {},
+  limits: Limits<T>,
 ) -> Report<T> fails Problem {
   claim succeeds
     == (not samples.is_empty()
@@ -151,7 +151,7 @@ pub fn try_order<T: Key + Copy + Owned>(
   order: [Pass<T>],
   samples: [T],
   keeps_meaning: fn(T, T) -> Bool,
-  limits: Limits<T> = Limits {},
+  limits: Limits<T>,
 ) -> Trial<T> fails Problem {
   claim fails == (samples.is_empty() or any sample in samples { not keeps_meaning(sample, sample) })
   claim if succeeds {

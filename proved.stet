@@ -105,7 +105,7 @@ pub proof fn working_order_is_called_sufficient(
     is_final(trial.order, after_rounds(trial.order, sample, rounds))
       and steps.size <= limits.max_steps
       and every step in steps {
-        equivalent.has((sample, step.value)) and limits.allows_size_of(step.value)
+        equivalent.has((sample, step.value)) and limits.is_small_enough(step.value)
       }
   }
 

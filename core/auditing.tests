@@ -1,4 +1,5 @@
 import ../fixcheck { check }
+import ../tests/fixtures { defaults }
 
 fn replaced(text: Text, from: Str, to: Str) -> Text { text.replace(from, to) }
 
@@ -15,7 +16,7 @@ type Forgery =
 test "a report is only confirmed as long as it's true" {
   passes = [rule("a", "b"), rule("b", "a"), rule("x", "y"), rule("x", "z"), rule("z", "w")]
   samples: List<Text> = ["a", "x"]
-  var report = check(passes, samples, (_, _) => true)
+  var report = check(passes, samples, (_, _) => true, defaults)
   expect is_confirmed(report, passes, samples)
 
   match each(Forgery.all) {

@@ -1,3 +1,5 @@
+import ../tests/fixtures { defaults }
+
 fn appended(text: Text, suffix: Str) -> Text { text + suffix }
 
 // No two sequences of these passes make the same value, so only the limits can end a search.
@@ -7,7 +9,7 @@ fn appenders() -> List<Pass<Text>> {
 
 test "max_followed limits the values that each search makes, apart from finishing a path" {
   max_followed = each(1, 100, 300)
-  limits = Limits<Text> { max_steps: 20, max_explored: 30, max_followed }
+  limits = Limits { ..defaults, max_steps: 20, max_explored: 30, max_followed }
   made = explore(appenders(), "", limits).size() - 1
 
   // There are two searches, and the listed order's path.
@@ -17,7 +19,8 @@ test "max_followed limits the values that each search makes, apart from finishin
 
 test "max_explored limits the values that each search tries every pass on" {
   max_explored = each(1, 4, 10)
-  space = explore(appenders(), "", Limits<Text> { max_steps: 50, max_explored, max_followed: 1 })
+  limits = Limits { ..defaults, max_steps: 50, max_explored, max_followed: 1 }
+  space = explore(appenders(), "", limits)
   expect List.filled_by(space.size(), id => id).count(id => space.is_explored(id))
     == 2 * max_explored
 }

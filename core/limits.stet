@@ -5,9 +5,9 @@ pub type Positive = Int where it >= 1
 pub data Limits<T: Key + Copy + Owned> {
   // A path is given up once it has made more changes than this.
   max_steps: Positive = 200,
-  // A path is given up at a result that fails this test. Set it if a pass can multiply a value's
-  // size, since that fills the memory long before `max_steps`.
-  is_small_enough: (fn(T) -> Bool)? = none,
+  // A path is given up at a result that fails this test. It has no default, since only the caller
+  // can measure a value, and a pass that multiplies one fills the memory long before `max_steps`.
+  is_small_enough: fn(T) -> Bool,
   // How many values near a sample have every pass tried on them. If there are more, as many again
   // are explored along the path that the listed order takes.
   max_explored: Positive = 1000,
@@ -22,14 +22,10 @@ pub type Limit = too_many_steps | too_large
 
 // The limit that stops a path which has reached `value` by this many changes, if any does.
 pub fn Limits.exceeded_by(self, value: T, steps: Int) -> Limit? {
-  claim (result is none) == (steps <= @max_steps and @allows_size_of(value))
+  claim (result is none) == (steps <= @max_steps and @is_small_enough(value))
   claim if result == :too_many_steps { steps > @max_steps }
-  claim if result == :too_large { not @allows_size_of(value) }
+  claim if result == :too_large { not @is_small_enough(value) }
 
   if steps > @max_steps { return :too_many_steps }
-  if @is_small_enough is some(fits) and not fits(value) { :too_large } else { none }
-}
-
-pub spec fn Limits.allows_size_of(self, value: T) -> Bool {
-  if @is_small_enough is some(fits) { fits(value) } else { true }
+  if @is_small_enough(value) { none } else { :too_large }
 }

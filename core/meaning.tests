@@ -1,3 +1,4 @@
+import ../tests/fixtures { any_size }
 import ./exploring { explore }
 import ./limits { Limits }
 
@@ -5,8 +6,9 @@ fn with_bit(n: Int, bit: Int) -> Int { n | bit }
 
 test "the search asks about each value's meaning once, however many ways lead to it" {
   passes = [1, 2, 4].map(bit => Pass<Int> { name: "{bit}", apply: with_bit(_, bit) })
+  limits = Limits<Int> { is_small_enough: any_size }
   var asked = List<Int>()
-  found = find_breaks(explore(passes, 0, Limits<Int> {}), 0, (_, value) => {
+  found = find_breaks(explore(passes, 0, limits), 0, (_, value) => {
     asked.push(value)
     value != 7
   })

@@ -1,3 +1,5 @@
+import ../tests/fixtures { any_size }
+
 fn plus(n: Int, amount: Int) -> Int { n + amount }
 
 fn counting_space(max_steps: Int) -> Space<Int> {
@@ -6,7 +8,7 @@ fn counting_space(max_steps: Int) -> Space<Int> {
     Pass { name: "hundred", apply: plus(_, 100) },
   ]
 
-  Space.new(passes, 0, Limits<Int> { max_steps })
+  Space.new(passes, 0, Limits<Int> { max_steps, is_small_enough: any_size })
 }
 
 test "passes are run on a followed path until it has made more than max_steps changes" {

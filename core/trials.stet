@@ -193,7 +193,7 @@ pub spec fn is_true_run<T: Key + Copy + Owned>(
 spec fn exceeds<T: Key + Copy + Owned>(trace: Trace<T>, limits: Limits<T>, limit: Limit) -> Bool {
   match limit {
     :too_many_steps => trace.steps.size > limits.max_steps
-    :too_large => trace.steps.size > 0 and not limits.allows_size_of(last_value(trace))
+    :too_large => trace.steps.size > 0 and not limits.is_small_enough(last_value(trace))
   }
 }
 

@@ -1,6 +1,6 @@
 // Checks a small optimizer for arithmetic. Its passes look harmless, but two of them fight, two
 // compete, and one is wrong.
-import fixcheck { Pass }
+import fixcheck { Limits, Pass }
 
 type Operator = add | multiply | divide | shift
 type Expression = x | number(Int) | binary(Expression, Operator, Expression)
@@ -67,6 +67,9 @@ fn computes_the_same(sample: Expression, rewritten: Expression) -> Bool {
   [0, 1, 2, 7, 100].all(x => evaluate(sample, x) == evaluate(rewritten, x))
 }
 
+// None of these passes makes an expression larger.
+fn any_size(_expression: Expression) -> Bool { true }
+
 table symbol(operator: Operator) -> Str {
   :add      => "+"
   :multiply => "*"
@@ -99,6 +102,7 @@ fn main() {
     :binary(:binary(:x, :divide, :number(3)), :multiply, :binary(:number(1), :add, :number(2))),
   ]
 
-  report = fixcheck.check(passes, samples, computes_the_same)
+  limits = Limits<Expression> { is_small_enough: any_size }
+  report = fixcheck.check(passes, samples, computes_the_same, limits)
   Console.print(report.describe(show).trim_end())
 }

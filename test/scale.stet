@@ -1,6 +1,6 @@
 // Checks 40 passes on 1,000 samples that each give a few of them work, and then on samples that no
 // search could finish. It fails if a report isn't what it should be.
-import fixcheck { Pass, Report }
+import fixcheck { Limits, Pass, Report }
 import random
 
 fn replaced(text: Text, from: Str, to: Str) -> Text { text.replace(from, to) }
@@ -20,9 +20,11 @@ fn passes() -> List<Pass<Text>> {
 // A text's meaning is how many tags it has.
 fn has_same_tags(sample: Text, value: Text) -> Bool { sample.count("<") == value.count("<") }
 
+fn is_short(text: Text) -> Bool { text.size <= 1000 }
+
 fn timed_check(title: Str, passes: [Pass<Text>], samples: [Text]) -> Report<Text> {
   started = Clock.monotonic()
-  report = fixcheck.check(passes, samples, has_same_tags)
+  report = fixcheck.check(passes, samples, has_same_tags, Limits { is_small_enough: is_short })
   Console.print("{title}: {(Clock.monotonic() - started).ms()} ms")
   report
 }

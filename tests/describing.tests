@@ -1,8 +1,8 @@
 import fixcheck { Limits, Problem, check }
-import ./fixtures { any_meaning, is_short, rule }
+import ./fixtures { any_meaning, defaults, is_short, rule }
 
 test "passes that get along only get their order" {
-  report = check([rule("ab", "a", "b")], ["a"], any_meaning)
+  report = check([rule("ab", "a", "b")], ["a"], any_meaning, defaults)
   expect report.describe(text => text)
     == "Suggested order: ab\nIt's sufficient: every sample settles within 1 round.\n"
 }
@@ -28,7 +28,7 @@ test "the text says what wasn't searched, and which limit stopped each sample" {
 
 test "a conflict that isn't decisive is shown with its doubt" {
   passes = [rule("ab", "a", "b"), rule("ba", "b", "a"), rule("ax", "a", "x"), rule("by", "b", "y")]
-  text = check(passes, ["a"], any_meaning).describe(value => value)
+  text = check(passes, ["a"], any_meaning, defaults).describe(value => value)
   expect text.contains("different results in sample 0, though a later choice may be the cause:")
 }
 

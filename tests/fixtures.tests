@@ -1,5 +1,5 @@
-// Passes for the tests to share.
-import fixcheck { Pass }
+// Passes and limits for the tests to share.
+import fixcheck { Limits, Pass }
 
 // A pass that replaces every `from` in a text.
 pub fn rule(name: Str, from: Str, to: Str) -> Pass<Text> {
@@ -14,6 +14,11 @@ pub fn any_meaning(_sample: Text, _value: Text) -> Bool { true }
 pub fn same_digits(sample: Text, value: Text) -> Bool {
   sample.bytes.filter(byte => byte.is_digit()) == value.bytes.filter(byte => byte.is_digit())
 }
+
+pub fn any_size<T>(_value: T) -> Bool { true }
+
+// The default limits, with a size test that accepts everything.
+pub const defaults = Limits<Text> { is_small_enough: any_size }
 
 pub fn is_short(text: Text) -> Bool { text.size <= 100 }
 

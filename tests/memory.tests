@@ -1,10 +1,17 @@
 // A check's memory shouldn't grow with its values times its results.
 import fixcheck { Limits, Pass, check }
 import tasks
+import ./fixtures { any_size }
 
 // The search from 0 has to be complete, and find that there are several results, within 32 MB.
 fn expect_to_fit(passes: [Pass<Int>]) {
-  limits = Limits<Int> { max_steps: 10_000, max_explored: 10_000, max_orders: 1 }
+  limits = Limits<Int> {
+    is_small_enough: any_size,
+    max_steps: 10_000,
+    max_explored: 10_000,
+    max_orders: 1,
+  }
+
   tasks.isolated(limits: tasks.Limits { memory: 32 << 20 }, () => {
     report = check(passes, [0], (_, _) => true, limits)
     expect report.coverage == [:complete] and not report.conflicts.is_empty()

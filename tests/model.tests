@@ -2,6 +2,9 @@
 // table of its results, and a pass's name is its position.
 import fixcheck { Interaction, Limits, Pass, Report, Trace, Trial, check }
 import random
+import ./fixtures { any_size }
+
+const defaults = Limits<Int> { is_small_enough: any_size }
 
 data World { tables: List<List<Int>>, meanings: List<Int>, samples: List<Int> }
 
@@ -106,7 +109,7 @@ fn World.rounds_within(self, limits: Limits<Int>, order: [Int], sample: Int) -> 
       value = @tables[pass][value]
       steps += 1
       if steps > limits.max_steps or not @agree(sample, value) { return none }
-      if limits.is_small_enough is some(fits) and not fits(value) { return none }
+      if not limits.is_small_enough(value) { return none }
     }
 
     rounds += 1
@@ -341,12 +344,12 @@ test "with room to search, everything is found and the best order is suggested" 
   var rng = random.new(seed)
   for _ in 0..10 {
     world = random_world(edit rng)
-    report = world.check(Limits {})
+    report = world.check(defaults)
     expect report.coverage.all(coverage => coverage == :complete) and report.is_best_order
     expect_only_truths(world, report)
     expect_every_finding(world, report)
     expect_covered_findings(world, report)
-    expect_good_orders(world, Limits {}, report)
+    expect_good_orders(world, defaults, report)
 
     fewest = orders(world.tables.size).filter_map(order => world.rounds(order)).min()
     expect report.suggestion.rounds() == fewest
@@ -362,7 +365,7 @@ test "with room to search, everything is found and the best order is suggested" 
 test "a workaround only leaves out passes that loop or break meaning" (seed: u64) {
   var rng = random.new(seed)
   for _ in 0..10 {
-    report = random_world(edit rng).check(Limits {})
+    report = random_world(edit rng).check(defaults)
     for name in report.workaround.map(workaround => workaround.left_out) else [] {
       expect report.breaks.any(found => found.pass == name)
         or report.loops.any(found => found.cycle.passes().has(name))
@@ -408,6 +411,7 @@ test "the same holds where some values are too large to run passes on" (seed: u6
 
 fn tight_limits(edit rng: random.Rng) -> Limits<Int> {
   Limits {
+    ..defaults,
     max_steps: 1 + rng.below(8),
     max_explored: 1 + rng.below(4),
     max_followed: 1 + rng.below(4),
@@ -462,7 +466,7 @@ test "unrelated passes neither hide a conflict nor get the blame for it" (seed: 
   var is_first = first.tables.map(_ => true) + second.tables.map(_ => false)
   rng.shuffle(edit is_first)
 
-  report = side_by_side(first, second, is_first).check(Limits { max_orders: 1 })
+  report = side_by_side(first, second, is_first).check(Limits { ..defaults, max_orders: 1 })
   sides =
     report.conflicts.map(found => (is_first[number(found.first)], is_first[number(found.second)]))
   expect sides.all(((one, other)) => one == other)

@@ -1,5 +1,5 @@
 import fixcheck { Limits, Pass, check }
-import ./fixtures { any_meaning, capitalizers, rule, same_digits }
+import ./fixtures { any_meaning, capitalizers, defaults, rule, same_digits }
 
 fn one(text: Text) -> Text { text.replace("a", "b").replace("y", "z") }
 fn other(text: Text) -> Text { text.replace("b", "c").replace("x", "y") }
@@ -10,13 +10,13 @@ fn opposed_passes() -> List<Pass<Text>> {
 }
 
 test "a listed order that can't be beaten is kept" {
-  report = check([rule("xy", "x", "y"), rule("ab", "a", "b")], ["ax"], any_meaning)
+  report = check([rule("xy", "x", "y"), rule("ab", "a", "b")], ["ax"], any_meaning, defaults)
   expect report.suggestion.names() == ["xy", "ab"] and report.is_best_order
 }
 
 test "a long chain that's listed backward is put in order" {
   passes = List.filled_by(30, n => rule("{n}", "<{n}>", "<{n + 1}>"))
-  report = check(passes.reversed(), ["<0>"], any_meaning)
+  report = check(passes.reversed(), ["<0>"], any_meaning, defaults)
   expect report.suggestion.names() == passes.map(pass => pass.name)
   expect report.suggestion.rounds() == 1 and report.is_best_order
 }
@@ -27,14 +27,14 @@ test "the order steers every sample clear of loops and broken meaning" {
 
   // With the bystanders, there are too many orders to try them all.
   passes = traps + capitalizers(each("", "cdefghijklmnopqrstuvw")) + ways_out
-  report = check(passes, ["a", "x1"], same_digits)
+  report = check(passes, ["a", "x1"], same_digits, defaults)
   expect report.suggestion.rounds() == 1 and report.loops.size == 1 and report.breaks.size == 1
   expect report.suggestion.runs.map(run => run.trace.end()) == ["z", "y1"]
 }
 
 test "an order that settles all but one sample isn't sufficient" {
   passes = [rule("xy", "x", "y"), rule("ab", "a", "b"), rule("ba", "b", "a")]
-  report = check(passes, ["x", "a", "y"], any_meaning)
+  report = check(passes, ["x", "a", "y"], any_meaning, defaults)
   expect not report.suggestion.is_sufficient() and report.is_best_order
   expect report.suggestion.names() == ["xy", "ab", "ba"]
   expect report.suggestion.runs.map(run => run.ending) == [:settled(1), :looped(0), :settled(0)]
@@ -42,23 +42,25 @@ test "an order that settles all but one sample isn't sufficient" {
 
 test "a search that couldn't try every order says so, and moves nothing without a reason" {
   passes = capitalizers("cdefgh") + [rule("ab", "a", "b"), rule("ba", "b", "a")]
-  report = check(passes, ["a"], any_meaning)
+  report = check(passes, ["a"], any_meaning, defaults)
   expect not report.suggestion.is_sufficient() and not report.is_best_order
   expect report.suggestion.names() == passes.map(pass => pass.name)
 }
 
 test "a sufficient order isn't called the best while a better one may be untried" {
   passes = opposed_passes()
-  report = check(passes, ["a", "x"], any_meaning, Limits<Text> { max_orders: 1 })
+  report = check(passes, ["a", "x"], any_meaning, Limits { ..defaults, max_orders: 1 })
   expect report.suggestion.rounds() == 2 and not report.is_best_order
   expect report.describe(text => text).contains("Not every order was tried (max_orders)")
-  expect check(passes, ["a", "x"], any_meaning, Limits<Text> { max_orders: 2 }).is_best_order
+  expect check(passes, ["a", "x"], any_meaning, Limits { ..defaults, max_orders: 2 }).is_best_order
 }
 
 test "of two orders that need as many rounds, the one that suits more samples is suggested" {
   passes = opposed_passes()
-  expect check(passes, ["a", "x", "xx"], any_meaning).suggestion.names() == ["other", "one"]
-  expect check(passes, ["a", "aa", "x"], any_meaning).suggestion.names() == ["one", "other"]
+  expect check(passes, ["a", "x", "xx"], any_meaning, defaults).suggestion.names()
+    == ["other", "one"]
+  expect check(passes, ["a", "aa", "x"], any_meaning, defaults).suggestion.names()
+    == ["one", "other"]
 }
 
 test "what an order runs into is reported, even if the search of the sample missed it" {
@@ -68,7 +70,7 @@ test "what an order runs into is reported, even if the search of the sample miss
     rule("drop", "b1", ""),
     rule("ca", "c", "a"),
   ]
-  report = check(passes, ["a1"], same_digits, Limits<Text> { max_explored: 1 })
+  report = check(passes, ["a1"], same_digits, Limits { ..defaults, max_explored: 1 })
   expect report.breaks.map(found => found.trace.passes()) == [["ab", "drop"]]
   expect report.idle_passes.is_empty()
 }
@@ -77,7 +79,7 @@ test "an earlier sample's example is preferred, even if only an order ran into i
   // These use up the search of the first sample.
   decoys = [rule("xz", "x", "z"), rule("ay", "a", "y"), rule("ax", "a", "x")].list()
   ways_in = [rule("ab", "a", "b"), rule("cb", "c", "b")].list()
-  limits = Limits<Text> { max_explored: 1, max_followed: 1 }
+  limits = Limits { ..defaults, max_explored: 1, max_followed: 1 }
 
   breaking = decoys + ways_in + [rule("drop", "b1", "")]
   expect check(breaking, ["a1", "c1"], same_digits, limits).breaks.map(found => found.sample) == [0]
@@ -92,7 +94,7 @@ test "a second result is reported, even if only an order ran into it" {
 
   // No order suits the second sample, so every order is tried.
   passes = decoys.list() + [rule("ab", "a", "b"), rule("wrong", "2", "3")]
-  limits = Limits<Text> { max_explored: 1, max_followed: 1 }
+  limits = Limits { ..defaults, max_explored: 1, max_followed: 1 }
   expect check(passes, ["a"], same_digits, limits).conflicts.is_empty()
 
   conflicts = check(passes, ["a", "2"], same_digits, limits).conflicts
@@ -101,11 +103,12 @@ test "a second result is reported, even if only an order ran into it" {
 }
 
 test "with no passes, every sample is already settled" {
-  report = check(capitalizers(""), ["a"], any_meaning)
+  report = check(capitalizers(""), ["a"], any_meaning, defaults)
   expect report.suggestion.rounds() == 0 and report.coverage == [:complete]
 }
 
 test "the suggested order can be tried on other samples" {
-  report = check([rule("bc", "b", "c"), rule("ab", "a", "b")], ["a"], any_meaning)
-  expect fixcheck.try_order(report.suggestion.order, ["ba", "aa"], any_meaning).rounds() == 1
+  report = check([rule("bc", "b", "c"), rule("ab", "a", "b")], ["a"], any_meaning, defaults)
+  expect fixcheck.try_order(report.suggestion.order, ["ba", "aa"], any_meaning, defaults).rounds()
+    == 1
 }

@@ -1,10 +1,10 @@
 import fixcheck { Limits, Pass, check }
 import random
-import ./fixtures { any_meaning, is_short, rule, same_digits }
+import ./fixtures { any_meaning, defaults, is_short, rule, same_digits }
 
 test "of two passes that always fight, one is left out" {
   passes = [rule("ab", "a", "b"), rule("ba", "b", "a"), rule("xy", "x", "y")]
-  report = check(passes, ["ax", "b"], any_meaning)
+  report = check(passes, ["ax", "b"], any_meaning, defaults)
   workaround = report.workaround else panic("no workaround")
   expect not report.suggestion.is_sufficient() and workaround.left_out == ["ba"]
   expect workaround.trial.names() == ["ab", "xy"] and workaround.trial.is_sufficient()
@@ -12,14 +12,14 @@ test "of two passes that always fight, one is left out" {
 
 test "a pass is kept if a later one clears its way" {
   passes = [rule("drop", "x1", ""), rule("xy", "x", "y"), rule("wrong", "2", "3")]
-  workaround = check(passes, ["x12"], same_digits).workaround else panic("no workaround")
+  workaround = check(passes, ["x12"], same_digits, defaults).workaround else panic("no workaround")
   expect workaround.left_out == ["wrong"] and workaround.trial.names() == ["xy", "drop"]
 }
 
 test "there's none if every pass can stay, or if none can" {
-  expect check([rule("ab", "a", "b")], ["a"], any_meaning).workaround is none
+  expect check([rule("ab", "a", "b")], ["a"], any_meaning, defaults).workaround is none
 
-  report = check([rule("wrong", "2", "3")], ["2"], same_digits)
+  report = check([rule("wrong", "2", "3")], ["2"], same_digits, defaults)
   expect report.workaround is none and not report.suggestion.is_sufficient()
 }
 
@@ -30,25 +30,25 @@ test "an order that turns out to have room for every pass becomes the suggestion
     rule("cd", "c", "d"),
     rule("xy", "x", "y"),
   ]
-  report = check(passes, ["x1"], same_digits, Limits<Text> { max_orders: 1 })
+  report = check(passes, ["x1"], same_digits, Limits { ..defaults, max_orders: 1 })
   expect report.suggestion.is_sufficient() and report.workaround is none
 }
 
 test "a faulty pass is kept if reordering the sound ones clears its way" {
   passes = [rule("drop", "b1", ""), rule("ab", "a", "b"), rule("ac", "a", "c")]
-  report = check(passes, ["a1"], same_digits, Limits<Text> { max_orders: 1 })
+  report = check(passes, ["a1"], same_digits, Limits { ..defaults, max_orders: 1 })
   expect report.suggestion.is_sufficient() and report.workaround is none
 }
 
 test "where a shorter order stops isn't taken for a final result" {
   passes = [rule("ab", "a", "b"), rule("grow", "b", "b-")]
-  report = check(passes, ["a"], any_meaning, Limits<Text> { max_steps: 5 })
+  report = check(passes, ["a"], any_meaning, Limits { ..defaults, max_steps: 5 })
   expect report.conflicts.is_empty() and report.workaround?.left_out == ["grow"]
 }
 
 test "the passes that are kept are put in a good order" {
   passes = [rule("bc", "b", "c"), rule("ab", "a", "b"), rule("grow", "x", "x-")]
-  workaround = check(passes, ["ax"], any_meaning).workaround else panic("no workaround")
+  workaround = check(passes, ["ax"], any_meaning, defaults).workaround else panic("no workaround")
   expect workaround.trial.names() == ["ab", "bc"] and workaround.trial.rounds() == 1
 }
 
@@ -58,25 +58,25 @@ fn shorten(text: Text, ratio: F64) -> Text {
 
 test "passes are told apart by name, since one that stores a NaN isn't equal to itself" {
   odd = fixcheck.Pass<Text> { name: "shorten", apply: shorten(_, 0.0 / 0.0) }
-  report = check([odd, rule("wrong", "2", "3")], ["a2"], same_digits)
+  report = check([odd, rule("wrong", "2", "3")], ["a2"], same_digits, defaults)
   expect report.workaround?.left_out == ["wrong"]
 }
 
 test "the pass at fault is left out, and not one that only gives it work" {
   enabler = rule("xa", "x", "a")
-  wrong = check([rule("wrong", "a1", "a2"), enabler], ["x1"], same_digits)
+  wrong = check([rule("wrong", "a1", "a2"), enabler], ["x1"], same_digits, defaults)
   expect wrong.workaround?.left_out == ["wrong"]
 
-  fight = check([rule("ab", "a", "b"), rule("ba", "b", "a"), enabler], ["x"], any_meaning)
+  fight = check([rule("ab", "a", "b"), rule("ba", "b", "a"), enabler], ["x"], any_meaning, defaults)
   expect fight.workaround?.left_out == ["ba"]
 
-  growth = check([rule("grow", "a", "a-"), enabler], ["x"], any_meaning)
+  growth = check([rule("grow", "a", "a-"), enabler], ["x"], any_meaning, defaults)
   expect growth.workaround?.left_out == ["grow"]
 }
 
 test "a pass that breaks meaning is left out sooner than one that only fights" {
   passes = [rule("wrong", "b1", "b2"), rule("ab", "a", "b"), rule("ba", "b", "a")]
-  expect check(passes, ["a1", "b"], same_digits).workaround?.left_out == ["wrong", "ba"]
+  expect check(passes, ["a1", "b"], same_digits, defaults).workaround?.left_out == ["wrong", "ba"]
 }
 
 type Fault = wrong | fight | growth | doubling
