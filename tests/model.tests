@@ -1,6 +1,6 @@
 // Compares the checker with brute force, in small random worlds. A value is a number, a pass is a
 // table of its results, and a pass's name is its position.
-import fixcheck { Interaction, Limits, Pass, Report, Trace, Trial, check }
+import fixcheck { Interaction, Limits, Pass, Report, Trace, Trial, check, try_order }
 import random
 import ./fixtures { any_size }
 
@@ -37,12 +37,15 @@ fn World.agree(self, a: Int, b: Int) -> Bool { @meanings[a] == @meanings[b] }
 
 fn World.is_final(self, value: Int) -> Bool { @tables.all(results => results[value] == value) }
 
-fn World.reached(self, start: Int, only_good: Bool = false) -> List<Int> {
+// The values that `start` leads to while keeping the sample's meaning. If it has lost that meaning
+// itself, there are none.
+fn World.reached(self, sample: Int, start: Int) -> List<Int> {
+  if not @agree(sample, start) { return [] }
   var values: List<Int> = [start]
   for _ in @meanings {
     for value in copy values {
       for results in @tables {
-        if not only_good or @agree(start, results[value]) { values.push_unique(results[value]) }
+        if @agree(sample, results[value]) { values.push_unique(results[value]) }
       }
     }
   }
@@ -50,14 +53,14 @@ fn World.reached(self, start: Int, only_good: Bool = false) -> List<Int> {
   values
 }
 
-// The fewest changes that lead from `start` to each value.
-fn World.distances(self, start: Int, only_good: Bool = false) -> Map<Int, Int> {
-  var distances = Map.of_pairs([(start, 0)])
+// The fewest changes that lead from a sample to each value, while keeping its meaning.
+fn World.distances(self, sample: Int) -> Map<Int, Int> {
+  var distances = Map.of_pairs([(sample, 0)])
   for distance in 1..@meanings.size {
     for value in distances.keys() {
       for results in @tables {
         next = results[value]
-        if distances.has(next) or (only_good and not @agree(start, next)) { continue }
+        if distances.has(next) or not @agree(sample, next) { continue }
         distances[next] = distance
       }
     }
@@ -66,12 +69,18 @@ fn World.distances(self, start: Int, only_good: Bool = false) -> Map<Int, Int> {
   distances
 }
 
-fn World.ends(self, start: Int) -> List<Int> { @reached(start).filter(value => @is_final(value)) }
+fn World.ends(self, sample: Int, start: Int) -> List<Int> {
+  @reached(sample, start).filter(value => @is_final(value))
+}
 
-// Whether the trace starts here, and each of its steps is a change that its pass makes.
-fn World.replays(self, start: Int, trace: Trace<Int>) -> Bool {
+fn World.results(self, sample: Int) -> List<Int> { @ends(sample, sample) }
+
+// Whether the trace starts here, and each of its steps is a change that its pass makes to a value
+// that has the sample's meaning.
+fn World.replays(self, sample: Int, start: Int, trace: Trace<Int>) -> Bool {
   var value = start
   for step in trace.steps {
+    if not @agree(sample, value) { return false }
     if step.value == value or step.value != @tables[number(step.pass)][value] { return false }
     value = step.value
   }
@@ -139,9 +148,10 @@ fn numbers(trial: Trial<Int>) -> List<Int> { trial.names().map(name => number(na
 
 fn expect_only_truths(world: World, report: Report<Int>) {
   for found in report.enables + report.undoes {
-    start = found.lead_in.end()
-    expect world.replays(world.samples[found.sample], found.lead_in)
-    expect world.replays(start, found.trace) and found.trace.passes() == [found.first, found.second]
+    (sample, start) = (world.samples[found.sample], found.lead_in.end())
+    expect world.replays(sample, sample, found.lead_in)
+      and world.replays(sample, start, found.trace)
+    expect found.trace.passes() == [found.first, found.second]
     match found.relation {
       :enables => expect world.tables[number(found.second)][start] == start
       :undoes => expect found.trace.end() == start
@@ -149,29 +159,30 @@ fn expect_only_truths(world: World, report: Report<Int>) {
   }
 
   for found in report.loops {
-    start = found.lead_in.end()
-    expect world.replays(world.samples[found.sample], found.lead_in)
-    expect world.replays(start, found.cycle) and found.cycle.end() == start
+    (sample, start) = (world.samples[found.sample], found.lead_in.end())
+    expect world.replays(sample, sample, found.lead_in)
+    expect world.replays(sample, start, found.cycle) and found.cycle.end() == start
     expect found.cycle.steps.size > 0
   }
 
   for found in report.conflicts {
-    expect world.replays(world.samples[found.sample], found.lead_in)
+    sample = world.samples[found.sample]
+    expect world.replays(sample, sample, found.lead_in)
     for (pass, side) in [(found.first, found.after_first), (found.second, found.after_second)] {
-      expect world.replays(found.lead_in.end(), side) and world.is_final(side.end())
-      expect side.steps[0].pass == pass
+      expect world.replays(sample, found.lead_in.end(), side) and world.is_final(side.end())
+      expect side.steps[0].pass == pass and world.agree(sample, side.end())
     }
 
     expect found.first != found.second and found.after_first.end() != found.after_second.end()
     if found.is_decisive {
-      expect world.part_for_good(found.after_first.after(1), found.after_second.after(1))
+      expect world.part_for_good(sample, found.after_first.after(1), found.after_second.after(1))
     }
   }
 
   for found in report.breaks {
     sample = world.samples[found.sample]
     steps = found.trace.steps
-    expect world.replays(sample, found.trace) and steps.last()?.pass == found.pass
+    expect world.replays(sample, sample, found.trace) and steps.last()?.pass == found.pass
     expect steps.find_where(step => not world.agree(sample, step.value)) == steps.size - 1
   }
 
@@ -239,20 +250,21 @@ fn expect_every_finding(world: World, report: Report<Int>) {
   var enables = Set<(Int, Int)>(), undoes = Set<(Int, Int)>(), conflicts = Set<(Int, Int)>()
   var looping = Set<Int>(), breaking = Set<Int>(), used = Set<Int>()
   for sample in world.samples {
-    for value in world.reached(sample) {
+    for value in world.reached(sample, sample) {
       for a, first in world.tables {
         next = first[value]
         if next == value { continue }
         used.add(a)
-        if world.reached(next).has(value) { looping.add(a) }
-        if world.reached(sample, true).has(value) and not world.agree(sample, next) {
+        if not world.agree(sample, next) {
           breaking.add(a)
+          continue
         }
 
+        if world.reached(sample, next).has(value) { looping.add(a) }
         for b, second in world.tables {
           if second[value] == value and second[next] != next { enables.add((a, b)) }
           if second[next] == value { undoes.add((a, b)) }
-          if a < b and second[value] != value and world.part_for_good(next, second[value]) {
+          if a < b and second[value] != value and world.part_for_good(sample, next, second[value]) {
             conflicts.add((a, b))
           }
         }
@@ -264,17 +276,18 @@ fn expect_every_finding(world: World, report: Report<Int>) {
   // ways out that it shows have no result in common.
   for found in report.conflicts {
     if found.is_decisive { continue }
+    sample = world.samples[found.sample]
     (start, steps) = (found.lead_in.end(), found.after_second.steps)
-    expect steps.find_where(step => not world.reached(step.value).has(start)) is some(out)
+    expect steps.find_where(step => not world.reached(sample, step.value).has(start)) is some(out)
       and out > 0
-      and world.part_for_good(found.after_first.after(1), steps[out].value)
+      and world.part_for_good(sample, found.after_first.after(1), steps[out].value)
   }
 
   decisive = report.conflicts.filter(found => found.is_decisive)
   expect Set.of(report.enables.map(each => (number(each.first), number(each.second)))) == enables
   expect Set.of(report.undoes.map(each => (number(each.first), number(each.second)))) == undoes
   expect Set.of(decisive.map(each => (number(each.first), number(each.second)))) == conflicts
-  expect report.conflicts.is_empty() == world.samples.all(sample => world.ends(sample).size < 2)
+  expect report.conflicts.is_empty() == world.samples.all(sample => world.results(sample).size < 2)
   expect Set.of(report.loops.flat_map(each => each.cycle.passes()).map(number)) == looping
   expect Set.of(report.breaks.map(each => number(each.pass))) == breaking
   expect report.idle_passes.size == world.tables.size - used.size
@@ -288,7 +301,7 @@ fn expect_covered_findings(world: World, report: Report<Int>) {
   for at, sample in world.samples {
     expect text.contains("Sample {at} was only partly") == (report.coverage[at] != :complete)
     covered = if report.coverage[at] is :partial(changes) { changes } else { Int.max_value() }
-    for value, distance in world.distances(sample, true) {
+    for value, distance in world.distances(sample) {
       for pass, results in world.tables {
         if distance + 1 > covered or world.agree(sample, results[value]) { continue }
         expect report.breaks.any(found => {
@@ -303,6 +316,7 @@ fn expect_covered_findings(world: World, report: Report<Int>) {
         next = first[value]
         if distance + 1 > covered or next == value { continue }
         expect not report.idle_passes.has("{a}")
+        if not world.agree(sample, next) { continue }
         for b, second in world.tables {
           if distance + 2 > covered or second[next] == next { continue }
           if second[value] == value { expect has_pair(report.enables, a, b, (distance, at)) }
@@ -330,14 +344,15 @@ fn has_pair(found: [Interaction<Int>], first: Int, second: Int, longest: (Int, I
 }
 
 fn World.has_decisive_choice(self, sample: Int) -> Bool {
-  @reached(sample).any(value => {
+  @reached(sample, sample).any(value => {
     choices = @tables.map(results => results[value]).filter(next => next != value)
-    choices.any(a => choices.any(b => @part_for_good(a, b)))
+    choices.any(a => choices.any(b => @part_for_good(sample, a, b)))
   })
 }
 
-fn World.part_for_good(self, a: Int, b: Int) -> Bool {
-  @ends(a).size > 0 and @ends(b).size > 0 and not @ends(a).any(end => @ends(b).has(end))
+fn World.part_for_good(self, sample: Int, a: Int, b: Int) -> Bool {
+  (after_a, after_b) = (@ends(sample, a), @ends(sample, b))
+  after_a.size > 0 and after_b.size > 0 and not after_a.any(end => after_b.has(end))
 }
 
 test "with room to search, everything is found and the best order is suggested" (seed: u64) {
@@ -427,6 +442,58 @@ fn expect_agreement(world: World, limits: Limits<Int>) {
   if report.coverage.all(coverage => coverage == :complete) { expect_every_finding(world, report) }
 }
 
+// A value that knows which sample it came from, so that a pass can tell that it's broken.
+data Tagged { sample: Int, value: Int }
+
+fn look_up_or_panic(tagged: Tagged, world: World, pass: Int) -> Tagged {
+  if not world.agree(tagged.sample, tagged.value) { panic("a pass was run on a broken value") }
+  Tagged { ..tagged, value: world.tables[pass][tagged.value] }
+}
+
+test "no search, trial or replay runs a pass on a value that has lost its meaning" (seed: u64) {
+  var rng = random.new(seed)
+  for _ in 0..10 {
+    world = random_world(edit rng)
+    samples = world.samples.map(sample => Tagged { sample, value: sample })
+    passes = List.filled_by(world.tables.size, at => {
+      Pass<Tagged> { name: "{at}", apply: look_up_or_panic(_, world, at) }
+    })
+
+    chosen = if rng.below(2) == 0 { defaults } else { tight_limits(edit rng) }
+    limits = Limits<Tagged> {
+      max_steps: chosen.max_steps,
+      is_small_enough: any_size,
+      max_explored: chosen.max_explored,
+      max_followed: chosen.max_followed,
+      max_orders: chosen.max_orders,
+    }
+
+    _ = check(passes, samples, (a, b) => world.agree(a.value, b.value), limits)
+    _ = try_order(passes, samples, (a, b) => world.agree(a.value, b.value), limits)
+  }
+}
+
+fn is_among(value: Int, values: [Int]) -> Bool { values.has(value) }
+
+test "coverage is complete if the limits have room for just the values that keep meaning" (
+  seed: u64,
+) {
+  var rng = random.new(seed)
+  for _ in 0..10 {
+    world = World { ..random_world(edit rng), samples: [0] }
+    distances = world.distances(0)
+    report = world.check(Limits {
+      max_steps: max(1, distances.values().max() else panic("the sample is among them")),
+      is_small_enough: is_among(_, distances.keys()),
+      max_explored: distances.size,
+      max_followed: 1,
+    })
+
+    expect report.coverage == [:complete]
+    expect_every_finding(world, report)
+  }
+}
+
 // A world whose values have two parts, each with its own passes. `is_first` says whose each pass
 // is.
 fn side_by_side(first: World, second: World, is_first: [Bool]) -> World {
@@ -444,7 +511,7 @@ fn side_by_side(first: World, second: World, is_first: [Bool]) -> World {
         }
       })
     }),
-    meanings: List.filled(size, 0),
+    meanings: first.meanings.flat_map(a => second.meanings.map(b => 2 * a + b)),
     samples: [first.samples[0] * width + second.samples[0]],
   }
 }
@@ -454,8 +521,8 @@ fn world_with_results(edit rng: random.Rng, has_loop: Bool) -> World {
   loop {
     world = random_world(edit rng)
     sample = world.samples[0]
-    if not has_loop and world.ends(sample).size > 0 { return world }
-    if world.ends(sample).size > 1 and not world.has_decisive_choice(sample) { return world }
+    if not has_loop and world.results(sample).size > 0 { return world }
+    if world.results(sample).size > 1 and not world.has_decisive_choice(sample) { return world }
   }
 }
 
@@ -471,5 +538,5 @@ test "unrelated passes neither hide a conflict nor get the blame for it" (seed: 
     report.conflicts.map(found => (is_first[number(found.first)], is_first[number(found.second)]))
   expect sides.all(((one, other)) => one == other)
   expect sides.has((true, true))
-  expect sides.has((false, false)) == (second.ends(second.samples[0]).size > 1)
+  expect sides.has((false, false)) == (second.results(second.samples[0]).size > 1)
 }
