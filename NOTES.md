@@ -4,7 +4,6 @@
 - **Does an order settle in one go, or by being repeated?** We repeat it, as linters and optimizers do, until a whole round changes nothing. The report says how many rounds that took, and the search prefers the fewest. To ask for one go, check that `rounds <= 1`.
 - **Is an order sufficient if it settles on a wrong value?** The spec only asks that it settle. We also ask that every step keep the sample's meaning, since nobody should be told to use an order that breaks their code.
 - **May a suggested order leave passes out?** No. If no order of all the passes is found to be sufficient, a shorter one is offered separately, as a workaround.
-- **Should the search stop at a value whose meaning is broken?** It goes on, so loops and conflicts may include one, and only the blame stops there. But a pass that panics on a malformed value then ends the check, with no report of the pass that made it. Stopping would avoid that, and would miss whatever happens after a break.
 - **Should a conflict be listed if its two choices share some results?** It isn't. The later choices that decide the result are listed, so mending those may bring another pair to light. Listing it would also name harmless passes that run before a conflict.
 - **Should a search that's cut short list conflicts that it isn't sure of?** It does, and says that they're in doubt. Both results are real, but a pass that's named may be a bystander. Leaving them out would hide real conflicts in most large samples.
 
@@ -15,13 +14,17 @@
 4. The pass that's blamed for breaking meaning is the first on its path to do so.
 5. A search that was cut short never looks like one that found nothing.
 6. Passes that never stop rewriting don't keep the checker from stopping. That includes a pass that doubles a value which the size test limits, so `check` and `try_order` both require that test.
-7. A conflict is called decisive only if no final value can be reached after both of its choices.
+7. A conflict is called decisive only if no final value can be reached after both of its choices by steps that keep meaning.
 8. An order that settles every sample within the limits, and keeps its meaning, is called sufficient.
+9. No pass is run on a value that has lost the meaning of the sample that it came from, whether in a search, a trial of an order or a replay.
+10. Every pass that can be the first to break meaning is blamed wherever coverage is complete.
 
 ## Other rules that a user would notice
 - The meaning check is always given the sample and a later value, never two neighboring steps, so small drifts add up.
 - A round whose passes cancel out is a loop, even though a driver that compares whole rounds would stop there.
-- A choice that never reaches a final value isn't a conflict. It shows up as a loop, or as partial coverage.
+- A choice that never reaches a final value isn't a conflict. It shows up as a loop, as a break, or as partial coverage.
+- A value that only a wrong pass changes isn't final, since that pass still has work there.
+- Beyond `max_explored`, choices are followed in the listed order. Where that order breaks meaning, a conflict further on may only show once the wrong pass is mended.
 - If the result depends on where a loop is left, the conflict names a pass that leaves it and one that stays in it, and isn't decisive. In each loop, only the nearest way out by each pass is tried.
 - A sample that's seen to have two final results always gives a conflict, even if no one choice is decisive.
 - A search that's cut short still reports two choices that it tried every pass after and found no common end for, but not as decisive.
@@ -31,5 +34,5 @@
 - A workaround finds room for the sound passes first, then for those that loop or seem to run away, and last for those that break meaning. Within each group it follows the suggestion, so of two that fight, the earlier one gets the first chance. It may not be the largest set that works.
 - A pass seems to run away if it made the value too large, or was at work in the second half of a run that reached `max_steps`.
 - `max_orders` limits each search for a better order. Tidying the winner and building a workaround try more orders.
-- `is_small_enough` isn't asked about the samples themselves.
+- `is_small_enough` isn't asked about the samples themselves, or about broken values. The meaning check comes first, so a value that's broken and also beyond a limit counts as broken.
 - The same input always gives the same report.

@@ -32,22 +32,24 @@ expand_tabs enables trim_lines.
 Suggested order: expand_tabs, trim_lines
 It's sufficient: every sample settles within 1 round.
 ```
-A pass returns its argument where it has nothing to do. A value can be of any type that can be a Map's key, such as a text or a syntax tree, so store a float as its bits. The meaning check should always give the same answer for the same values. demo/main.stet checks a small optimizer that has a loop, a conflict and a wrong pass, and demo/expected.txt is what it prints.
+A pass returns its argument where it has nothing to do. A value can be of any type that can be a Map's key, such as a text or a syntax tree, so store a float as its bits. The meaning check may have side effects, but should always give the same answer for the same values. demo/main.stet checks a small optimizer that has a loop, a conflict and a wrong pass, and demo/expected.txt is what it prints.
 
 ## The report
 Each finding names a sample by its index, and has the steps and values that show it.
 
+**A path ends at the first value that fails the meaning check for its sample.** The step that made it is blamed, and no pass is run on it. So a broken value is never a final result, or part of a loop or a conflict, or on the way to one.
+
 | Field | What it holds |
 |-|-|
-| `enables` | Pairs in which the second pass had nothing to do until the first one ran. |
+| `enables` | Pairs in which the second pass had nothing to do until the first one ran. The first one's result keeps meaning, though the second may then break it. |
 | `undoes` | Pairs in which the second pass restored exactly what the first one was given. |
 | `loops` | Sequences that return to the value that they started from. Every pass that was seen to loop is in at least one. |
-| `conflicts` | Pairs that compete for a value and lead to different final results. `is_decisive` says that all that can follow both choices was seen, and they have no result in common. Otherwise a later choice may be the real cause, and if the search was partial, a pass that's named may be a bystander. |
+| `conflicts` | Pairs that compete for a value and lead to different final results. `is_decisive` says that all that can follow both choices was seen, and no steps that keep meaning lead from both to the same result. Otherwise a later choice may be the real cause, and if the search was partial, a pass that's named may be a bystander. |
 | `breaks` | Each pass that was the first on some path to break meaning, with the shortest path first. |
 | `suggestion` | The best `order` of all the passes that was found, and its `runs` on the samples. Ask it `is_sufficient()` and `rounds()`. `is_best_order` says that no order does better. |
 | `workaround` | If that isn't sufficient, an order that works with some passes `left_out`. It leaves out faulty passes before sound ones. |
-| `coverage` | For each sample, `:complete`, or `:partial(n)` if a limit was reached and sequences of more than n changes were only partly tried. **An empty list of findings only rules something out where this is complete.** |
-| `idle_passes` | Passes that no sample was seen to give any work. |
+| `coverage` | For each sample, `:complete` if every pass was tried on every value that can be reached while keeping meaning. It's `:partial(n)` if a limit was reached and sequences of more than n changes were only partly tried. **An empty list of findings only rules something out where this is complete.** |
+| `idle_passes` | Passes that no sample was seen to give any work. That includes those that would only have work on broken values. |
 
 An order is run round after round, until none of its passes changes the value. It's *sufficient* if that happens for every sample, and every step keeps the sample's meaning. It may still include a pass from `breaks`, if that does no harm to these samples in this order. To test an order of your own, say in a regression test, call `try_order` with the same arguments as `check`. It may list a pass more than once.
 
@@ -57,7 +59,7 @@ Both calls fail if there are no samples, or if the meaning check says that a sam
 | Field of `Limits` | Default | What it limits |
 |-|-|-|
 | `max_steps` | 200 | The changes along one path. |
-| `is_small_enough` | **required** | The results that passes are run on. Without it, a pass that keeps doubling a value would fill the memory before `max_steps`. If your values can't grow, give a test that accepts everything. Passes are also run on values whose meaning is broken, so have it refuse any that a pass would panic on. |
+| `is_small_enough` | **required** | The results that passes are run on. Without it, a pass that keeps doubling a value would fill the memory before `max_steps`. If your values can't grow, give a test that accepts everything. |
 | `max_explored` | 1,000 | The values near a sample that every pass is tried on. If that runs out, there's a second search along the listed order's path. |
 | `max_followed` | 20,000 | The further values that each search makes as it follows choices to their ends. |
 | `max_orders` | 1,000 | The orders that the search for a suggestion tries, which is all of them for up to six passes. |
@@ -71,8 +73,8 @@ With 40 cheap passes, 1,000 small samples take under a second. A small sample th
 - **Sufficient orders.** If `try_order`'s order, the suggestion or the workaround is called sufficient, running it `rounds()` times takes every sample to a value that none of its passes changes. Every step on the way passes your meaning check.
 - **Refused orders.** An order that settles every sample within the limits, and keeps its meaning, is always called sufficient. A run shows exactly the changes that its order makes, up to where it stops. It only gives up beyond the limit that it names, and one that's said to loop ends at exactly the earlier value that it names, and would never settle.
 - **Blame.** Each of `breaks` really happens to its sample. There, and in a run that ends as `broke_meaning`, the last step fails your meaning check and every earlier step passes it.
-- **Decisive conflicts.** Whatever passes run after the two choices, they can't reach the same final value. That holds even if the search was cut short.
-- **Complete coverage.** If a sample's coverage is complete, no sequence of passes on it gives work to one of `idle_passes`. Every pass that can be the first to break its meaning is in `breaks`, and if it has two final results, `conflicts` isn't empty.
+- **Decisive conflicts.** Whatever passes run after the two choices, they can't reach the same final value by steps that keep meaning. That holds even if the search was cut short.
+- **Complete coverage.** If a sample's coverage is complete, no sequence of passes that keeps its meaning gives work to one of `idle_passes`. Every pass that can be the first to break its meaning is in `breaks`, and if such sequences lead to two final results, `conflicts` isn't empty.
 - **Stopping.** `check` and `try_order` come to an end, which is only proved for the tables, since your passes might not. Whatever the passes do, the searches of one sample make no more values than the limits allow: with n passes, `2 * (n * max_explored + max_followed) + 3 * (max_steps + 1)`. Nothing is proved about time, the size of a value, or panics.
 
 **Checked on every call.** `check` replays these with your passes, and would panic if one were false. It's proved that a report gets past that replay exactly when they hold.
@@ -81,7 +83,8 @@ With 40 cheap passes, 1,000 small samples take under a second. A small sample th
 - The suggestion names every pass, and none of them changes a value that it settled on.
 
 **Only tested,** by examples and against brute force in small random worlds, with generous limits and with tight ones:
-- That a search with enough room is complete, and then finds every looping pass, idle pass and decisive pair.
+- That no pass is run on a broken value, in a search, a trial or a replay, and that no loop or conflict includes one.
+- That a search with enough room for the values that keep meaning is complete, and then finds every looping pass, idle pass and decisive pair.
 - That in a complete search, unrelated passes neither hide a conflict nor get the blame for one.
 - That `enables` and `undoes` are right, and the lengths in partial `coverage`.
 - That the best order is found, and `is_best_order`.

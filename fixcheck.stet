@@ -55,7 +55,8 @@ Problem is Shown {
 }
 
 // Tries the passes on each sample in different orders, and reports how they behave together.
-// `keeps_meaning` is given a sample and a value that was made from it.
+// `keeps_meaning` is given a sample and a value that was made from it. No pass is run on a value
+// that it refuses.
 pub fn check<T: Key + Copy + Owned>(
   passes: [Pass<T>],
   samples: [T],
@@ -70,7 +71,7 @@ pub fn check<T: Key + Copy + Owned>(
       })
 
   claim if succeeds { auditing.is_true_report(passes, samples, result) }
-  claim if succeeds { reports.has_true_verdicts(passes, result) }
+  claim if succeeds { reports.has_true_verdicts(passes, result, keeps_meaning) }
   claim if succeeds { reports.has_true_trials(samples, limits, result) }
   claim if succeeds { reports.judges_meaning_in_trials(result, keeps_meaning) }
   claim if succeeds {
@@ -103,7 +104,7 @@ fn investigate<T: Key + Copy + Owned>(
   limits: Limits<T>,
 ) -> Report<T> {
   spec has_good_samples = every sample in samples { keeps_meaning(sample, sample) }
-  claim reports.has_true_verdicts(passes, result)
+  claim reports.has_true_verdicts(passes, result, keeps_meaning)
   claim reports.has_true_trials(samples, limits, result)
   claim reports.judges_meaning_in_trials(result, keeps_meaning)
   claim reports.has_true_breaks(passes, samples, result, keeps_meaning)
@@ -113,11 +114,11 @@ fn investigate<T: Key + Copy + Owned>(
 
   var findings = Findings<T>.new()
   for at, sample in samples {
-    invariant findings.coverage.size == at and findings.has_true_verdicts(passes)
+    invariant findings.coverage.size == at and findings.has_true_verdicts(passes, keeps_meaning)
     invariant findings.has_true_breaks(passes, samples, keeps_meaning)
     invariant if has_good_samples { findings.has_true_coverage(passes, samples, keeps_meaning) }
 
-    explored = exploring.explore(passes, sample, limits)
+    explored = exploring.explore(passes, sample, keeps_meaning, limits)
     prove identical(explored.value(origin), sample)
     findings.add_sample(explored, keeps_meaning)
   }
@@ -146,7 +147,7 @@ fn investigate<T: Key + Copy + Owned>(
 
 // Runs the passes on each sample in the order given, again and again until none changes it. A pass
 // may be listed more than once. `keeps_meaning` is given a sample and a value that was made from
-// it.
+// it. No pass is run on a value that it refuses.
 pub fn try_order<T: Key + Copy + Owned>(
   order: [Pass<T>],
   samples: [T],

@@ -16,7 +16,8 @@ pub data Conflict<T: Key + Copy + Owned> {
   after_first: Trace<T>,
   after_second: Trace<T>,
   // Whether all that can follow both choices was seen, and no final value can be reached after
-  // both. If not, the result does depend on the order, but a later choice may decide it.
+  // both by steps that keep meaning. If not, the result does depend on the order, but a later
+  // choice may decide it.
   is_decisive: Bool,
 }
 
@@ -25,13 +26,18 @@ pub data Conflict<T: Key + Copy + Owned> {
 //
 // It isn't enough that two choices can reach different ends. That's also true of two harmless
 // passes that happen to run before a real conflict.
+//
+// `keeps_meaning` is only here for the claims, since the space has its answers already.
 pub fn find_conflicts<T: Key + Copy + Owned>(
   space: Space<T>,
   from_sample: Routes,
   sample: Int,
+  keeps_meaning: fn(T, T) -> Bool,
 ) -> List<Conflict<T>> {
   claim every found in result {
-    if found.is_decisive { decides_result(space.passes, found) }
+    if found.is_decisive and space.judges_by(keeps_meaning) {
+      decides_result(space.passes, found, keeps_meaning)
+    }
   }
 
   components = space.components()
@@ -49,7 +55,7 @@ pub fn find_conflicts<T: Key + Copy + Owned>(
         key = (first.pass, second.pass, is_open[first.to] or is_open[second.to])
         if seen.has(key) or ends[first.to].has_any(ends[second.to]) { continue }
         seen.add(key)
-        found.push(follow_both(space, from_sample, sample, first, second))
+        found.push(follow_both(space, from_sample, sample, first, second, keeps_meaning))
       }
     }
   }
@@ -162,8 +168,11 @@ fn follow_both<T: Key + Copy + Owned>(
   sample: Int,
   first: Move,
   second: Move,
+  keeps_meaning: fn(T, T) -> Bool,
 ) -> Conflict<T> {
-  claim if result.is_decisive { decides_result(space.passes, result) }
+  claim if result.is_decisive and space.judges_by(keeps_meaning) {
+    decides_result(space.passes, result, keeps_meaning)
+  }
 
   from_first = all_routes(space, first.to)
   from_second = all_routes(space, second.to)
@@ -174,22 +183,44 @@ fn follow_both<T: Key + Copy + Owned>(
     lead_in: space.trace(origin, from_sample.path_to(first.from)),
     after_first: trace_to_end(space, [first], from_first),
     after_second: trace_to_end(space, [second], from_second),
-    is_decisive: surely_part(space, from_first, from_second),
+    is_decisive: surely_part(space, from_first, from_second, keeps_meaning),
   }
 }
 
 // Whether everything along both sets of routes was explored, and they share no final value.
-fn surely_part<T: Key + Copy + Owned>(space: Space<T>, one: Routes, other: Routes) -> Bool {
+fn surely_part<T: Key + Copy + Owned>(
+  space: Space<T>,
+  one: Routes,
+  other: Routes,
+  keeps_meaning: fn(T, T) -> Bool,
+) -> Bool {
   proved require one.lies_in(space) and one.goes_wherever(space, _ => true)
   proved require other.lies_in(space) and other.goes_wherever(space, _ => true)
-  claim if result {
-    share_no_result(space.passes, space.value(one.start), space.value(other.start))
+  claim if result and space.judges_by(keeps_meaning) {
+    share_no_result(
+      space.passes,
+      space.value(origin),
+      space.value(one.start),
+      space.value(other.start),
+      keeps_meaning,
+    )
   }
 
   if not one.nearest_first().all(id => space.is_explored(id)) { return false }
   if not other.nearest_first().all(id => space.is_explored(id)) { return false }
   if one.nearest_first().any(id => space.is_final(id) and other.reaches(id)) { return false }
-  proof apart_routes_share_no_result(space, one, other)
+  prove if space.judges_by(keeps_meaning) {
+    share_no_result(
+      space.passes,
+      space.value(origin),
+      space.value(one.start),
+      space.value(other.start),
+      keeps_meaning,
+    )
+  } by {
+    apart_routes_share_no_result(space, one, other, keeps_meaning)
+  }
+
   true
 }
 
@@ -226,7 +257,17 @@ pub fn conflict_between<T: Key + Copy + Owned>(
   }
 }
 
-// Whatever runs after the two passes, they can't lead to the same final value.
-pub spec fn decides_result<T: Key + Copy + Owned>(passes: [Pass<T>], found: Conflict<T>) -> Bool {
-  share_no_result(passes, value_after(found.after_first, 1), value_after(found.after_second, 1))
+// Whatever runs after the two passes, they can't lead to the same final value and keep meaning.
+pub spec fn decides_result<T: Key + Copy + Owned>(
+  passes: [Pass<T>],
+  found: Conflict<T>,
+  keeps_meaning: fn(T, T) -> Bool,
+) -> Bool {
+  share_no_result(
+    passes,
+    found.lead_in.start,
+    value_after(found.after_first, 1),
+    value_after(found.after_second, 1),
+    keeps_meaning,
+  )
 }

@@ -1,4 +1,4 @@
-import ../tests/fixtures { defaults }
+import ../tests/fixtures { any_meaning, defaults }
 
 fn appended(text: Text, suffix: Str) -> Text { text + suffix }
 
@@ -10,7 +10,7 @@ fn appenders() -> List<Pass<Text>> {
 test "max_followed limits the values that each search makes, apart from finishing a path" {
   max_followed = each(1, 100, 300)
   limits = Limits { ..defaults, max_steps: 20, max_explored: 30, max_followed }
-  made = explore(appenders(), "", limits).size() - 1
+  made = explore(appenders(), "", any_meaning, limits).size() - 1
 
   // There are two searches, and the listed order's path.
   path = limits.max_steps + 1
@@ -20,7 +20,7 @@ test "max_followed limits the values that each search makes, apart from finishin
 test "max_explored limits the values that each search tries every pass on" {
   max_explored = each(1, 4, 10)
   limits = Limits { ..defaults, max_steps: 50, max_explored, max_followed: 1 }
-  space = explore(appenders(), "", limits)
+  space = explore(appenders(), "", any_meaning, limits)
   expect List.filled_by(space.size(), id => id).count(id => space.is_explored(id))
     == 2 * max_explored
 }

@@ -33,16 +33,20 @@ pub fn Findings.new() -> Findings<T> { Findings {} }
 
 // Takes in the space of the next sample, which can then be dropped.
 pub fn Findings.add_sample(edit self, space: Space<T>, keeps_meaning: fn(T, T) -> Bool) {
+  spec is_judged = space.judges_by(keeps_meaning)
+  spec was_true = is_judged and (old self).has_true_verdicts(space.passes, keeps_meaning)
+
   claim @coverage.size == old @coverage.size + 1 and (old @coverage).is_prefix_of(@coverage)
   claim @includes(old self)
-  claim if (old self).has_true_verdicts(space.passes) { @has_true_verdicts(space.passes) }
-  claim if @coverage[old @coverage.size] == :complete
+  claim if was_true { @has_true_verdicts(space.passes, keeps_meaning) }
+  claim if is_judged
+      and @coverage[old @coverage.size] == :complete
       and keeps_meaning(space.value(origin), space.value(origin)) {
     @misses_nothing_in(space.passes, space.value(origin), keeps_meaning)
   }
 
   claim every found: MeaningBreak<T> {
-    if @has_break(found) and not (old self).has_break(found) {
+    if is_judged and @has_break(found) and not (old self).has_break(found) {
       found.sample == old @coverage.size
         and is_true_break(space.passes, space.value(origin), found, keeps_meaning)
     }
@@ -59,31 +63,39 @@ pub fn Findings.add_sample(edit self, space: Space<T>, keeps_meaning: fn(T, T) -
   }
 
   for found in find_loops(space, from_sample, sample) { @add_loop(found) }
-  @add_breaks(find_breaks(space, sample, keeps_meaning))
-  for found in find_conflicts(space, from_sample, sample) {
-    invariant if (old self).has_true_verdicts(space.passes) { @has_true_verdicts(space.passes) }
+  @add_breaks(find_breaks(space, from_sample, sample, keeps_meaning))
+  for found in find_conflicts(space, from_sample, sample, keeps_meaning) {
+    invariant if was_true { @has_true_verdicts(space.passes, keeps_meaning) }
 
     @add_conflict(found)
   }
 
-  @add_ends(sample, space, from_sample)
+  @add_ends(sample, space, from_sample, keeps_meaning)
 
   prove every name: Text {
-    if space.is_complete() and not @used_passes.has(name) {
-      is_idle(space.passes, space.value(origin), name)
+    if is_judged and space.is_complete() and not @used_passes.has(name) {
+      is_idle(space.passes, space.value(origin), name, keeps_meaning)
     }
   } by {
-    pass_without_moves_is_idle(space, from_sample, name)
+    pass_without_moves_is_idle(space, from_sample, name, keeps_meaning)
   }
 }
 
 // Takes in the two nearest final values, which is enough to show that a sample has more than one.
-fn Findings.add_ends(edit self, sample: Int, space: Space<T>, from_sample: Routes) {
-  spec is_exhaustive = from_sample.start == origin and from_sample.is_exhaustive(space)
+fn Findings.add_ends(
+  edit self,
+  sample: Int,
+  space: Space<T>,
+  from_sample: Routes,
+  keeps_meaning: fn(T, T) -> Bool,
+) {
+  spec is_exhaustive = from_sample.start == origin
+    and from_sample.is_exhaustive(space)
+    and space.judges_by(keeps_meaning)
   claim if old @conflict_by_pair.size > 0 { @conflict_by_pair.size > 0 }
   claim @has_no_new_verdict(old self)
   claim if is_exhaustive {
-    @conflict_by_pair.size > 0 or has_one_result(space.passes, space.value(origin))
+    @conflict_by_pair.size > 0 or has_one_result(space.passes, space.value(origin), keeps_meaning)
   }
 
   ends = from_sample.nearest_first().filter(id => space.is_final(id))
@@ -98,11 +110,18 @@ fn Findings.add_ends(edit self, sample: Int, space: Space<T>, from_sample: Route
   }
 
   prove every trace: Trace<T> {
-    if is_exhaustive and is_path_to_end(space.passes, space.value(origin), trace) {
+    if is_exhaustive
+        and is_path_to_end(
+          space.passes,
+          space.value(origin),
+          space.value(origin),
+          trace,
+          keeps_meaning,
+        ) {
       any id in ends { space.value(id) == last_value(trace) }
     }
   } by {
-    end_is_reached(space, from_sample, trace)
+    end_is_reached(space, from_sample, trace, keeps_meaning)
   }
 
   prove if ends.size >= 2 { space.value(ends[0]) != space.value(ends[1]) } by {
@@ -131,7 +150,8 @@ fn Findings.add_active_passes(edit self, space: Space<T>) {
   @is_active.push(is_active)
 }
 
-// False only if it's certain that this pass does nothing to the sample, whatever runs before it.
+// False only if it's certain that this pass does nothing to the sample, whatever runs before it
+// and keeps its meaning.
 pub fn Findings.may_change(self, sample: Int, pass: Int) -> Bool {
   @is_active[sample][pass] or @coverage[sample] is not :complete
 }
@@ -349,11 +369,13 @@ pub spec fn Findings.misses_nothing_in(
   sample: T,
   keeps_meaning: fn(T, T) -> Bool,
 ) -> Bool {
-  (every name: Text { @used_passes.has(name) or is_idle(passes, sample, name) })
+  (every name: Text {
+    @used_passes.has(name) or is_idle(passes, sample, name, keeps_meaning)
+  })
     and (every found: MeaningBreak<T> {
       if is_true_break(passes, sample, found, keeps_meaning) { @break_by_pass.has(found.pass) }
     })
-    and (@conflict_by_pair.size > 0 or has_one_result(passes, sample))
+    and (@conflict_by_pair.size > 0 or has_one_result(passes, sample, keeps_meaning))
 }
 
 pub spec fn Findings.has_true_coverage(
@@ -373,9 +395,13 @@ pub spec fn Findings.has_true_coverage(
 }
 
 // Whether each conflict that's called decisive is so.
-pub spec fn Findings.has_true_verdicts(self, passes: [Pass<T>]) -> Bool {
+pub spec fn Findings.has_true_verdicts(
+  self,
+  passes: [Pass<T>],
+  keeps_meaning: fn(T, T) -> Bool,
+) -> Bool {
   every _, found in @conflict_by_pair {
-    if found.is_decisive { decides_result(passes, found) }
+    if found.is_decisive { decides_result(passes, found, keeps_meaning) }
   }
 }
 

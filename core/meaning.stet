@@ -1,7 +1,7 @@
 // Finds the passes that are the first to break a sample's meaning.
 import ./rewriting { Pass, Trace }
-import ./routes { Routes, find_routes, trace_stays_on_routes }
-import ./rules { ends_at_first_break, really_happens, value_after }
+import ./routes { Routes, trace_stays_on_routes }
+import ./rules { ends_at_first_break, is_path_from, really_happens, value_after }
 import ./space { Move, Space, origin, step_is_known }
 
 part proofs/meaning
@@ -13,19 +13,28 @@ pub data MeaningBreak<T: Key + Copy + Owned> {
   trace: Trace<T>,
 }
 
-// Returns the shortest example for each pass that turns a good value into a bad one. A pass that's
-// handed a bad value isn't blamed for what it makes of it.
+// Returns the shortest example for each pass that makes a broken value. `keeps_meaning` is only
+// here for the claims, since the space has its answers already.
 pub fn find_breaks<T: Key + Copy + Owned>(
   space: Space<T>,
+  from_sample: Routes,
   sample: Int,
   keeps_meaning: fn(T, T) -> Bool,
 ) -> List<MeaningBreak<T>> {
-  claim every found in result {
-    found.sample == sample
-      and is_true_break(space.passes, space.value(origin), found, keeps_meaning)
+  spec is_judged = space.judges_by(keeps_meaning)
+
+  proved require from_sample.start == origin and from_sample.lies_in(space)
+  proved require from_sample.goes_wherever(space, _ => true)
+  claim if is_judged {
+    every found in result {
+      found.sample == sample
+        and is_true_break(space.passes, space.value(origin), found, keeps_meaning)
+    }
   }
 
-  claim if space.is_complete() and keeps_meaning(space.value(origin), space.value(origin)) {
+  claim if is_judged
+      and space.is_complete()
+      and keeps_meaning(space.value(origin), space.value(origin)) {
     every missed: MeaningBreak<T> {
       if is_true_break(space.passes, space.value(origin), missed, keeps_meaning) {
         any found in result { found.pass == missed.pass }
@@ -33,51 +42,62 @@ pub fn find_breaks<T: Key + Copy + Owned>(
     }
   }
 
-  good_routes =
-    find_routes(space, origin, id => keeps_meaning(space.value(origin), space.value(id)))
-
   var found = List<MeaningBreak<T>>(), blamed = Set<Int>()
-  good = good_routes.nearest_first()
-  for done, id in good {
+  ids = from_sample.nearest_first()
+  for done, id in ids {
     invariant shows_each(blamed, found, space.passes)
-    invariant blames_exits_from(good[..done], space, good_routes, blamed)
-    invariant every each in found {
-      each.sample == sample
-        and is_true_break(space.passes, space.value(origin), each, keeps_meaning)
+    invariant blames_breaks_from(ids[..done], space, blamed)
+    invariant if is_judged {
+      every each in found {
+        each.sample == sample
+          and is_true_break(space.passes, space.value(origin), each, keeps_meaning)
+      }
     }
 
     moves = space.moves(id)
     for tried, move in moves {
       invariant shows_each(blamed, found, space.passes)
-      invariant blames_exits_from(good[..done], space, good_routes, blamed)
+      invariant blames_breaks_from(ids[..done], space, blamed)
       invariant every other in moves[..tried] {
-        good_routes.reaches(other.to) or blamed.has(other.pass)
+        not space.is_broken(other.to) or blamed.has(other.pass)
       }
 
-      invariant every each in found {
-        each.sample == sample
-          and is_true_break(space.passes, space.value(origin), each, keeps_meaning)
+      invariant if is_judged {
+        every each in found {
+          each.sample == sample
+            and is_true_break(space.passes, space.value(origin), each, keeps_meaning)
+        }
       }
 
-      if good_routes.reaches(move.to) or not blamed.add(move.pass) { continue }
-      path = good_routes.path_to(id) + [move]
+      if not space.is_broken(move.to) or not blamed.add(move.pass) { continue }
+      path = from_sample.path_to(id) + [move]
       trace = space.trace(origin, path)
       prove space.is_path(origin, path)
-      prove ends_at_first_break(trace, keeps_meaning)
+      prove every at in 0..path.size - 1 {
+        path[at].to != origin
+          and path[at].to == path[at + 1].from
+          and not space.is_broken(path[at].to)
+      }
+
+      prove if is_judged { ends_at_first_break(trace, keeps_meaning) }
       example = MeaningBreak { pass: space.passes[move.pass].name, sample, trace }
-      prove is_true_break(space.passes, space.value(origin), example, keeps_meaning)
+      prove if is_judged {
+        is_true_break(space.passes, space.value(origin), example, keeps_meaning)
+      }
+
       found.push(example)
     }
   }
 
   prove every missed: MeaningBreak<T> {
-    if space.is_complete()
+    if is_judged
+        and space.is_complete()
         and keeps_meaning(space.value(origin), space.value(origin))
         and is_true_break(space.passes, space.value(origin), missed, keeps_meaning) {
       any each in found { each.pass == missed.pass }
     }
   } by {
-    break_leaves_good_routes(space, good_routes, missed, keeps_meaning)
+    break_is_a_known_move(space, from_sample, missed, keeps_meaning)
   }
 
   found

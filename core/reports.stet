@@ -1,4 +1,5 @@
-// What a check returns.
+// What a check returns. A path ends at the first value that fails the meaning check for its sample,
+// so nothing here goes on from one.
 import ./conflicts { Conflict, decides_result }
 import ./describing
 import ./exploring { Coverage }
@@ -82,8 +83,9 @@ pub spec fn has_true_breaks<T: Key + Copy + Owned>(
   }
 }
 
-// Where coverage is complete, whatever sequence of passes is run on that sample, the report hasn't
-// missed a pass that gets work, a pass that's first to break meaning, or that the results differ.
+// Where coverage is complete, whatever sequence of passes is run on that sample up to its first
+// break, the report hasn't missed a pass that gets work, a pass that makes that break, or that the
+// results differ.
 pub spec fn has_true_coverage<T: Key + Copy + Owned>(
   passes: [Pass<T>],
   samples: [T],
@@ -92,20 +94,24 @@ pub spec fn has_true_coverage<T: Key + Copy + Owned>(
 ) -> Bool {
   report.coverage.size == samples.size and every at, sample in samples {
     if report.coverage[at] == :complete {
-      (every name in report.idle_passes { is_idle(passes, sample, name) })
+      (every name in report.idle_passes { is_idle(passes, sample, name, keeps_meaning) })
         and (every possible: MeaningBreak<T> {
           if is_true_break(passes, sample, possible, keeps_meaning) {
             any found in report.breaks { found.pass == possible.pass }
           }
         })
-        and (report.conflicts.size > 0 or has_one_result(passes, sample))
+        and (report.conflicts.size > 0 or has_one_result(passes, sample, keeps_meaning))
     }
   }
 }
 
 // Each conflict that's called decisive is so.
-pub spec fn has_true_verdicts<T: Key + Copy + Owned>(passes: [Pass<T>], report: Report<T>) -> Bool {
+pub spec fn has_true_verdicts<T: Key + Copy + Owned>(
+  passes: [Pass<T>],
+  report: Report<T>,
+  keeps_meaning: fn(T, T) -> Bool,
+) -> Bool {
   every found in report.conflicts {
-    if found.is_decisive { decides_result(passes, found) }
+    if found.is_decisive { decides_result(passes, found, keeps_meaning) }
   }
 }

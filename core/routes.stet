@@ -4,7 +4,7 @@ import ./rules {
   is_idle, is_path_from, is_path_to_end, last_value, really_happens, share_no_result, uses_pass,
   value_after,
 }
-import ./space { Move, Space, final_value_is_known, has_each_value_once, step_is_known }
+import ./space { Move, Space, final_value_is_known, has_each_value_once, origin, step_is_known }
 
 part proofs/routes
 
@@ -151,7 +151,7 @@ pub spec fn Routes.reaches_value<T: Key + Copy + Owned>(self, space: Space<T>, v
   any id: Int { @reaches(id) and space.holds(id, value) }
 }
 
-// Whether these are all the routes from their start, and every pass has been tried along them.
+// Whether these are all the routes from their start, and each value along them has been explored.
 pub spec fn Routes.is_exhaustive<T: Key + Copy + Owned>(self, space: Space<T>) -> Bool {
   @lies_in(space) and @goes_wherever(space, _ => true) and every id in 0..space.size() {
     if @reaches(id) { space.is_explored(id) }

@@ -88,53 +88,83 @@ pub spec fn never_settles<T: Key + Copy + Owned>(order: [Pass<T>], value: T) -> 
   every rounds: Int { not is_final(order, after_rounds(order, value, rounds)) }
 }
 
-// Whether the passes can really make these changes to a value.
+// Whether the passes can really make these changes to `start`, and each is made to a value that has
+// the sample's meaning. The last one may break it.
 pub spec fn is_path_from<T: Key + Copy + Owned>(
   passes: [Pass<T>],
+  sample: T,
   start: T,
   trace: Trace<T>,
+  keeps_meaning: fn(T, T) -> Bool,
 ) -> Bool {
-  trace.start == start and really_happens(passes, trace)
+  trace.start == start
+    and really_happens(passes, trace)
+    and every at in 0..trace.steps.size { keeps_meaning(sample, value_after(trace, at)) }
 }
 
-// Whether they can, and no pass changes the last value.
+// Whether they can, and the last value has that meaning too, and no pass changes it.
 pub spec fn is_path_to_end<T: Key + Copy + Owned>(
   passes: [Pass<T>],
+  sample: T,
   start: T,
   trace: Trace<T>,
+  keeps_meaning: fn(T, T) -> Bool,
 ) -> Bool {
-  is_path_from(passes, start, trace) and is_final(passes, last_value(trace))
+  is_path_from(passes, sample, start, trace, keeps_meaning)
+    and keeps_meaning(sample, last_value(trace))
+    and is_final(passes, last_value(trace))
 }
 
-// Whether the passes lead from `start` to one final value at most, in whatever order they run.
-pub spec fn has_one_result<T: Key + Copy + Owned>(passes: [Pass<T>], start: T) -> Bool {
+// Whether the paths that keep a sample's meaning lead to one final value at most.
+pub spec fn has_one_result<T: Key + Copy + Owned>(
+  passes: [Pass<T>],
+  sample: T,
+  keeps_meaning: fn(T, T) -> Bool,
+) -> Bool {
   opaque
   every one: Trace<T> {
     every other: Trace<T> {
-      if is_path_to_end(passes, start, one) and is_path_to_end(passes, start, other) {
+      if is_path_to_end(passes, sample, sample, one, keeps_meaning)
+          and is_path_to_end(passes, sample, sample, other, keeps_meaning) {
         last_value(one) == last_value(other)
       }
     }
   }
 }
 
-// Whether there's no final value that the passes can make from both of these.
-pub spec fn share_no_result<T: Key + Copy + Owned>(passes: [Pass<T>], first: T, second: T) -> Bool {
+// Whether there's no final value that the passes can make from both `first` and `second`, while
+// keeping the sample's meaning.
+pub spec fn share_no_result<T: Key + Copy + Owned>(
+  passes: [Pass<T>],
+  sample: T,
+  first: T,
+  second: T,
+  keeps_meaning: fn(T, T) -> Bool,
+) -> Bool {
   opaque
   every one: Trace<T> {
     every other: Trace<T> {
       if last_value(one) == last_value(other) {
-        not (is_path_to_end(passes, first, one) and is_path_to_end(passes, second, other))
+        not (is_path_to_end(passes, sample, first, one, keeps_meaning)
+          and is_path_to_end(passes, sample, second, other, keeps_meaning))
       }
     }
   }
 }
 
-// Whether the pass with this name changes neither `start` nor anything that the passes make of it.
-pub spec fn is_idle<T: Key + Copy + Owned>(passes: [Pass<T>], start: T, name: Text) -> Bool {
+// Whether the pass with this name changes neither the sample nor anything that the passes make of
+// it while keeping its meaning.
+pub spec fn is_idle<T: Key + Copy + Owned>(
+  passes: [Pass<T>],
+  sample: T,
+  name: Text,
+  keeps_meaning: fn(T, T) -> Bool,
+) -> Bool {
   opaque
   every trace: Trace<T> {
-    if uses_pass(trace, name) { not is_path_from(passes, start, trace) }
+    if uses_pass(trace, name) {
+      not is_path_from(passes, sample, sample, trace, keeps_meaning)
+    }
   }
 }
 

@@ -1,7 +1,8 @@
 // The values that the passes can make from one sample, and the moves between them.
 //
 // Values are numbered as they're found, and passes by their place in the list. Each result is
-// remembered, so however many sequences lead to a value, a pass is only run on it once.
+// remembered, so however many sequences lead to a value, a pass is only run on it once. A path ends
+// at a value that has lost the sample's meaning, so no pass is run on that at all.
 import graph { Components, Graph }
 import ./limits { Limits }
 import ./rewriting { Pass, Step, Trace }
@@ -15,12 +16,16 @@ pub const origin = 0
 // A pass changing one value into another.
 pub data Move { from: Int, pass: Int, to: Int }
 
+// Passes are only run on a value that's usable. A broken one fails the meaning check, so its path
+// is over, while one that's beyond the limits leaves a gap in the search.
+type Status = usable | broken | beyond_limits
+
 type Node {
   // What each pass makes of this value, where it has been tried.
   results: List<Int?>,
   // The number of changes on the path that first reached it.
   steps: Int,
-  is_within_limits: Bool,
+  status: Status,
   is_followed: Bool = false,
 }
 
@@ -32,6 +37,12 @@ pub type Space<T: Key + Copy + Owned> {
 }
   claim @nodes.size == @values.size and @nodes.size > 0
   claim every node in @nodes { node.results.size == @passes.size }
+  // Nothing comes of a broken value.
+  claim every node in @nodes {
+    if node.status == :broken {
+      every known in node.results { known is none }
+    }
+  }
   // What's remembered is what the passes really do.
   claim every from, node in @nodes {
     every pass, known in node.results {
@@ -43,9 +54,9 @@ pub type Space<T: Key + Copy + Owned> {
 
 pub fn Space.new(take passes: List<Pass<T>>, sample: T, take limits: Limits<T>) -> Space<T> {
   claim identical(result.passes, old passes) and identical(result.limits, old limits)
-  claim result.size() == 1 and result.value(origin) == sample
+  claim result.size() == 1 and result.value(origin) == sample and not result.is_broken(origin)
 
-  node = Node { results: List.filled(passes.size, none), steps: 0, is_within_limits: true }
+  node = Node { results: List.filled(passes.size, none), steps: 0, status: :usable }
   Space { passes, limits, values: Set.of([sample]), nodes: [node] }
 }
 
@@ -54,23 +65,36 @@ pub fn Space.size(self) -> Size { @nodes.size }
 pub fn Space.value(self, id: Int) -> read T { @values.key_at(id) }
 
 // Whether passes may be run on this value.
-pub fn Space.is_within_limits(self, id: Int) -> Bool { @nodes[id].is_within_limits }
+pub fn Space.is_usable(self, id: Int) -> Bool { @nodes[id].status == :usable }
+
+// Whether this value failed the meaning check.
+pub fn Space.is_broken(self, id: Int) -> Bool { @nodes[id].status == :broken }
 
 // Returns what a pass makes of a value, and runs it only if that isn't known yet.
-pub fn Space.apply(edit self, from: Int, pass: Int) -> Int {
-  require @is_within_limits(from)
+pub fn Space.apply(edit self, from: Int, pass: Int, keeps_meaning: fn(T, T) -> Bool) -> Int {
+  require @is_usable(from)
+  claim if (old self).judges_by(keeps_meaning) { @judges_by(keeps_meaning) }
   claim @size() <= old @size() + Int(result != from)
   claim @size() >= old @size() and @value(origin) == old @value(origin)
   claim every id in 0..old @size() { @nodes[id].is_followed == (old @nodes)[id].is_followed }
 
   if @result(from, pass) is some(known) { return known }
   value = @passes[pass].apply(@value(from))
-  to = if value == @value(from) { from } else { @remember(value, @nodes[from].steps + 1) }
+  to = if value == @value(from) {
+    from
+  } else {
+    @remember(value, @nodes[from].steps + 1, keeps_meaning)
+  }
+
+  // These two steps keep the proof of Space's claims well within its limit.
+  prove identical(@passes, old @passes) and @value(from) == (old self).value(from)
+  prove makes(@passes[pass], @value(from), @value(to))
   @nodes[from].results[pass] = to
   to
 }
 
-fn Space.remember(edit self, take value: T, steps: Int) -> Int {
+fn Space.remember(edit self, take value: T, steps: Int, keeps_meaning: fn(T, T) -> Bool) -> Int {
+  claim if (old self).judges_by(keeps_meaning) { @judges_by(keeps_meaning) }
   claim old @size() <= @size() <= old @size() + 1 and 0 <= result < @size()
   claim @value(result) == old value
   claim every id in 0..old @size() {
@@ -78,15 +102,24 @@ fn Space.remember(edit self, take value: T, steps: Int) -> Int {
   }
 
   if @values.position(value) is some(id) { return id }
-  is_within_limits = @limits.exceeded_by(value, steps) is none
-  @nodes.push(Node { results: List.filled(@passes.size, none), steps, is_within_limits })
+  status: Status = if not keeps_meaning(@value(origin), value) {
+    :broken
+  } else if @limits.exceeded_by(value, steps) is none {
+    :usable
+  } else {
+    :beyond_limits
+  }
+
+  @nodes.push(Node { results: List.filled(@passes.size, none), steps, status })
   @values.put(value)
   @nodes.size - 1
 }
 
-// Applies the passes in their listed order, round after round, until they settle, loop, reach a
-// limit or join a path that has been followed already. Returns the values on the way.
-pub fn Space.follow(edit self, start: Int) -> Set<Int> {
+// Applies the passes in their listed order, round after round, until they settle, loop, break
+// meaning, reach a limit or join a path that has been followed already. Returns the values that
+// they were run on.
+pub fn Space.follow(edit self, start: Int, keeps_meaning: fn(T, T) -> Bool) -> Set<Int> {
+  claim if (old self).judges_by(keeps_meaning) { @judges_by(keeps_meaning) }
   claim @size() <= old @size() + @limits.max_steps + 1
   claim @value(origin) == old @value(origin)
 
@@ -104,9 +137,9 @@ pub fn Space.follow(edit self, start: Int) -> Set<Int> {
         and @size() <= old @size() + changes
       invariant changes > changes_before or @nodes[at].is_followed
 
-      if changes > @limits.max_steps or not @is_within_limits(at) { return visited }
+      if changes > @limits.max_steps or not @is_usable(at) { return visited }
       visited.add(at)
-      next = @apply(at, pass)
+      next = @apply(at, pass, keeps_meaning)
       if next != at { changes += 1 }
       at = next
     }
@@ -118,19 +151,21 @@ pub fn Space.follow(edit self, start: Int) -> Set<Int> {
 // What a pass makes of a value, or none if it hasn't been tried there.
 pub fn Space.result(self, from: Int, pass: Int) -> Int? { @nodes[from].results[pass] }
 
-// Whether every pass has been tried on this value.
-pub fn Space.is_explored(self, id: Int) -> Bool { @nodes[id].results.all(to => to is not none) }
+// Whether nothing is left to try on this value: every pass has been tried, or it's broken.
+pub fn Space.is_explored(self, id: Int) -> Bool { @nodes[id].is_explored() }
 
-// Whether every pass has been tried on every value, so that there are no others to find.
+fn Node.is_explored(self) -> Bool { @status == :broken or @results.all(to => to is not none) }
+
+// Whether every value has been explored, so that there are no others to find.
 pub fn Space.is_complete(self) -> Bool {
   claim result == every id in 0..@size() { @is_explored(id) }
 
-  @nodes.all(node => node.results.all(to => to is not none))
+  @nodes.all(node => node.is_explored())
 }
 
-// Whether every pass has been tried on this value, and every result followed.
+// Whether this value has been explored, and every result followed that isn't broken.
 pub fn Space.is_searched(self, id: Int) -> Bool {
-  @is_explored(id) and @moves(id).all(move => @nodes[move.to].is_followed)
+  @is_explored(id) and @moves(id).all(move => @nodes[move.to].is_followed or @is_broken(move.to))
 }
 
 // Whether it's known that no pass changes this value.
@@ -183,6 +218,14 @@ pub fn Space.trace(self, start: Int, moves: [Move]) -> Trace<T> {
   Trace {
     start: @value(start),
     steps: moves.map(move => Step { pass: @passes[move.pass].name, value: @value(move.to) }),
+  }
+}
+
+// Whether the values that are marked as broken are just those that fail this check. The sample is
+// taken to pass it.
+pub spec fn Space.judges_by(self, keeps_meaning: fn(T, T) -> Bool) -> Bool {
+  every id in 0..@size() {
+    @is_broken(id) == (id != origin and not keeps_meaning(@value(origin), @value(id)))
   }
 }
 

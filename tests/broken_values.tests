@@ -25,6 +25,21 @@ test "a pass that would panic on a broken value never sees it, and its maker is 
   expect report.coverage == [:complete] and report.workaround?.left_out == ["garble"]
 }
 
+fn is_number(text: Text) -> Bool { text.to_int() is not none }
+
+fn is_small_number(text: Text) -> Bool { without_zeros(text).size <= 9 }
+
+test "the size test has no say about a broken value, whether it would refuse it or panic" {
+  passes = [rule("garble", "1", "?"), Pass<Text> { name: "tidy", apply: without_zeros }]
+  strict = each(
+    Limits<Text> { is_small_enough: is_number },
+    Limits<Text> { is_small_enough: is_small_number },
+  )
+
+  report = check(passes, ["01"], (sample, value) => sample.to_int() == value.to_int(), strict)
+  expect blamed(report) == ["garble"] and report.coverage == [:complete]
+}
+
 test "passes that would only fight over broken values are idle" {
   passes = [rule("garble", "x", "!a"), rule("ab", "!a", "!b"), rule("ba", "!b", "!a")]
   report = check(passes, ["x"], has_no_bang, limits)

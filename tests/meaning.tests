@@ -48,14 +48,3 @@ test "the meaning check may have side effects, as one that runs a program would"
 
   expect report.breaks.is_empty() and asked.keys().sorted() == ["ax", "ay", "bx", "by"]
 }
-
-fn without_zeros(text: Text) -> Text { "{text.to_int() else panic("not a number: {text}")}" }
-
-fn is_number(text: Text) -> Bool { text.to_int() is not none }
-
-test "is_small_enough keeps passes from a malformed value, and its maker is still blamed" {
-  passes = [rule("garble", "1", "?"), fixcheck.Pass<Text> { name: "tidy", apply: without_zeros }]
-  limits = fixcheck.Limits<Text> { is_small_enough: is_number }
-  report = check(passes, ["01"], (sample, value) => sample.to_int() == value.to_int(), limits)
-  expect report.breaks.map(found => found.pass) == ["garble"]
-}

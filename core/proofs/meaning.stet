@@ -12,55 +12,43 @@ spec fn shows_each<T: Key + Copy + Owned>(
   }
 }
 
-// Whether each pass that leaves the good routes from one of these values has been blamed.
-spec fn blames_exits_from<T: Key + Copy + Owned>(
+// Whether each pass that breaks one of these values has been blamed.
+spec fn blames_breaks_from<T: Key + Copy + Owned>(
   ids: [Int],
   space: Space<T>,
-  good_routes: Routes,
   blamed: Set<Int>,
 ) -> Bool {
   every move: Move {
     if space.has_move(move) and ids.has(move.from) {
-      good_routes.reaches(move.to) or blamed.has(move.pass)
+      not space.is_broken(move.to) or blamed.has(move.pass)
     }
   }
 }
 
-proof fn break_leaves_good_routes<T: Key + Copy + Owned>(
+proof fn break_is_a_known_move<T: Key + Copy + Owned>(
   space: Space<T>,
-  good_routes: Routes,
+  from_sample: Routes,
   found: MeaningBreak<T>,
   keeps_meaning: fn(T, T) -> Bool,
 ) {
   spec sample = space.value(origin)
 
-  require space.is_complete(), is_true_break(space.passes, sample, found, keeps_meaning)
-  require good_routes.start == origin, good_routes.lies_in(space)
-  require good_routes.goes_wherever(
-    space,
-    id => keeps_meaning(space.value(origin), space.value(id)),
-  )
-  require every id in 0..space.size() {
-    if good_routes.reaches(id) { keeps_meaning(sample, space.value(id)) }
-  }
+  require from_sample.start == origin, from_sample.is_exhaustive(space)
+  require space.judges_by(keeps_meaning), keeps_meaning(sample, sample)
+  require is_true_break(space.passes, sample, found, keeps_meaning)
 
   claim any move: Move {
     space.has_move(move)
-      and good_routes.reaches(move.from)
-      and not good_routes.reaches(move.to)
+      and from_sample.reaches(move.from)
+      and space.is_broken(move.to)
       and space.passes[move.pass].name == found.pass
   }
 
   last = found.trace.steps.size - 1
-  trace_stays_on_routes(
-    space,
-    good_routes,
-    id => keeps_meaning(space.value(origin), space.value(id)),
-    found.trace,
-    last,
-  )
+  prove is_path_from(space.passes, sample, sample, found.trace, keeps_meaning)
+  trace_stays_on_routes(space, from_sample, found.trace, last, keeps_meaning)
   prove every id in 0..space.size() {
-    if good_routes.reaches(id) and space.value(id) == value_after(found.trace, last) {
+    if from_sample.reaches(id) and space.value(id) == value_after(found.trace, last) {
       any move: Move {
         space.has_move(move) and move.from == id and space.is_step(move, found.trace.steps[last])
       }

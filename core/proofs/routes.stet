@@ -15,33 +15,29 @@ spec fn has_tried_moves<T: Key + Copy + Owned>(
   }
 }
 
-// If every pass has been tried wherever the routes go, the passes can't lead anywhere else.
+// If the routes have been explored wherever they go, the passes can't lead anywhere else.
 pub proof fn trace_stays_on_routes<T: Key + Copy + Owned>(
   space: Space<T>,
   routes: Routes,
-  may_enter: fn(Int) -> Bool,
   trace: Trace<T>,
   count: Int,
+  keeps_meaning: fn(T, T) -> Bool,
 ) {
-  require routes.lies_in(space), routes.goes_wherever(space, may_enter)
-  require every id in 0..space.size() {
-    if routes.reaches(id) { space.is_explored(id) }
-  }
-
-  require space.holds(routes.start, trace.start), really_happens(space.passes, trace)
+  require routes.is_exhaustive(space), space.judges_by(keeps_meaning)
+  require is_path_from(
+    space.passes,
+    space.value(origin),
+    space.value(routes.start),
+    trace,
+    keeps_meaning,
+  )
   require 0 <= count <= trace.steps.size
-  require every at in 0..count {
-    every id: Int {
-      if space.holds(id, trace.steps[at].value) { may_enter(id) }
-    }
-  }
-
   claim routes.reaches_value(space, value_after(trace, count))
   decreases count
 
   if count == 0 { return }
 
-  trace_stays_on_routes(space, routes, may_enter, trace, count - 1)
+  trace_stays_on_routes(space, routes, trace, count - 1, keeps_meaning)
   prove every id in 0..space.size() {
     if routes.reaches(id) and space.holds(id, value_after(trace, count - 1)) {
       routes.reaches_value(space, value_after(trace, count))
@@ -55,14 +51,21 @@ pub proof fn end_is_reached<T: Key + Copy + Owned>(
   space: Space<T>,
   routes: Routes,
   trace: Trace<T>,
+  keeps_meaning: fn(T, T) -> Bool,
 ) {
-  require routes.is_exhaustive(space),
-    is_path_to_end(space.passes, space.value(routes.start), trace)
+  require routes.is_exhaustive(space), space.judges_by(keeps_meaning)
+  require is_path_to_end(
+    space.passes,
+    space.value(origin),
+    space.value(routes.start),
+    trace,
+    keeps_meaning,
+  )
   claim any id in 0..space.size() {
     routes.reaches(id) and space.is_final(id) and space.value(id) == last_value(trace)
   }
 
-  trace_stays_on_routes(space, routes, _ => true, trace, trace.steps.size)
+  trace_stays_on_routes(space, routes, trace, trace.steps.size, keeps_meaning)
   prove every id in 0..space.size() {
     if routes.reaches(id) and space.value(id) == last_value(trace) { space.is_final(id) }
   } by {
@@ -74,12 +77,20 @@ pub proof fn all_work_is_seen<T: Key + Copy + Owned>(
   space: Space<T>,
   routes: Routes,
   trace: Trace<T>,
+  keeps_meaning: fn(T, T) -> Bool,
 ) {
-  require routes.is_exhaustive(space), is_path_from(space.passes, space.value(routes.start), trace)
+  require routes.is_exhaustive(space), space.judges_by(keeps_meaning)
+  require is_path_from(
+    space.passes,
+    space.value(origin),
+    space.value(routes.start),
+    trace,
+    keeps_meaning,
+  )
   claim every step in trace.steps { space.shows_work_for(step.pass) }
 
   prove every at in 0..trace.steps.size { space.shows_work_for(trace.steps[at].pass) } by {
-    trace_stays_on_routes(space, routes, _ => true, trace, at)
+    trace_stays_on_routes(space, routes, trace, at, keeps_meaning)
     prove every id in 0..space.size() {
       if routes.reaches(id) and space.value(id) == value_after(trace, at) {
         space.shows_work_for(trace.steps[at].pass)
@@ -94,14 +105,21 @@ pub proof fn pass_without_moves_is_idle<T: Key + Copy + Owned>(
   space: Space<T>,
   routes: Routes,
   name: Text,
+  keeps_meaning: fn(T, T) -> Bool,
 ) {
-  require routes.is_exhaustive(space), not space.shows_work_for(name)
-  claim is_idle(space.passes, space.value(routes.start), name)
+  spec sample = space.value(origin)
+
+  require routes.start == origin, routes.is_exhaustive(space), space.judges_by(keeps_meaning)
+  require not space.shows_work_for(name)
+
+  claim is_idle(space.passes, sample, name, keeps_meaning)
 
   prove every trace: Trace<T> {
-    if is_path_from(space.passes, space.value(routes.start), trace) { not uses_pass(trace, name) }
+    if is_path_from(space.passes, sample, sample, trace, keeps_meaning) {
+      not uses_pass(trace, name)
+    }
   } by {
-    all_work_is_seen(space, routes, trace)
+    all_work_is_seen(space, routes, trace, keeps_meaning)
   }
 }
 
@@ -109,24 +127,39 @@ pub proof fn apart_routes_share_no_result<T: Key + Copy + Owned>(
   space: Space<T>,
   first: Routes,
   second: Routes,
+  keeps_meaning: fn(T, T) -> Bool,
 ) {
-  require first.is_exhaustive(space), second.is_exhaustive(space)
+  spec sample = space.value(origin)
+
+  require first.is_exhaustive(space), second.is_exhaustive(space), space.judges_by(keeps_meaning)
   require every id in 0..space.size() {
     not (first.reaches(id) and second.reaches(id) and space.is_final(id))
   }
 
-  claim share_no_result(space.passes, space.value(first.start), space.value(second.start))
+  claim share_no_result(
+    space.passes,
+    sample,
+    space.value(first.start),
+    space.value(second.start),
+    keeps_meaning,
+  )
 
   prove every one: Trace<T> {
     every other: Trace<T> {
-      if is_path_to_end(space.passes, space.value(first.start), one)
-          and is_path_to_end(space.passes, space.value(second.start), other) {
+      if is_path_to_end(space.passes, sample, space.value(first.start), one, keeps_meaning)
+          and is_path_to_end(
+            space.passes,
+            sample,
+            space.value(second.start),
+            other,
+            keeps_meaning,
+          ) {
         last_value(one) != last_value(other)
       }
     }
   } by {
-    end_is_reached(space, first, one)
-    end_is_reached(space, second, other)
+    end_is_reached(space, first, one, keeps_meaning)
+    end_is_reached(space, second, other, keeps_meaning)
     prove every a in 0..space.size() {
       every b in 0..space.size() {
         if space.value(a) == space.value(b) { a == b }

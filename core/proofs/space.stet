@@ -13,7 +13,7 @@ pub proof fn step_is_known<T: Key + Copy + Owned>(
   trace: Trace<T>,
   at: Int,
 ) {
-  require 0 <= from < space.size(), space.is_explored(from)
+  require 0 <= from < space.size(), space.is_explored(from), not space.is_broken(from)
   require really_happens(space.passes, trace), 0 <= at < trace.steps.size
   require space.value(from) == value_after(trace, at)
   claim any move: Move {
@@ -32,6 +32,7 @@ pub proof fn step_is_known<T: Key + Copy + Owned>(
 }
 
 pub proof fn final_value_is_known<T: Key + Copy + Owned>(space: Space<T>, id: Int) {
-  require 0 <= id < space.size(), space.is_explored(id), is_final(space.passes, space.value(id))
+  require 0 <= id < space.size(), space.is_explored(id), not space.is_broken(id)
+  require is_final(space.passes, space.value(id))
   claim space.is_final(id)
 }
