@@ -408,7 +408,11 @@ fn try_tight_limits(seed: u64) {
   var rng = random.new(seed)
   for _ in 0..10 {
     world = random_world(edit rng)
-    expect_agreement(world, tight_limits(edit rng))
+    limits = tight_limits(edit rng)
+    expect_agreement(world, limits)
+
+    // With no break to end its paths, the same world is more likely to reach the limits.
+    expect_agreement(World { ..world, meanings: world.meanings.map(_ => 0) }, limits)
   }
 }
 
