@@ -194,9 +194,11 @@ fn surely_part<T: Key + Copy + Owned>(
   other: Routes,
   keeps_meaning: fn(T, T) -> Bool,
 ) -> Bool {
-  proved require one.lies_in(space) and one.goes_wherever(space, _ => true)
-  proved require other.lies_in(space) and other.goes_wherever(space, _ => true)
-  claim if result and space.judges_by(keeps_meaning) {
+  spec has_all_routes = one.lies_in(space)
+    and one.goes_wherever(space, _ => true)
+    and other.lies_in(space)
+    and other.goes_wherever(space, _ => true)
+  claim if result and has_all_routes and space.judges_by(keeps_meaning) {
     share_no_result(
       space.passes,
       space.value(origin),
@@ -209,7 +211,7 @@ fn surely_part<T: Key + Copy + Owned>(
   if not one.nearest_first().all(id => space.is_explored(id)) { return false }
   if not other.nearest_first().all(id => space.is_explored(id)) { return false }
   if one.nearest_first().any(id => space.is_final(id) and other.reaches(id)) { return false }
-  prove if space.judges_by(keeps_meaning) {
+  prove if has_all_routes and space.judges_by(keeps_meaning) {
     share_no_result(
       space.passes,
       space.value(origin),

@@ -21,18 +21,21 @@ pub fn find_breaks<T: Key + Copy + Owned>(
   sample: Int,
   keeps_meaning: fn(T, T) -> Bool,
 ) -> List<MeaningBreak<T>> {
-  spec is_judged = space.judges_by(keeps_meaning)
+  // As a `proved require`, this would have every user's release prove the search again, for their
+  // own meaning check.
+  spec has_good_input = space.judges_by(keeps_meaning)
+    and from_sample.start == origin
+    and from_sample.lies_in(space)
+    and from_sample.goes_wherever(space, _ => true)
 
-  proved require from_sample.start == origin and from_sample.lies_in(space)
-  proved require from_sample.goes_wherever(space, _ => true)
-  claim if is_judged {
+  claim if has_good_input {
     every found in result {
       found.sample == sample
         and is_true_break(space.passes, space.value(origin), found, keeps_meaning)
     }
   }
 
-  claim if is_judged
+  claim if has_good_input
       and space.is_complete()
       and keeps_meaning(space.value(origin), space.value(origin)) {
     every missed: MeaningBreak<T> {
@@ -47,7 +50,7 @@ pub fn find_breaks<T: Key + Copy + Owned>(
   for done, id in ids {
     invariant shows_each(blamed, found, space.passes)
     invariant blames_breaks_from(ids[..done], space, blamed)
-    invariant if is_judged {
+    invariant if has_good_input {
       every each in found {
         each.sample == sample
           and is_true_break(space.passes, space.value(origin), each, keeps_meaning)
@@ -62,7 +65,7 @@ pub fn find_breaks<T: Key + Copy + Owned>(
         not space.is_broken(other.to) or blamed.has(other.pass)
       }
 
-      invariant if is_judged {
+      invariant if has_good_input {
         every each in found {
           each.sample == sample
             and is_true_break(space.passes, space.value(origin), each, keeps_meaning)
@@ -72,16 +75,18 @@ pub fn find_breaks<T: Key + Copy + Owned>(
       if not space.is_broken(move.to) or not blamed.add(move.pass) { continue }
       path = from_sample.path_to(id) + [move]
       trace = space.trace(origin, path)
-      prove space.is_path(origin, path)
-      prove every at in 0..path.size - 1 {
-        path[at].to != origin
-          and path[at].to == path[at + 1].from
-          and not space.is_broken(path[at].to)
+      prove if has_good_input { space.is_path(origin, path) }
+      prove if has_good_input {
+        every at in 0..path.size - 1 {
+          path[at].to != origin
+            and path[at].to == path[at + 1].from
+            and not space.is_broken(path[at].to)
+        }
       }
 
-      prove if is_judged { ends_at_first_break(trace, keeps_meaning) }
+      prove if has_good_input { ends_at_first_break(trace, keeps_meaning) }
       example = MeaningBreak { pass: space.passes[move.pass].name, sample, trace }
-      prove if is_judged {
+      prove if has_good_input {
         is_true_break(space.passes, space.value(origin), example, keeps_meaning)
       }
 
@@ -90,7 +95,7 @@ pub fn find_breaks<T: Key + Copy + Owned>(
   }
 
   prove every missed: MeaningBreak<T> {
-    if is_judged
+    if has_good_input
         and space.is_complete()
         and keeps_meaning(space.value(origin), space.value(origin))
         and is_true_break(space.passes, space.value(origin), missed, keeps_meaning) {
