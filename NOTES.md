@@ -1,12 +1,5 @@
 # Notes
 
-## Open questions about the spec
-- **Does an order settle in one go, or by being repeated?** We repeat it, as linters and optimizers do, until a whole round changes nothing. The report says how many rounds that took, and the search prefers the fewest. To ask for one go, check that `rounds <= 1`.
-- **Is an order sufficient if it settles on a wrong value?** The spec only asks that it settle. We also ask that every step keep the sample's meaning, since nobody should be told to use an order that breaks their code.
-- **May a suggested order leave passes out?** No. If no order of all the passes is found to be sufficient, a shorter one is offered separately, as a workaround.
-- **Should a conflict be listed if its two choices share some results?** It isn't. The later choices that decide the result are listed, so mending those may bring another pair to light. Listing it would also name harmless passes that run before a conflict.
-- **Should a search that's cut short list conflicts that it isn't sure of?** It does, and says that they're in doubt. Both results are real, but a pass that's named may be a bystander. Leaving them out would hide real conflicts in most large samples.
-
 ## Rules that must always hold
 1. A reported loop really happens, and returns to exactly the value that it started from.
 2. Two passes are said to have different final results only when both paths reach values that no pass changes, and those values differ.
@@ -20,6 +13,10 @@
 10. Every pass that can be the first to break meaning is blamed wherever coverage is complete.
 
 ## Other rules that a user would notice
+- An order is repeated until it settles, which is when a whole round changes nothing. To ask that it settle in one go, check that `rounds()` is at most 1.
+- A sufficient order keeps meaning at every step, so one that settles on a wrong value isn't sufficient.
+- The suggestion leaves out no pass. If no order of all the passes is found to be sufficient, a shorter one is offered separately, as a workaround.
+- Two choices that share some results aren't listed as a conflict. The later choices that decide the result are, so mending those may bring another pair to light.
 - The meaning check is always given the sample and a later value, never two neighboring steps, so small drifts add up.
 - A round whose passes cancel out is a loop, even though a driver that compares whole rounds would stop there.
 - A choice that never reaches a final value isn't a conflict. It shows up as a loop, as a break, or as partial coverage.
@@ -27,7 +24,7 @@
 - Beyond `max_explored`, choices are followed in the listed order. Where that order breaks meaning, a conflict further on may only show once the wrong pass is mended.
 - If the result depends on where a loop is left, the conflict names a pass that leaves it and one that stays in it, and isn't decisive. In each loop, only the nearest way out by each pass is tried.
 - A sample that's seen to have two final results always gives a conflict, even if no one choice is decisive.
-- A search that's cut short still reports two choices that it tried every pass after and found no common end for, but not as decisive.
+- A search that's cut short lists the conflicts that it doubts, and marks them as not decisive. Those are two choices that it tried every pass after and found no common end for. Both results are real, but a pass that's named may be a bystander.
 - One example is kept for each pair of passes, each breaking pass and each set of looping passes. Shorter ones are preferred, and then earlier samples. A decisive conflict is preferred to a shorter one that isn't.
 - Within one sample, only each pass's nearest loop is looked at, so a shorter one further on may not be listed.
 - Orders are ranked by unsettled samples, then by the most rounds that a sample needs, then by total rounds. The listed order is kept unless another does better.
