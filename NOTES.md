@@ -13,7 +13,7 @@
 10. Every pass that can be the first to break meaning is blamed wherever coverage is complete.
 
 ## Other rules that a user would notice
-- An order is repeated until it settles, which is when a whole round changes nothing. To ask that it settle in one go, check that `rounds()` is at most 1.
+- An order is repeated until it settles, which is when none of its passes changes the value. To ask that it settle in one go, check that `rounds()` is at most 1.
 - A sufficient order keeps meaning at every step, so one that settles on a wrong value isn't sufficient.
 - The suggestion leaves out no pass. If no order of all the passes is found to be sufficient, a shorter one is offered separately, as a workaround.
 - Two choices that share some results aren't listed as a conflict. The later choices that decide the result are, so mending those may bring another pair to light.
