@@ -1,5 +1,8 @@
 # Notes
 
+## Open questions
+- When a doubted conflict becomes decisive partway through cutting, does it have to stay so? The ticket says that "a decisive one must stay so", which could mean only one that's decisive in the report. It's taken to cover both, so a reproducer never trades certainty for size, and a cut that only doubts the conflict doesn't keep it from being minimal.
+
 ## Rules that must always hold
 1. A reported loop really happens, and returns to exactly the value that it started from.
 2. Two passes are said to have different final results only when both paths reach values that no pass changes, and those values differ.
@@ -11,6 +14,10 @@
 8. An order that settles every sample within the limits, and keeps its meaning, is called sufficient.
 9. No pass is run on a value that has lost the meaning of the sample that it came from, whether in a search, a trial of an order or a replay.
 10. Every pass that can be the first to break meaning is blamed wherever coverage is complete.
+11. Every reproducer really shows its finding from its own sample, and keeps every rule that a report's findings keep. Meaning is judged against that sample. Final values and decisive conflicts are judged by all the passes, and not only those that it names.
+12. A reproducer is called minimal only if each of its cuts is unfit, or has been this finding's sample, or was searched completely and doesn't show the finding.
+13. Cutting stops even if a cutter offers the same value, a larger one, or an earlier one again.
+14. No pass is run on a cut that's unfit, or that fails the size test.
 
 ## Other rules that a user would notice
 - An order is repeated until it settles, which is when none of its passes changes the value. To ask that it settle in one go, check that `rounds()` is at most 1.
@@ -31,5 +38,9 @@
 - A workaround finds room for the sound passes first, then for those that loop or seem to run away, and last for those that break meaning. Within each group it follows the suggestion, so of two that fight, the earlier one gets the first chance. It may not be the largest set that works.
 - A pass seems to run away if it made the value too large, or was at work in the second half of a run that reached `max_steps`.
 - `max_orders` limits each search for a better order. Tidying the winner and building a workaround try more orders.
-- `is_small_enough` isn't asked about the samples themselves, or about broken values. The meaning check comes first, so a value that's broken and also beyond a limit counts as broken.
+- `is_small_enough` isn't asked about the original samples, or about broken values or unfit cuts. The meaning check comes first, so a value that's broken and also beyond a limit counts as broken, and a cut that's unfit and also too large counts as unfit.
+- A cut that's passed over keeps its earlier outcome, so one that was only partly searched makes a later sample unsure too. It uses no try, and never makes cutting run out of tries.
+- A reproducer that has both an untried cut and a partly searched one is out of tries.
+- A reproducer's passes include those on the way to its loop or its choice, and those on both sides of a conflict. Only the passes in the loop itself decide whether a cut shows the same loop.
+- The cutter for text ends a line only at a line feed, so a carriage return is part of its line.
 - The same input always gives the same report.
