@@ -5,6 +5,7 @@ pub module
 
 import ./core/auditing
 import ./core/conflicts
+import ./core/cuts
 import ./core/exploring
 import ./core/findings { Findings }
 import ./core/interactions
@@ -36,6 +37,7 @@ pub type Conflict<T: Key + Copy + Owned> = conflicts.Conflict<T>
 pub type MeaningBreak<T: Key + Copy + Owned> = meaning.MeaningBreak<T>
 pub type Workaround<T: Key + Copy + Owned> = reports.Workaround<T>
 pub type Coverage = exploring.Coverage
+pub type Cuts<T: Key + Copy + Owned> = cuts.Cuts<T>
 
 // Input that could only give a misleading answer.
 // - no_samples: every order would count as sufficient.
@@ -170,6 +172,10 @@ pub fn try_order<T: Key + Copy + Owned>(
   validate_samples(samples, keeps_meaning)
   trials.run_trial(order, samples, keeps_meaning, limits)
 }
+
+// A cutter for text, which offers it without each run of lines in turn, from the top. The runs are
+// half of its lines at first, then half as long each time, rounded up, and at last single lines.
+pub fn drop_lines(text: Text) -> Cuts<Text> { cuts.drop_lines(text) }
 
 fn validate_samples<T: Key + Copy + Owned>(samples: [T], keeps_meaning: fn(T, T) -> Bool)
     fails Problem {
