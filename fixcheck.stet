@@ -4,10 +4,10 @@
 pub module
 
 import ./core/auditing
+import ./core/checking
 import ./core/conflicts
 import ./core/cuts
 import ./core/exploring
-import ./core/findings { Findings }
 import ./core/interactions
 import ./core/limits
 import ./core/loops
@@ -15,8 +15,6 @@ import ./core/meaning
 import ./core/reports
 import ./core/rewriting
 import ./core/rules
-import ./core/space { origin }
-import ./core/suggesting
 import ./core/trials
 
 pub type Positive = limits.Positive
@@ -93,58 +91,7 @@ pub fn check<T: Key + Copy + Owned>(
 
   validate_names(passes)
   validate_samples(samples, keeps_meaning)
-  report = investigate(passes, samples, keeps_meaning, limits)
-  if not auditing.is_confirmed(report, passes, samples) { panic("a finding couldn't be replayed") }
-
-  report
-}
-
-fn investigate<T: Key + Copy + Owned>(
-  passes: [Pass<T>],
-  samples: [T],
-  keeps_meaning: fn(T, T) -> Bool,
-  limits: Limits<T>,
-) -> Report<T> {
-  spec has_good_samples = every sample in samples { keeps_meaning(sample, sample) }
-  claim reports.has_true_verdicts(passes, result, keeps_meaning)
-  claim reports.has_true_trials(samples, limits, result)
-  claim reports.judges_meaning_in_trials(result, keeps_meaning)
-  claim reports.has_true_breaks(passes, samples, result, keeps_meaning)
-  claim if has_good_samples {
-    reports.has_true_coverage(passes, samples, result, keeps_meaning)
-  }
-
-  var findings = Findings<T>.new()
-  for at, sample in samples {
-    invariant findings.coverage.size == at and findings.has_true_verdicts(passes, keeps_meaning)
-    invariant findings.has_true_breaks(passes, samples, keeps_meaning)
-    invariant if has_good_samples { findings.has_true_coverage(passes, samples, keeps_meaning) }
-
-    explored = exploring.explore(passes, sample, keeps_meaning, limits)
-    prove identical(explored.value(origin), sample)
-    findings.add_sample(explored, keeps_meaning)
-  }
-
-  suggested = suggesting.suggest(passes, samples, keeps_meaning, limits, edit findings)
-  prove findings.coverage.size == samples.size
-  prove if has_good_samples { findings.has_true_coverage(passes, samples, keeps_meaning) }
-  workaround = suggested.shorter.map(order => Workaround<T> {
-    left_out: passes.map(pass => pass.name).filter(name => order.all(kept => kept.name != name)),
-    trial: trials.run_trial(order, samples, keeps_meaning, limits),
-  })
-
-  Report {
-    enables: findings.interactions(:enables),
-    undoes: findings.interactions(:undoes),
-    loops: findings.loops(),
-    conflicts: findings.conflicts(),
-    breaks: findings.breaks(),
-    suggestion: trials.run_trial(suggested.order, samples, keeps_meaning, limits),
-    is_best_order: suggested.is_best,
-    workaround,
-    coverage: findings.coverage,
-    idle_passes: findings.idle_passes(passes),
-  }
+  checking.investigate(passes, samples, keeps_meaning, limits)
 }
 
 // Runs the passes on each sample in the order given, again and again until none changes it. A pass
