@@ -7,12 +7,14 @@ import ./core/auditing
 import ./core/checking
 import ./core/conflicts
 import ./core/cuts
+import ./core/cutting
 import ./core/exploring
 import ./core/interactions
 import ./core/limits
 import ./core/loops
 import ./core/meaning
 import ./core/reports
+import ./core/reproducers
 import ./core/rewriting
 import ./core/rules
 import ./core/trials
@@ -36,6 +38,10 @@ pub type MeaningBreak<T: Key + Copy + Owned> = meaning.MeaningBreak<T>
 pub type Workaround<T: Key + Copy + Owned> = reports.Workaround<T>
 pub type Coverage = exploring.Coverage
 pub type Cuts<T: Key + Copy + Owned> = cuts.Cuts<T>
+pub type CutReport<T: Key + Copy + Owned> = reproducers.CutReport<T>
+pub type Reproducer<T: Key + Copy + Owned> = reproducers.Reproducer<T>
+pub type Finding<T: Key + Copy + Owned> = reproducers.Finding<T>
+pub type CutEnding = reproducers.CutEnding
 
 // Input that could only give a misleading answer.
 // - no_samples: every order would count as sufficient.
@@ -118,6 +124,24 @@ pub fn try_order<T: Key + Copy + Owned>(
 
   validate_samples(samples, keeps_meaning)
   trials.run_trial(order, samples, keeps_meaning, limits)
+}
+
+// Runs `check`, and then cuts each break, loop and conflict down to a small reproducer. `cutter` is
+// given a value, and offers smaller ones. The first of those that shows the finding when it's
+// checked alone becomes the sample, and its own cuts are tried next.
+pub fn check_and_cut<T: Key + Copy + Owned>(
+  passes: [Pass<T>],
+  samples: [T],
+  keeps_meaning: fn(T, T) -> Bool,
+  limits: Limits<T>,
+  cutter: fn(T) -> Cuts<T>,
+) -> CutReport<T> fails Problem {
+  report = check(passes, samples, keeps_meaning, limits)
+  cut_down = reproducers.findings_in(report).map(found => {
+    cutting.cut_down(found, samples[found.sample()], passes, keeps_meaning, limits, cutter)
+  })
+
+  CutReport { report, reproducers: cut_down }
 }
 
 // A cutter for text, which offers it without each run of lines in turn, from the top. The runs are

@@ -16,6 +16,9 @@ pub data Limits<T: Key + Copy + Owned> {
   max_followed: Positive = 20_000,
   // How many orders the search for a suggestion tries. If that's enough, it tries them all.
   max_orders: Positive = 1000,
+  // How many cuts `check_and_cut` tries for each finding, fit or not. One that's the original
+  // sample, or that has been tried already, is passed over and doesn't count.
+  max_tries: Positive = 1000,
 }
 
 pub type Limit = too_many_steps | too_large

@@ -1,12 +1,10 @@
 // A path ends at the first value that fails the meaning check for its sample.
 import fixcheck { Interaction, Limits, Pass, Report, check }
-import ./fixtures { rule, same_digits }
+import ./fixtures { has_no_bang, rule, same_digits }
 
 fn fits(text: Text) -> Bool { text.size <= 1000 }
 
 const limits = Limits<Text> { is_small_enough: fits }
-
-fn has_no_bang(_sample: Text, value: Text) -> Bool { not value.has('!') }
 
 fn blamed(report: Report<Text>) -> List<Text> {
   report.breaks.map(found => found.trace.passes().join(" "))

@@ -1,5 +1,5 @@
 // Passes and limits for the tests to share.
-import fixcheck { Limits, Pass }
+import fixcheck { Cuts, Limits, Pass }
 
 // A pass that replaces every `from` in a text.
 pub fn rule(name: Str, from: Str, to: Str) -> Pass<Text> {
@@ -9,6 +9,8 @@ pub fn rule(name: Str, from: Str, to: Str) -> Pass<Text> {
 fn replaced(text: Text, from: Str, to: Str) -> Text { text.replace(from, to) }
 
 pub fn any_meaning(_sample: Text, _value: Text) -> Bool { true }
+
+pub fn has_no_bang(_sample: Text, value: Text) -> Bool { not value.has('!') }
 
 // A text's meaning is its digits.
 pub fn same_digits(sample: Text, value: Text) -> Bool {
@@ -21,6 +23,15 @@ pub fn any_size<T>(_value: T) -> Bool { true }
 pub const defaults = Limits<Text> { is_small_enough: any_size }
 
 pub fn is_short(text: Text) -> Bool { text.size <= 100 }
+
+fn fits(text: Text) -> Bool { text.size <= 1000 }
+
+pub const up_to_1000_bytes = Limits<Text> { is_small_enough: fits }
+
+// A cutter that offers an ASCII text without each of its characters in turn.
+pub fn drop_character(text: Text) -> Cuts<Text> {
+  Cuts.of(List.filled_by(text.size, at => text[..at] + text[at + 1..]))
+}
 
 // Passes that each capitalize one letter, and have nothing to do with one another.
 pub fn capitalizers(letters: Str) -> List<Pass<Text>> {

@@ -1,0 +1,106 @@
+// Cuts a finding's sample down for as long as one of its cuts still shows the finding.
+import ./checking { investigate }
+import ./cuts { Cuts }
+import ./limits { Limits }
+import ./reproducers { CutEnding, Finding, Reproducer, findings_in, with_sample }
+import ./rewriting { Pass }
+
+// What came of a value that was tried.
+// - was_sample: it showed the finding, and so it is or has been the sample.
+// - ruled_out: it's unfit, or was searched completely and doesn't show the finding.
+// - partly_searched: it wasn't seen to show the finding, but a limit was reached.
+type Outcome = was_sample | ruled_out | partly_searched
+
+type Cutting<T: Key + Copy + Owned> {
+  sample: T,
+  // The example from that sample. Cuts are compared with this and not with the report's, so that a
+  // conflict which has become decisive stays so.
+  finding: Finding<T>,
+  // The original sample, and each cut that has been tried.
+  outcomes: Map<T, Outcome>,
+}
+
+pub fn cut_down<T: Key + Copy + Owned>(
+  finding: Finding<T>,
+  sample: T,
+  passes: [Pass<T>],
+  keeps_meaning: fn(T, T) -> Bool,
+  limits: Limits<T>,
+  cutter: fn(T) -> Cuts<T>,
+) -> Reproducer<T> {
+  var cutting = Cutting<T> { sample, finding, outcomes: Map() }
+  cutting.outcomes[sample] = :was_sample
+  loop {
+    cuts = cutter(cutting.sample)
+    ending = cutting.try_cuts(cuts, passes, keeps_meaning, limits) else continue
+    used = cutting.finding.passes()
+    return Reproducer {
+      sample: finding.sample(),
+      value: cutting.sample,
+      finding: with_sample(cutting.finding, finding.sample()),
+      passes: passes.map(pass => pass.name).filter(name => used.has(name)),
+      ending,
+    }
+  }
+}
+
+// Tries the sample's cuts in order. Returns none as soon as one of them has become the sample.
+fn Cutting.try_cuts(
+  edit self,
+  cuts: Cuts<T>,
+  passes: [Pass<T>],
+  keeps_meaning: fn(T, T) -> Bool,
+  limits: Limits<T>,
+) -> CutEnding? {
+  var ending = CutEnding.minimal
+  for at in 0..cuts.count {
+    cut = cuts.make(at)
+    if not @outcomes.has(cut) {
+      if @tries() >= limits.max_tries { return :out_of_tries }
+      outcome = @try_cut(cut, passes, keeps_meaning, limits)
+      @outcomes[cut] = outcome
+      if outcome == :was_sample { return none }
+    }
+
+    // A cut that's passed over leaves as much doubt as it did when it was tried.
+    if @outcomes[cut] == :partly_searched { ending = :unsure }
+  }
+
+  ending
+}
+
+fn Cutting.tries(self) -> Int { @outcomes.size - 1 }
+
+// Checks a cut alone, and makes it the sample if it shows the finding.
+fn Cutting.try_cut(
+  edit self,
+  cut: T,
+  passes: [Pass<T>],
+  keeps_meaning: fn(T, T) -> Bool,
+  limits: Limits<T>,
+) -> Outcome {
+  if not keeps_meaning(cut, cut) { return :ruled_out }
+  if not limits.is_small_enough(cut) { return :partly_searched }
+
+  report = investigate(passes, [cut], keeps_meaning, limits)
+  if findings_in(report).first_where(found => shows(found, @finding)) is some(found) {
+    @sample = cut
+    @finding = found
+    return :was_sample
+  }
+
+  if report.coverage[0] == :complete { :ruled_out } else { :partly_searched }
+}
+
+// Whether an example from a cut can take the place of the one that's wanted.
+fn shows<T: Key + Copy + Owned>(example: Finding<T>, wanted: Finding<T>) -> Bool {
+  match wanted {
+    :meaning_break(was) => example is :meaning_break(found) and found.pass == was.pass
+    :loop(was) =>
+      example is :loop(found) and Set.of(found.cycle.passes()) == Set.of(was.cycle.passes())
+    :conflict(was) => example is :conflict(found)
+      and ((found.first == was.first and found.second == was.second)
+        or (found.first == was.second and found.second == was.first))
+      and (found.is_decisive or not was.is_decisive)
+  }
+}
