@@ -118,3 +118,50 @@ test "it fails when a check would" {
   expect cut(fight(), ["a", "!"]) fails :rejected_sample(1)
   expect cut(fight() + fight(), ["a"]) fails :duplicate_name("ab")
 }
+
+fn offered(text: Str, pairs: [(Str, Str)]) -> Cuts<Text> {
+  Cuts.of(pairs.filter(pair => pair.0 == text).map(pair => "{pair.1}"))
+}
+
+test "a conflict stays decisive, whether it began so or became so" {
+  passes = [rule("ab", "a", "b"), rule("ac", "a", "c")].list() + capitalizers("mnopqrstuvwxyz")
+  (wide, also_wide) = ("amnopqrstuvwxyz", "mnopqrstuvwxyza")
+  sample: Text = each("a", wide)
+  found = only(check_and_cut(passes, [sample], has_no_bang, limits, text => {
+    offered(text, [(wide, "a"), ("a", also_wide)])
+  }))
+
+  expect (found.value, found.ending) == ("a", :unsure)
+  expect found.finding is :conflict(example) and example.is_decisive
+}
+
+test "a partly searched cut that's passed over still leaves the reproducer unsure" {
+  passes = fight() + [rule("grow", "g", "gg")]
+  two_tries = Limits<Text> { ..limits, max_tries: 2 }
+  found = only(check_and_cut(passes, ["ax"], has_no_bang, two_tries, text => {
+    offered(text, [("ax", "g"), ("ax", "a"), ("a", "g"), ("a", "ax"), ("a", "a")])
+  }))
+
+  expect (found.value, found.ending) == ("a", :unsure)
+}
+
+fn is_never_asked(_text: Text) -> Bool { panic("the size test was asked about an unfit cut") }
+
+test "an unfit cut isn't measured, and uses a try" {
+  one_try = Limits<Text> { is_small_enough: is_never_asked, max_tries: 1 }
+  passes = [rule("spoil", "a", "!")]
+  cuts: List<Text> = ["!", "!!"]
+  (count, ending) = each((1, CutEnding.minimal), (2, CutEnding.out_of_tries))
+  found = only(check_and_cut(passes, ["a"], has_no_bang, one_try, _ => Cuts.of(cuts[..count])))
+  expect found.ending == ending
+}
+
+fn counted_up(text: Text) -> Cuts<Text> {
+  number = text[1..].to_int() else panic("no number in {text}")
+  Cuts.of(["a{number + 1}"])
+}
+
+test "1,000 cuts are tried by default, however many more would show the finding" {
+  found = only(check_and_cut(fight(), ["a0"], has_no_bang, limits, counted_up))
+  expect (found.value, found.ending) == ("a1000", :out_of_tries)
+}

@@ -1,14 +1,16 @@
 // Compares the checker with brute force, in small random worlds. A value is a number, a pass is a
 // table of its results, and a pass's name is its position.
-import fixcheck { Interaction, Limits, Pass, Report, Trace, Trial, check, try_order }
+import fixcheck {
+  Conflict, Interaction, Limits, Loop, MeaningBreak, Pass, Report, Trace, Trial, check, try_order,
+}
 import random
 import ./fixtures { any_size }
 
-const defaults = Limits<Int> { is_small_enough: any_size }
+pub const defaults = Limits<Int> { is_small_enough: any_size }
 
-data World { tables: List<List<Int>>, meanings: List<Int>, samples: List<Int> }
+pub data World { tables: List<List<Int>>, meanings: List<Int>, samples: List<Int> }
 
-fn random_world(edit rng: random.Rng) -> World {
+pub fn random_world(edit rng: random.Rng) -> World {
   size = 2 + rng.below(9)
   busyness = 1 + rng.below(4)
   is_all_sound = rng.below(2) == 0
@@ -23,7 +25,7 @@ fn random_world(edit rng: random.Rng) -> World {
 
 fn look_up(value: Int, results: [Int]) -> Int { results[value] }
 
-fn World.check(self, limits: Limits<Int>) -> Report<Int> {
+pub fn World.check(self, limits: Limits<Int>) -> Report<Int> {
   passes = List.filled_by(@tables.size, at => {
     Pass<Int> { name: "{at}", apply: look_up(_, @tables[at]) }
   })
@@ -31,9 +33,14 @@ fn World.check(self, limits: Limits<Int>) -> Report<Int> {
   check(passes, @samples, (sample, value) => @agree(sample, value), limits)
 }
 
-fn number(name: Str) -> Int { name.to_int() else panic("not a pass: {name}") }
+pub fn number(name: Str) -> Int { name.to_int() else panic("not a pass: {name}") }
 
-fn World.agree(self, a: Int, b: Int) -> Bool { @meanings[a] == @meanings[b] }
+// The meaning of a value that differs even from itself.
+pub const unfit = -1
+
+pub fn World.agree(self, a: Int, b: Int) -> Bool {
+  @meanings[a] == @meanings[b] and @meanings[a] != unfit
+}
 
 fn World.is_final(self, value: Int) -> Bool { @tables.all(results => results[value] == value) }
 
@@ -158,37 +165,42 @@ fn expect_only_truths(world: World, report: Report<Int>) {
     }
   }
 
-  for found in report.loops {
-    (sample, start) = (world.samples[found.sample], found.lead_in.end())
-    expect world.replays(sample, sample, found.lead_in)
-    expect world.replays(sample, start, found.cycle) and found.cycle.end() == start
-    expect found.cycle.steps.size > 0
-  }
-
+  for found in report.loops { expect_true_loop(world, world.samples[found.sample], found) }
   for found in report.conflicts {
-    sample = world.samples[found.sample]
-    expect world.replays(sample, sample, found.lead_in)
-    for (pass, side) in [(found.first, found.after_first), (found.second, found.after_second)] {
-      expect world.replays(sample, found.lead_in.end(), side) and world.is_final(side.end())
-      expect side.steps[0].pass == pass and world.agree(sample, side.end())
-    }
-
-    expect found.first != found.second and found.after_first.end() != found.after_second.end()
-    if found.is_decisive {
-      expect world.part_for_good(sample, found.after_first.after(1), found.after_second.after(1))
-    }
+    expect_true_conflict(world, world.samples[found.sample], found)
   }
 
-  for found in report.breaks {
-    sample = world.samples[found.sample]
-    steps = found.trace.steps
-    expect world.replays(sample, sample, found.trace) and steps.last()?.pass == found.pass
-    expect steps.find_where(step => not world.agree(sample, step.value)) == steps.size - 1
-  }
+  for found in report.breaks { expect_true_break(world, world.samples[found.sample], found) }
 
   expect_honest_orders(world, report)
   expect_runs_among_findings(report.suggestion, report)
   if report.workaround is some(workaround) { expect_runs_among_findings(workaround.trial, report) }
+}
+
+pub fn expect_true_loop(world: World, sample: Int, found: Loop<Int>) {
+  start = found.lead_in.end()
+  expect world.replays(sample, sample, found.lead_in)
+  expect world.replays(sample, start, found.cycle) and found.cycle.end() == start
+  expect found.cycle.steps.size > 0
+}
+
+pub fn expect_true_conflict(world: World, sample: Int, found: Conflict<Int>) {
+  expect world.replays(sample, sample, found.lead_in)
+  for (pass, side) in [(found.first, found.after_first), (found.second, found.after_second)] {
+    expect world.replays(sample, found.lead_in.end(), side) and world.is_final(side.end())
+    expect side.steps[0].pass == pass and world.agree(sample, side.end())
+  }
+
+  expect found.first != found.second and found.after_first.end() != found.after_second.end()
+  if found.is_decisive {
+    expect world.part_for_good(sample, found.after_first.after(1), found.after_second.after(1))
+  }
+}
+
+pub fn expect_true_break(world: World, sample: Int, found: MeaningBreak<Int>) {
+  steps = found.trace.steps
+  expect world.replays(sample, sample, found.trace) and steps.last()?.pass == found.pass
+  expect steps.find_where(step => not world.agree(sample, step.value)) == steps.size - 1
 }
 
 // A report never shows something in a run that its findings leave out.
@@ -428,7 +440,7 @@ test "the same holds where some values are too large to run passes on" (seed: u6
   }
 }
 
-fn tight_limits(edit rng: random.Rng) -> Limits<Int> {
+pub fn tight_limits(edit rng: random.Rng) -> Limits<Int> {
   Limits {
     ..defaults,
     max_steps: 1 + rng.below(8),
@@ -477,7 +489,7 @@ test "no search, trial or replay runs a pass on a value that has lost its meanin
   }
 }
 
-fn is_among(value: Int, values: [Int]) -> Bool { values.has(value) }
+pub fn is_among(value: Int, values: [Int]) -> Bool { values.has(value) }
 
 test "coverage is complete if the limits have room for just the values that keep meaning" (
   seed: u64,
