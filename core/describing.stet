@@ -1,24 +1,31 @@
 // Writes a report as text for a person to read.
-import ./conflicts { Conflict }
 import ./reports { Report }
+import ./reproducers { CutEnding, CutReport, Finding, findings_in }
 import ./rewriting { Trace }
 import ./trials { Ending, Trial }
 
 pub fn describe<T: Key + Copy + Owned>(report: Report<T>, show: fn(T) -> Text) -> Text {
-  var paragraphs = List<Text>()
-  for found in report.breaks {
-    paragraphs.push(
-      "{found.pass} breaks the meaning of sample {found.sample}:\n{steps(found.trace, show)}"
-    )
-  }
+  examples = findings_in(report).map(found => {
+    heading(found, "sample {found.sample()}") + describe_fault(found, show)
+  })
 
-  for found in report.loops {
-    place = place_in(found.sample, found.lead_in)
-    paragraphs.push("A loop {place}:\n{steps(found.cycle, show)}")
-  }
+  with_examples(report, examples)
+}
 
-  for found in report.conflicts { paragraphs.push(describe_conflict(found, show)) }
+pub fn describe_cut<T: Key + Copy + Owned>(checked: CutReport<T>, show: fn(T) -> Text) -> Text {
+  examples = checked.reproducers.map(found => {
+    heading(found.finding, "sample {found.sample} (cut down)")
+      + describe_lead_in(found.finding, show)
+      + describe_fault(found.finding, show)
+      + caveat(found.ending)
+  })
 
+  with_examples(checked.report, examples)
+}
+
+// The report's text, given a paragraph for each break, loop and conflict.
+fn with_examples<T: Key + Copy + Owned>(report: Report<T>, examples: [Text]) -> Text {
+  var paragraphs = copy examples
   pairs = (report.undoes + report.enables).map(found => match found.relation {
     :enables => "{found.first} enables {found.second}.\n"
     :undoes => "{found.second} undoes {found.first}.\n"
@@ -36,16 +43,46 @@ fn steps<T: Key + Copy + Owned>(trace: Trace<T>, show: fn(T) -> Text) -> Text {
   text
 }
 
-fn place_in<T: Key + Copy + Owned>(sample: Int, lead_in: Trace<T>) -> Text {
-  if lead_in.steps.is_empty() { return "in sample {sample}" }
-  "in sample {sample}, after {lead_in.passes().join(", ")}"
+fn heading<T: Key + Copy + Owned>(finding: Finding<T>, sample: Str) -> Text {
+  match finding {
+    :meaning_break(found) => "{found.pass} breaks the meaning of {sample}:\n"
+    :loop(found) => "A loop {place_in(sample, found.lead_in)}:\n"
+    :conflict(found) => {
+      place = place_in(sample, found.lead_in)
+      doubt = if found.is_decisive { "" } else { ", though a later choice may be the cause" }
+      "{found.first} and {found.second} lead to different results {place}{doubt}:\n"
+    }
+  }
 }
 
-fn describe_conflict<T: Key + Copy + Owned>(found: Conflict<T>, show: fn(T) -> Text) -> Text {
-  place = place_in(found.sample, found.lead_in)
-  doubt = if found.is_decisive { "" } else { ", though a later choice may be the cause" }
-  heading = "{found.first} and {found.second} lead to different results {place}{doubt}:\n"
-  "{heading}{steps(found.after_first, show)}or\n{steps(found.after_second, show)}"
+fn place_in<T: Key + Copy + Owned>(sample: Str, lead_in: Trace<T>) -> Text {
+  if lead_in.steps.is_empty() { return "in {sample}" }
+  "in {sample}, after {lead_in.passes().join(", ")}"
+}
+
+// The steps from the sample to a loop or a choice, if there are any.
+fn describe_lead_in<T: Key + Copy + Owned>(finding: Finding<T>, show: fn(T) -> Text) -> Text {
+  lead_in = match finding {
+    :meaning_break(_) => return ""
+    :loop(found) => found.lead_in
+    :conflict(found) => found.lead_in
+  }
+
+  if lead_in.steps.is_empty() { "" } else { "{steps(lead_in, show)}then\n" }
+}
+
+fn describe_fault<T: Key + Copy + Owned>(finding: Finding<T>, show: fn(T) -> Text) -> Text {
+  match finding {
+    :meaning_break(found) => steps(found.trace, show)
+    :loop(found) => steps(found.cycle, show)
+    :conflict(found) => "{steps(found.after_first, show)}or\n{steps(found.after_second, show)}"
+  }
+}
+
+table caveat(ending: CutEnding) -> Str {
+  :minimal      => ""
+  :unsure       => "Cutting is unsure that this is minimal, since a cut was only partly searched.\n"
+  :out_of_tries => "Cutting ran out of tries (max_tries), so this may not be minimal.\n"
 }
 
 fn describe_orders<T: Key + Copy + Owned>(report: Report<T>) -> Text {

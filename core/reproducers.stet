@@ -1,5 +1,6 @@
 // A finding on a sample that has been cut down.
 import ./conflicts { Conflict }
+import ./describing
 import ./loops { Loop }
 import ./meaning { MeaningBreak }
 import ./reports { Report }
@@ -66,3 +67,6 @@ pub data Reproducer<T: Key + Copy + Owned> {
 
 // A check's report, and a reproducer for each of its breaks, then its loops and then its conflicts.
 pub data CutReport<T: Key + Copy + Owned> { report: Report<T>, reproducers: List<Reproducer<T>> }
+
+// The report as text, with each reproducer in place of its long example. `show` writes a value.
+pub fn CutReport.describe(self, show: fn(T) -> Text) -> Text { describing.describe_cut(self, show) }

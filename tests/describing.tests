@@ -1,5 +1,8 @@
-import fixcheck { Limits, Problem, check }
-import ./fixtures { any_meaning, defaults, is_short, rule }
+import fixcheck { Limits, Problem, check, check_and_cut }
+import ./fixtures {
+  any_meaning, capitalizers, defaults, drop_character, has_no_bang, is_short, rule,
+  up_to_1000_bytes,
+}
 
 test "passes that get along only get their order" {
   report = check([rule("ab", "a", "b")], ["a"], any_meaning, defaults)
@@ -30,6 +33,69 @@ test "a conflict that isn't decisive is shown with its doubt" {
   passes = [rule("ab", "a", "b"), rule("ba", "b", "a"), rule("ax", "a", "x"), rule("by", "b", "y")]
   text = check(passes, ["a"], any_meaning, defaults).describe(value => value)
   expect text.contains("different results in sample 0, though a later choice may be the cause:")
+}
+
+test "each reproducer replaces its long example, with every step from its own sample" {
+  passes = [
+    rule("ready", "r", "s"),
+    rule("sx", "s", "x"),
+    rule("sy", "s", "y"),
+    rule("enter", "e", "a"),
+    rule("ab", "a", "b"),
+    rule("ba", "b", "a"),
+    rule("spoil", "k", "!"),
+  ]
+
+  checked = check_and_cut(passes, ["-r-", "-e-", "-k-"], has_no_bang, defaults, drop_character)
+  (_, after_examples) = checked.report.describe(text => text).cut_text("-y-  [sy]\n")
+  rest = after_examples else panic("the report's text has no conflict")
+  expect rest.starts_with("\nba undoes ab.\n")
+  expect checked.describe(text => "<{text}>") == """
+    spoil breaks the meaning of sample 2 (cut down):
+      <k>
+      -> <!>  [spoil]
+
+    A loop in sample 1 (cut down), after enter:
+      <e>
+      -> <a>  [enter]
+    then
+      <a>
+      -> <b>  [ab]
+      -> <a>  [ba]
+
+    sx and sy lead to different results in sample 0 (cut down), after ready:
+      <r>
+      -> <s>  [ready]
+    then
+      <s>
+      -> <x>  [sx]
+    or
+      <s>
+      -> <y>  [sy]
+    {rest}
+    """
+}
+
+test "the text says if cutting is unsure, or ran out of tries" {
+  passes = [rule("spoil", "ab", "!"), rule("grow", "a", "aa")]
+  (max_tries, caveat) = each(
+    (2, "Cutting is unsure that this is minimal, since a cut was only partly searched."),
+    (1, "Cutting ran out of tries (max_tries), so this may not be minimal."),
+  )
+
+  limits = Limits<Text> { ..up_to_1000_bytes, max_tries }
+  text = check_and_cut(passes, ["ab"], has_no_bang, limits, drop_character).describe(value => value)
+  expect text.starts_with(
+    "spoil breaks the meaning of sample 0 (cut down):\n  ab\n  -> !  [spoil]\n{caveat}\n\n"
+  )
+}
+
+test "a conflict that cutting made decisive is shown without its doubt" {
+  passes = [rule("ab", "a", "b"), rule("ac", "a", "c")].list() + capitalizers("mnopqrstuvwxyz")
+  checked = check_and_cut(passes, ["amnopqrstuvwxyz"], any_meaning, defaults, drop_character)
+  expect checked
+    .describe(text => text)
+    .starts_with("ab and ac lead to different results in sample 0 (cut down):\n  a\n")
 }
 
 expect "{Problem.no_samples}" == "there are no samples to try the passes on"
