@@ -1,5 +1,5 @@
 # fixcheck
-Cleanup rules and optimization passes can each be correct, and still behave badly together. Give this Stet package your passes, some sample values, a check of their meaning and a test of their size. It runs the passes in many orders, reports which enable, undo or conflict with one another, and suggests an order that settles.
+Cleanup rules and optimization passes can each be correct, and still behave badly together. Give this Stet package your passes, some sample values, a check of their meaning and a test of their size. It runs the passes in many orders, reports which enable, undo or conflict with one another, and suggests an order that settles. It can also cut each finding down to a small reproducer.
 
 Add it to a project with `stet add PATH/TO/THIS/FOLDER tools/fixcheck`.
 
@@ -55,6 +55,65 @@ An order is run round after round, until none of its passes changes the value. I
 
 Both calls fail if there are no samples, or if the meaning check says that a sample differs from itself. `check` also fails if two passes have the same name.
 
+## Small reproducers
+A finding in a real file is mostly lines that no pass touched. `check_and_cut` takes what `check` takes and a *cutter*, which offers smaller values in place of one, its *cuts*. It fails when `check` would. It returns the same `report`, and `reproducers` for its breaks, loops and conflicts, in that order.
+
+```stet
+import tools/fixcheck { Limits, Pass }
+
+fn replaced(text: Text, from: Str, to: Str) -> Text { text.replace(from, to) }
+fn is_short(text: Text) -> Bool { text.size <= 10_000 }
+
+fn main() {
+  passes: List<Pass<Text>> = [
+    Pass { name: "expand_tabs", apply: replaced(_, "\t", "  ") },
+    Pass { name: "use_tabs", apply: replaced(_, "  ", "\t") },
+  ]
+
+  samples: List<Text> = ["total = 0\n", "total = 0\nfor n in ns:\n\ttotal += n\nprint(total)\n"]
+  checked = fixcheck.check_and_cut(
+    passes,
+    samples,
+    (sample, value) => sample.words().list() == value.words().list(),
+    Limits<Text> { is_small_enough: is_short },
+    fixcheck.drop_lines,
+  )
+
+  Console.print(checked.describe(text => text.replace("\t", "\\t").replace("\n", "\\n")))
+}
+```
+```
+A loop in sample 1 (cut down):
+  \ttotal += n\n
+  ->   total += n\n  [expand_tabs]
+  -> \ttotal += n\n  [use_tabs]
+
+use_tabs undoes expand_tabs.
+expand_tabs undoes use_tabs.
+expand_tabs enables use_tabs.
+use_tabs enables expand_tabs.
+
+Suggested order: expand_tabs, use_tabs
+It isn't sufficient:
+  sample 1 loops
+
+Without use_tabs: expand_tabs
+It's sufficient: every sample settles within 1 round.
+```
+Each finding is cut separately, starting from its sample. The first cut that shows the finding becomes the sample, and its own cuts are tried next. A cut *shows* it if checking that cut alone, with all the passes and the same limits, reports a break by the same pass, a loop of the same set of passes, or a conflict between the same two. A doubted conflict may become decisive, and once it's decisive it has to stay so.
+
+**Meaning is judged against the cut,** and not the original. A cut is *unfit* if your meaning check says that it differs from itself, so have it refuse a value that doesn't parse. Otherwise, one that fails the size test counts as partly searched. No pass is run on either. A cut is passed over if it's the original sample, or was already tried for this finding.
+
+| Field of `Reproducer` | What it holds |
+|-|-|
+| `sample` | The index of the original sample. |
+| `value` | The cut-down sample, or the original if no cut showed the finding. |
+| `finding` | A `:meaning_break`, `:loop` or `:conflict`, which holds an example like the report's, with its steps from `value`. |
+| `passes` | The names of the passes in those steps, once each, in the order that you gave them. The other passes still had a say in what's final or decisive. |
+| `ending` | `:out_of_tries` if `max_tries` left one of its cuts untried. `:minimal` if each of its cuts is unfit, or has been this finding's sample, or was searched completely and doesn't show the finding. Otherwise it's `:unsure`, since a cut was only partly searched. |
+
+`drop_lines` offers a text without each run of lines in turn. The runs are half of its lines at first, then half as long each time, rounded up, and at last single lines. A cutter of your own can return `Cuts.of(values)`. If all of a value's cuts would take too much memory at once, return `Cuts { count, make: cut_at(_, value) }`, which makes each one from its position when its turn comes.
+
 ## Limits
 | Field of `Limits` | Default | What it limits |
 |-|-|-|
@@ -63,10 +122,11 @@ Both calls fail if there are no samples, or if the meaning check says that a sam
 | `max_explored` | 1,000 | The values near a sample that every pass is tried on. If that runs out, there's a second search along the listed order's path. |
 | `max_followed` | 20,000 | The further values that each search makes as it follows choices to their ends. |
 | `max_orders` | 1,000 | The orders that the search for a suggestion tries, which is all of them for up to six passes. |
+| `max_tries` | 1,000 | The cuts that `check_and_cut` tries for each finding, fit or not, apart from those that it passes over. |
 
 With 40 cheap passes, 1,000 small samples take under a second. A small sample that reaches the limits takes 0.1 to 0.4 seconds.
 
-**The limits count values, and not bytes.** A search keeps every value that it makes, which can be 40,000 or more. For a 50 KB text that's 2 GB, so use small samples, or lower `max_explored` and `max_followed`.
+**The limits count values, and not bytes.** A search keeps every value that it makes, which can be 40,000 or more. For a 50 KB text that's 2 GB, so use small samples, or lower `max_explored` and `max_followed`. Each try at cutting can cost as much as a check of one sample, and the cuts that were tried are kept until that finding is done, which is 50 MB for 1,000 cuts of such a text.
 
 ## What's proved, checked and tested
 **Proved,** for calls that return. The proofs are checked for passes and a meaning check that are arbitrary tables of numbers (proved.stet), and for those of the demo and of test/scale.stet. They don't cover a meaning check that has side effects.
