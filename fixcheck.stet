@@ -136,10 +136,37 @@ pub fn check_and_cut<T: Key + Copy + Owned>(
   limits: Limits<T>,
   cutter: fn(T) -> Cuts<T>,
 ) -> CutReport<T> fails Problem {
+  claim succeeds
+    == (not samples.is_empty()
+      and (every sample in samples { keeps_meaning(sample, sample) })
+      and every i in 0..passes.size {
+        every j in 0..i { passes[i].name != passes[j].name }
+      })
+
+  claim if succeeds {
+    listed = reproducers.findings_in(result.report)
+    result.reproducers.size == listed.size and every at, each in result.reproducers {
+      each.sample == listed[at].sample()
+        and reproducers.is_example_of(each.finding, listed[at])
+        and reproducers.is_true_finding(passes, each.value, each.finding, keeps_meaning)
+    }
+  }
+
   report = check(passes, samples, keeps_meaning, limits)
-  cut_down = reproducers.findings_in(report).map(found => {
-    cutting.cut_down(found, samples[found.sample()], passes, keeps_meaning, limits, cutter)
-  })
+  var cut_down = List<Reproducer<T>>()
+  originals = reproducers.findings_in(report)
+  for done, found in originals {
+    invariant cut_down.size == done and every at, each in cut_down {
+      each.sample == originals[at].sample()
+        and reproducers.is_example_of(each.finding, originals[at])
+        and reproducers.is_true_finding(passes, each.value, each.finding, keeps_meaning)
+    }
+
+    proof reproducers.reported_finding_is_true(passes, samples, report, found, keeps_meaning)
+    cut_down.push(
+      cutting.cut_down(found, samples[found.sample()], passes, keeps_meaning, limits, cutter)
+    )
+  }
 
   CutReport { report, reproducers: cut_down }
 }

@@ -1,7 +1,7 @@
 // This file is only here for its proofs. A generic function is proved for the types and functions
 // that it's given, so these give it passes and a meaning check that are arbitrary tables. Those can
 // behave in any way that passes can on a finite set of values.
-import ./fixcheck { Limits, Pass, Report, Trial }
+import ./fixcheck { CutReport, Cuts, Limits, Pass, Report, Trial }
 import ./core/rules { after_rounds, is_final, steps_of_rounds }
 import ./core/proofs/rounds { has_no_other_steps, stays_settled }
 import ./core/trials { is_true_trial, judges_meaning_in_trial }
@@ -38,6 +38,30 @@ pub fn check_tables(
   claim terminates
 
   fixcheck.check(passes, samples, (sample, value) => equivalent.has((sample, value)), limits)
+}
+
+// The cutter is a table too, so it may offer any values, in any order and any number of times.
+pub fn cut_tables(
+  passes: [Pass<Int>],
+  samples: [Int],
+  equivalent: [(Int, Int)],
+  limits: Limits<Int>,
+  cuts: [List<Int>],
+) -> CutReport<Int> {
+  claim terminates
+
+  fixcheck.check_and_cut(
+    passes,
+    samples,
+    (sample, value) => equivalent.has((sample, value)),
+    limits,
+    value => table_cuts(value, cuts),
+  )
+}
+
+fn table_cuts(value: Int, cuts: [List<Int>]) -> Cuts<Int> {
+  offered = cuts.get(value) else return Cuts.of([])
+  Cuts.of(offered)
 }
 
 // Someone who trusts a sufficient order, and just runs it as many times as `rounds` says, is never

@@ -34,7 +34,8 @@ fn is_left_alone<T: Key + Copy + Owned>(passes: [Pass<T>], value: T) -> Bool {
 }
 
 fn confirms_loop<T: Key + Copy + Owned>(passes: [Pass<T>], samples: [T], found: Loop<T>) -> Bool {
-  claim result == is_true_loop(passes, samples, found)
+  claim result
+    == (samples.get(found.sample) is some(sample) and is_true_loop(passes, sample, found))
 
   samples.get(found.sample) is some(sample)
     and replays(passes, sample, found.lead_in)
@@ -48,7 +49,8 @@ fn confirms_conflict<T: Key + Copy + Owned>(
   samples: [T],
   found: Conflict<T>,
 ) -> Bool {
-  claim result == is_true_conflict(passes, samples, found)
+  claim result
+    == (samples.get(found.sample) is some(sample) and is_true_conflict(passes, sample, found))
 
   samples.get(found.sample) is some(sample)
     and replays(passes, sample, found.lead_in)
@@ -88,8 +90,12 @@ pub spec fn is_true_report<T: Key + Copy + Owned>(
   samples: [T],
   report: Report<T>,
 ) -> Bool {
-  (every found in report.loops { is_true_loop(passes, samples, found) })
-    and (every found in report.conflicts { is_true_conflict(passes, samples, found) })
+  (every found in report.loops {
+    0 <= found.sample < samples.size and is_true_loop(passes, samples[found.sample], found)
+  })
+    and (every found in report.conflicts {
+      0 <= found.sample < samples.size and is_true_conflict(passes, samples[found.sample], found)
+    })
     and covers_every_pass(passes, report.suggestion)
 }
 
@@ -104,28 +110,28 @@ spec fn covers_every_pass<T: Key + Copy + Owned>(passes: [Pass<T>], trial: Trial
     }
 }
 
-// A sample leads to the loop, which changes the value and then returns to exactly that value.
-spec fn is_true_loop<T: Key + Copy + Owned>(
+// The sample leads to the loop, which changes the value and then returns to exactly that value.
+pub spec fn is_true_loop<T: Key + Copy + Owned>(
   passes: [Pass<T>],
-  samples: [T],
+  sample: T,
   found: Loop<T>,
 ) -> Bool {
-  leads_to(passes, samples, found.sample, found.lead_in, found.cycle)
+  leads_to(passes, sample, found.lead_in, found.cycle)
     and found.cycle.steps.size > 0
     and last_value(found.cycle) == found.cycle.start
 }
 
-// A sample leads to a choice between two passes, whose paths reach different values that no pass
+// The sample leads to a choice between two passes, whose paths reach different values that no pass
 // changes.
-spec fn is_true_conflict<T: Key + Copy + Owned>(
+pub spec fn is_true_conflict<T: Key + Copy + Owned>(
   passes: [Pass<T>],
-  samples: [T],
+  sample: T,
   found: Conflict<T>,
 ) -> Bool {
   one = found.after_first
   other = found.after_second
-  leads_to(passes, samples, found.sample, found.lead_in, one)
-    and leads_to(passes, samples, found.sample, found.lead_in, other)
+  leads_to(passes, sample, found.lead_in, one)
+    and leads_to(passes, sample, found.lead_in, other)
     and one.steps.size > 0
     and one.steps[0].pass == found.first
     and other.steps.size > 0
@@ -138,13 +144,11 @@ spec fn is_true_conflict<T: Key + Copy + Owned>(
 
 spec fn leads_to<T: Key + Copy + Owned>(
   passes: [Pass<T>],
-  samples: [T],
-  sample: Int,
+  sample: T,
   lead_in: Trace<T>,
   rest: Trace<T>,
 ) -> Bool {
-  0 <= sample < samples.size
-    and lead_in.start == samples[sample]
+  lead_in.start == sample
     and really_happens(passes, lead_in)
     and rest.start == last_value(lead_in)
     and really_happens(passes, rest)

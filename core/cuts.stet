@@ -6,13 +6,13 @@
 pub data Cuts<T: Key + Copy + Owned> {
   count: Size,
   // Makes the cut at a position in `0..count`.
-  make: fn(Int) -> T,
+  make: fn(Size) -> T,
 }
 
 // Offers values that have been made already.
 pub fn Cuts.of(values: [T]) -> Cuts<T> { Cuts { count: values.size, make: item_at(_, values) } }
 
-fn item_at<T: Key + Copy + Owned>(position: Int, values: [T]) -> T { values[position] }
+fn item_at<T: Key + Copy + Owned>(position: Size, values: [T]) -> T { values[position] }
 
 // The bytes that a run of lines takes up.
 data Span { from: Int, to: Int }
@@ -43,7 +43,7 @@ fn line_edges(text: Str) -> List<Int> {
   edges
 }
 
-fn without_run(position: Int, text: Str, runs: [Span]) -> Text {
+fn without_run(position: Size, text: Str, runs: [Span]) -> Text {
   run = runs[position]
   text[..run.from] + text[run.to..]
 }

@@ -2,7 +2,10 @@
 import ./checking { investigate }
 import ./cuts { Cuts }
 import ./limits { Limits }
-import ./reproducers { CutEnding, Finding, Reproducer, findings_in, with_sample }
+import ./reproducers {
+  CutEnding, Finding, Reproducer, findings_in, index_makes_no_difference, is_example_of,
+  is_true_finding, reported_finding_is_true, with_sample,
+}
 import ./rewriting { Pass }
 
 // What came of a value that was tried.
@@ -28,11 +31,29 @@ pub fn cut_down<T: Key + Copy + Owned>(
   limits: Limits<T>,
   cutter: fn(T) -> Cuts<T>,
 ) -> Reproducer<T> {
+  spec was_true = is_true_finding(passes, sample, finding, keeps_meaning)
+  claim result.sample == finding.sample() and result.finding.sample() == finding.sample()
+  claim is_example_of(result.finding, finding)
+  claim if was_true {
+    is_true_finding(passes, result.value, result.finding, keeps_meaning)
+  }
+
   var cutting = Cutting<T> { sample, finding, outcomes: Map() }
   cutting.outcomes[sample] = :was_sample
   loop {
+    invariant is_example_of(cutting.finding, finding)
+    invariant if was_true { cutting.is_true(passes, keeps_meaning) }
+    decreases limits.max_tries + 1 - cutting.outcomes.size
+
     cuts = cutter(cutting.sample)
     ending = cutting.try_cuts(cuts, passes, keeps_meaning, limits) else continue
+    proof index_makes_no_difference(
+      passes,
+      cutting.sample,
+      cutting.finding,
+      finding.sample(),
+      keeps_meaning,
+    )
     used = cutting.finding.passes()
     return Reproducer {
       sample: finding.sample(),
@@ -52,8 +73,15 @@ fn Cutting.try_cuts(
   keeps_meaning: fn(T, T) -> Bool,
   limits: Limits<T>,
 ) -> CutEnding? {
+  claim is_example_of(@finding, old @finding)
+  claim if (old self).is_true(passes, keeps_meaning) { @is_true(passes, keeps_meaning) }
+  claim if result is none { old @outcomes.size < @outcomes.size <= limits.max_tries + 1 }
+
   var ending = CutEnding.minimal
   for at in 0..cuts.count {
+    invariant @sample == old @sample and identical(@finding, old @finding)
+    invariant @outcomes.size >= old @outcomes.size
+
     cut = cuts.make(at)
     if not @outcomes.has(cut) {
       if @tries() >= limits.max_tries { return :out_of_tries }
@@ -79,11 +107,18 @@ fn Cutting.try_cut(
   keeps_meaning: fn(T, T) -> Bool,
   limits: Limits<T>,
 ) -> Outcome {
+  claim if result == :was_sample {
+    @sample == cut and is_example_of(@finding, old @finding) and @is_true(passes, keeps_meaning)
+  } else {
+    identical(self, old self)
+  }
+
   if not keeps_meaning(cut, cut) { return :ruled_out }
   if not limits.is_small_enough(cut) { return :partly_searched }
 
   report = investigate(passes, [cut], keeps_meaning, limits)
   if findings_in(report).first_where(found => shows(found, @finding)) is some(found) {
+    proof reported_finding_is_true(passes, [cut], report, found, keeps_meaning)
     @sample = cut
     @finding = found
     return :was_sample
@@ -94,6 +129,8 @@ fn Cutting.try_cut(
 
 // Whether an example from a cut can take the place of the one that's wanted.
 fn shows<T: Key + Copy + Owned>(example: Finding<T>, wanted: Finding<T>) -> Bool {
+  claim result == is_example_of(example, wanted)
+
   match wanted {
     :meaning_break(was) => example is :meaning_break(found) and found.pass == was.pass
     :loop(was) =>
@@ -103,4 +140,8 @@ fn shows<T: Key + Copy + Owned>(example: Finding<T>, wanted: Finding<T>) -> Bool
         or (found.first == was.second and found.second == was.first))
       and (found.is_decisive or not was.is_decisive)
   }
+}
+
+spec fn Cutting.is_true(self, passes: [Pass<T>], keeps_meaning: fn(T, T) -> Bool) -> Bool {
+  is_true_finding(passes, @sample, @finding, keeps_meaning)
 }
