@@ -152,6 +152,18 @@ pub fn check_and_cut<T: Key + Copy + Owned>(
     }
   }
 
+  claim if succeeds {
+    identical(result.report, check(passes, samples, keeps_meaning, limits))
+  }
+
+  claim if succeeds {
+    every each in result.reproducers {
+      if each.ending == :minimal {
+        cutting.is_minimal(samples[each.sample], each, passes, keeps_meaning, limits, cutter)
+      }
+    }
+  }
+
   report = check(passes, samples, keeps_meaning, limits)
   var cut_down = List<Reproducer<T>>()
   originals = reproducers.findings_in(report)
@@ -160,6 +172,12 @@ pub fn check_and_cut<T: Key + Copy + Owned>(
       each.sample == originals[at].sample()
         and reproducers.is_example_of(each.finding, originals[at])
         and reproducers.is_true_finding(passes, each.value, each.finding, keeps_meaning)
+    }
+
+    invariant every each in cut_down {
+      0 <= each.sample < samples.size
+        and (each.ending != :minimal
+          or cutting.is_minimal(samples[each.sample], each, passes, keeps_meaning, limits, cutter))
     }
 
     proof reproducers.reported_finding_is_true(passes, samples, report, found, keeps_meaning)

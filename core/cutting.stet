@@ -8,6 +8,8 @@ import ./reproducers {
 }
 import ./rewriting { Pass }
 
+part proofs/cutting
+
 // What came of a value that was tried.
 // - was_sample: it showed the finding, and so it is or has been the sample.
 // - ruled_out: it's unfit, or was searched completely and doesn't show the finding.
@@ -38,30 +40,52 @@ pub fn cut_down<T: Key + Copy + Owned>(
     is_true_finding(passes, result.value, result.finding, keeps_meaning)
   }
 
+  claim if result.ending == :minimal {
+    is_minimal(sample, result, passes, keeps_meaning, limits, cutter)
+  }
+
   var cutting = Cutting<T> { sample, finding, outcomes: Map() }
   cutting.outcomes[sample] = :was_sample
+  spec var history = History<T> { samples: [sample] }
   loop {
+    invariant is_chain_of_cuts(history.samples, sample, cutting.sample, cutter)
+    invariant cutting.has_true_outcomes(history.samples, passes, keeps_meaning, limits)
     invariant is_example_of(cutting.finding, finding)
     invariant if was_true { cutting.is_true(passes, keeps_meaning) }
     decreases limits.max_tries + 1 - cutting.outcomes.size
 
+    spec before = cutting.finding
     cuts = cutter(cutting.sample)
-    ending = cutting.try_cuts(cuts, passes, keeps_meaning, limits) else continue
+    ending = cutting.try_cuts(cuts, passes, keeps_meaning, limits) else {
+      proof cuts_stay_ruled_out(before, cutting.finding, passes, keeps_meaning, limits)
+      spec history = History { samples: history.samples + [cutting.sample] }
+      continue
+    }
+
+    reproducer = cutting.reproducer(finding.sample(), passes, ending)
     proof index_makes_no_difference(
       passes,
-      cutting.sample,
+      reproducer.value,
       cutting.finding,
       finding.sample(),
       keeps_meaning,
     )
-    used = cutting.finding.passes()
-    return Reproducer {
-      sample: finding.sample(),
-      value: cutting.sample,
-      finding: with_sample(cutting.finding, finding.sample()),
-      passes: passes.map(pass => pass.name).filter(name => used.has(name)),
-      ending,
-    }
+    proof cuts_stay_ruled_out(before, reproducer.finding, passes, keeps_meaning, limits)
+    proof history_shows_it_minimal(
+      history, sample, reproducer, passes, keeps_meaning, limits, cutter,
+    )
+    return reproducer
+  }
+}
+
+fn Cutting.reproducer(self, index: Int, passes: [Pass<T>], ending: CutEnding) -> Reproducer<T> {
+  used = @finding.passes()
+  Reproducer {
+    sample: index,
+    value: @sample,
+    finding: with_sample(@finding, index),
+    passes: passes.map(pass => pass.name).filter(name => used.has(name)),
+    ending,
   }
 }
 
@@ -76,11 +100,17 @@ fn Cutting.try_cuts(
   claim is_example_of(@finding, old @finding)
   claim if (old self).is_true(passes, keeps_meaning) { @is_true(passes, keeps_meaning) }
   claim if result is none { old @outcomes.size < @outcomes.size <= limits.max_tries + 1 }
+  claim if result is none { offers(cuts, @sample) } else { @sample == old @sample }
+  claim @has_true_new_outcomes(old self, passes, keeps_meaning, limits)
+  claim if result == :minimal { @leaves_no_doubt(cuts, cuts.count) }
 
   var ending = CutEnding.minimal
   for at in 0..cuts.count {
     invariant @sample == old @sample and identical(@finding, old @finding)
     invariant @outcomes.size >= old @outcomes.size
+    invariant @outcomes.get(@sample) != :was_sample or (old @outcomes).get(@sample) == :was_sample
+    invariant @has_true_new_outcomes(old self, passes, keeps_meaning, limits)
+    invariant if ending == :minimal { @leaves_no_doubt(cuts, at) }
 
     cut = cuts.make(at)
     if not @outcomes.has(cut) {
@@ -113,6 +143,8 @@ fn Cutting.try_cut(
     identical(self, old self)
   }
 
+  claim if result == :ruled_out { is_ruled_out(cut, @finding, passes, keeps_meaning, limits) }
+
   if not keeps_meaning(cut, cut) { return :ruled_out }
   if not limits.is_small_enough(cut) { return :partly_searched }
 
@@ -140,8 +172,4 @@ fn shows<T: Key + Copy + Owned>(example: Finding<T>, wanted: Finding<T>) -> Bool
         or (found.first == was.second and found.second == was.first))
       and (found.is_decisive or not was.is_decisive)
   }
-}
-
-spec fn Cutting.is_true(self, passes: [Pass<T>], keeps_meaning: fn(T, T) -> Bool) -> Bool {
-  is_true_finding(passes, @sample, @finding, keeps_meaning)
 }

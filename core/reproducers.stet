@@ -125,6 +125,7 @@ pub proof fn index_makes_no_difference<T: Key + Copy + Owned>(
 ) {
   claim is_true_finding(passes, sample, with_sample(finding, index), keeps_meaning)
     == is_true_finding(passes, sample, finding, keeps_meaning)
+  claim is_example_of(with_sample(finding, index), finding)
 }
 
 // Whether it really happens to this sample, by the rules that a report's findings keep.
