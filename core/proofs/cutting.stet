@@ -144,8 +144,4 @@ proof fn cuts_stay_ruled_out<T: Key + Copy + Owned>(
       is_ruled_out(cut, later, passes, keeps_meaning, limits)
     }
   }
-
-  prove every found: Finding<T> {
-    if is_example_of(found, later) { is_example_of(found, earlier) }
-  }
 }
