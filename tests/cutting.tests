@@ -135,6 +135,22 @@ test "a conflict stays decisive, whether it began so or became so" {
   expect found.finding is :conflict(example) and example.is_decisive
 }
 
+test "a cut shows a conflict between the same two passes in either order" {
+  passes = [
+    rule("ab", "a", "b"),
+    rule("back", "kb", "ka"),
+    rule("ax", "a", "x"),
+    rule("by", "b", "y"),
+  ]
+  checked = cut(passes, ["ka"])
+  expect checked.report.conflicts is [original]
+    and (original.first, original.second) == ("ax", "ab")
+  expect checked.reproducers is [_, found]
+    and found.value == "a"
+    and found.finding is :conflict(example)
+    and (example.first, example.second) == ("ab", "ax")
+}
+
 test "a partly searched cut that's passed over still leaves the reproducer unsure" {
   passes = fight() + [rule("grow", "g", "gg")]
   two_tries = Limits<Text> { ..limits, max_tries: 2 }
