@@ -129,15 +129,17 @@ With 40 cheap passes, 1,000 small samples take under a second. A small sample th
 **The limits count values, and not bytes.** A search keeps every value that it makes, which can be 40,000 or more. For a 50 KB text that's 2 GB, so use small samples, or lower `max_explored` and `max_followed`. Each try at cutting can cost as much as a check of one sample, and the cuts that were tried are kept until that finding is done, which is 50 MB for 1,000 cuts of such a text.
 
 ## What's proved, checked and tested
-**Proved,** for calls that return. The proofs are checked for passes and a meaning check that are arbitrary tables of numbers (proved.stet), and for those of the demo and of test/scale.stet. They don't cover a meaning check that has side effects.
+**Proved,** for calls that return. The proofs are checked for passes, a meaning check and a cutter that are arbitrary tables of numbers (proved.stet), and for those of the demo and of the programs in test/. They don't cover a meaning check or a cutter that has side effects.
 - **Sufficient orders.** If `try_order`'s order, the suggestion or the workaround is called sufficient, running it `rounds()` times takes every sample to a value that none of its passes changes. Every step on the way passes your meaning check.
 - **Refused orders.** An order that settles every sample within the limits, and keeps its meaning, is always called sufficient. A run shows exactly the changes that its order makes, up to where it stops. It only gives up beyond the limit that it names, and one that's said to loop ends at exactly the earlier value that it names, and would never settle.
 - **Blame.** Each of `breaks` really happens to its sample. There, and in a run that ends as `broke_meaning`, the last step fails your meaning check and every earlier step passes it.
 - **Decisive conflicts.** Whatever passes run after the two choices, they can't reach the same final value by steps that keep meaning. That holds even if the search was cut short.
 - **Complete coverage.** If a sample's coverage is complete, no sequence of passes that keeps its meaning gives work to one of `idle_passes`. Every pass that can be the first to break its meaning is in `breaks`, and if such sequences lead to two final results, `conflicts` isn't empty.
-- **Stopping.** `check` and `try_order` come to an end, which is only proved for the tables, since your passes might not. Whatever the passes do, the searches of one sample make no more values than the limits allow: with n passes, `2 * (n * max_explored + max_followed) + 3 * (max_steps + 1)`. Nothing is proved about time, the size of a value, or panics.
+- **Reproducers.** `check_and_cut` fails just when `check` does, and returns the same report, with one reproducer for each finding, in order. Each blames the same pass, has a loop of the same set of passes, or has a conflict between the same two that's no less decisive. What's said above of blame and of decisive conflicts holds for its own `value`, with all the passes.
+- **Minimal reproducers.** If one is called minimal, a chain of cuts leads to it from the original sample. Each of its own cuts is in that chain, or is unfit, or passes the size test and has a complete check that doesn't report the finding.
+- **Stopping.** `check`, `try_order` and `check_and_cut` come to an end, whatever values the cutter offers. That's only proved for the tables, since your own functions might not return. Whatever the passes do, the searches of one sample make no more values than the limits allow: with n passes, `2 * (n * max_explored + max_followed) + 3 * (max_steps + 1)`. Nothing is proved about time, the size of a value, or panics.
 
-**Checked on every call.** `check` replays these with your passes, and would panic if one were false. It's proved that a report gets past that replay exactly when they hold.
+**Checked on every call.** `check` replays these with your passes, and would panic if one were false. It's proved that a report gets past that replay exactly when they hold, and that every reproducer's loop or conflict meets them from its own `value`.
 - Each loop is reached from its sample, makes at least one change, and returns to exactly the value that it started from.
 - Both sides of each conflict are reached from its sample, and end at different values that no pass changes.
 - The suggestion names every pass, and none of them changes a value that it settled on.
@@ -150,5 +152,6 @@ With 40 cheap passes, 1,000 small samples take under a second. A small sample th
 - That the best order is found, and `is_best_order`.
 - That the workaround is sufficient, has no room for another pass, and leaves out the passes at fault.
 - Which examples are kept, and their order.
+- That cutting takes the first cut that shows the finding, keeps to `max_tries`, and runs no pass on a cut that's unfit or too large. Also a reproducer's `passes`, and that it's unsure or out of tries only when it should be.
 
-`max_orders` and the text of `describe` are tested by examples. Random passes that multiply a value are tested to stop at the size test, and test/size_test_required.sh checks that a call without one doesn't compile.
+`max_orders`, `drop_lines` and the text of `describe` are tested by examples, and test/readme_examples.sh runs the programs on this page. test/long_text.stet cuts down 5,000 lines within 10 seconds and 200 MB. Random passes that multiply a value are tested to stop at the size test, and test/size_test_required.sh checks that a call without one doesn't compile.
