@@ -1,7 +1,7 @@
 # Notes
 
 ## Open questions
-- When a doubted conflict becomes decisive partway through cutting, does it have to stay so? The ticket says that "a decisive one must stay so", which could mean only one that's decisive in the report. It's taken to cover both, so a reproducer never trades certainty for size, and a cut that only doubts the conflict doesn't keep it from being minimal.
+- What should the summary say if nothing is new, but a sample was only partly searched? The ticket's "All clear." would break rule 5, since the part that wasn't searched may hold a new finding. So in just that case it says "Nothing new, but the search was cut short.", and any known count follows as usual. A line that counts something new is as the ticket gives it, whatever the coverage.
 
 ## Rules that must always hold
 1. A reported loop really happens, and returns to exactly the value that it started from.
@@ -18,6 +18,8 @@
 12. A reproducer is called minimal only if each of its cuts is unfit, or has been this finding's sample, or was searched completely and doesn't show the finding.
 13. Cutting stops even if a cutter offers the same value, a larger one, or an earlier one again.
 14. No pass is run on a cut that's unfit, or that fails the size test.
+15. A summary counts each of the report's breaks, loops and conflicts exactly once, and as new unless it's listed as known.
+16. Listing a finding as known changes only the summary, and not the report, its text or its reproducers.
 
 ## Other rules that a user would notice
 - An order is repeated until it settles, which is when none of its passes changes the value. To ask that it settle in one go, check that `rounds()` is at most 1.
@@ -40,7 +42,10 @@
 - `max_orders` limits each search for a better order. Tidying the winner and building a workaround try more orders.
 - `is_small_enough` isn't asked about the original samples, or about broken values or unfit cuts. The meaning check comes first, so a value that's broken and also beyond a limit counts as broken, and a cut that's unfit and also too large counts as unfit.
 - A cut that's passed over keeps its earlier outcome, so one that was only partly searched makes a later sample unsure too. It uses no try, and never makes cutting run out of tries.
+- A doubted conflict that becomes decisive partway through cutting has to stay so, and a later cut that only doubts it doesn't keep the reproducer from being minimal.
 - A reproducer that has both an untried cut and a partly searched one is out of tries.
 - A reproducer's passes include those on the way to its loop or its choice, and those on both sides of a conflict. Only the passes in the loop itself decide whether a cut shows the same loop.
 - The cutter for text ends a line only at a line feed, so a carriage return is part of its line.
+- Only partial coverage keeps a summary with nothing new from saying "All clear." Reaching `max_orders` or `max_tries` doesn't, since neither hides a finding where coverage is complete.
+- A summary writes a count of 1,000 or more with commas, as the report's text does.
 - The same input always gives the same report.
