@@ -17,6 +17,7 @@ import ./core/reports
 import ./core/reproducers
 import ./core/rewriting
 import ./core/rules
+import ./core/summarizing
 import ./core/trials
 
 pub type Positive = limits.Positive
@@ -42,6 +43,7 @@ pub type CutReport<T: Key + Copy + Owned> = reproducers.CutReport<T>
 pub type Reproducer<T: Key + Copy + Owned> = reproducers.Reproducer<T>
 pub type Finding<T: Key + Copy + Owned> = reproducers.Finding<T>
 pub type CutEnding = reproducers.CutEnding
+pub type Known = summarizing.Known
 
 // Input that could only give a misleading answer.
 // - no_samples: every order would count as sufficient.

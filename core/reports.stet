@@ -9,6 +9,7 @@ import ./loops { Loop }
 import ./meaning { MeaningBreak, is_true_break }
 import ./rewriting { Pass }
 import ./rules { has_one_result, is_idle }
+import ./summarizing { Known }
 import ./trials { Trial, is_true_trial, judges_meaning_in_trial }
 
 pub data Report<T: Key + Copy + Owned> {
@@ -39,6 +40,11 @@ pub data Report<T: Key + Copy + Owned> {
 
 // The report as text, with the most serious findings first. `show` writes a value.
 pub fn Report.describe(self, show: fn(T) -> Text) -> Text { describing.describe(self, show) }
+
+// One line that counts the breaks, loops and conflicts that aren't `known`, and then those that
+// are, as in "New: 1 loop. 3 known." It only says "All clear." if every sample's coverage is
+// complete.
+pub fn Report.summary(self, known: [Known]) -> Text { summarizing.summarize(self, known) }
 
 // An order that's sufficient for the passes that are in it. Those that were left out may still
 // change its results, and none of them can be put back by itself, at any place.
