@@ -1,5 +1,5 @@
 # fixcheck
-Cleanup rules and optimization passes can each be correct, and still behave badly together. Give this Stet package your passes, some sample values, a check of their meaning and a test of their size. It runs the passes in many orders, reports which enable, undo or conflict with one another, and suggests an order that settles. It can also cut each finding down to a small reproducer.
+Cleanup rules and optimization passes can each be correct, and still behave badly together. Give this Stet package your passes, some sample values, a check of their meaning and a test of their size. It runs the passes in many orders, reports which enable, undo or conflict with one another, and suggests an order that settles. It can also cut each finding down to a small reproducer, and sum a report up in one line.
 
 Add it to a project with `stet add PATH/TO/THIS/FOLDER tools/fixcheck`.
 
@@ -54,6 +54,54 @@ Each finding names a sample by its index, and has the steps and values that show
 An order is run round after round, until none of its passes changes the value. It's *sufficient* if that happens for every sample, and every step keeps the sample's meaning. It may still include a pass from `breaks`, if that does no harm to these samples in this order. To test an order of your own, say in a regression test, call `try_order` with the same arguments as `check`. It may list a pass more than once.
 
 Both calls fail if there are no samples, or if the meaning check says that a sample differs from itself. `check` also fails if two passes have the same name.
+
+## One line for a build log
+A report's `summary` takes the findings that you've chosen to live with, and returns one line, without a line feed, that says whether anything else was found.
+
+```stet
+import tools/fixcheck { Known, Limits, Pass }
+
+fn replaced(text: Text, from: Str, to: Str) -> Text { text.replace(from, to) }
+fn is_short(text: Text) -> Bool { text.size <= 10_000 }
+
+fn main() {
+  passes: List<Pass<Text>> = [
+    Pass { name: "expand_tabs", apply: replaced(_, "\t", "  ") },
+    Pass { name: "use_tabs", apply: replaced(_, "  ", "\t") },
+    Pass { name: "join_lines", apply: replaced(_, "\n", "") },
+  ]
+
+  samples: List<Text> = ["\tone", "one\ntwo"]
+  report = fixcheck.check(
+    passes,
+    samples,
+    (sample, value) => sample.words().list() == value.words().list(),
+    Limits<Text> { is_small_enough: is_short },
+  )
+
+  Console.print(report.summary([]))
+
+  var known: List<Known> = [:loop(["expand_tabs", "use_tabs"])]
+  Console.print(report.summary(known))
+
+  known.push(:meaning_break("join_lines"))
+  Console.print(report.summary(known))
+}
+```
+```
+New: 1 break, 1 loop.
+New: 1 break. 1 known.
+All clear. 2 known.
+```
+| Case of `Known` | What it matches, in any sample |
+|-|-|
+| `:meaning_break(pass)` | A break by that pass. |
+| `:loop(passes)` | A loop of just that set of passes, not counting those on the way to it. Order and repeats make no difference. |
+| `:conflict(one, other)` | A conflict between those two, in either order, whether it's decisive or doubted. |
+
+The report's other breaks, loops and conflicts are *new*, and are counted in that order. Each finding counts once, however often it's listed, and an entry that matches nothing is ignored. Nothing else in the report is counted, so "All clear." doesn't say that the suggestion is sufficient. After `check_and_cut`, call `checked.report.summary(known)`.
+
+**It only says "All clear." if every sample's coverage is complete.** If nothing is new but a sample was only partly searched, it says "Nothing new, but the search was cut short." in its place, and `describe` names the sample.
 
 ## Small reproducers
 A finding in a real file is mostly lines that no pass touched. `check_and_cut` takes what `check` takes and a *cutter*, which offers smaller values in place of one, its *cuts*. It fails when `check` would. It returns the same `report`, and `reproducers` for its breaks, loops and conflicts, in that order.
