@@ -185,7 +185,8 @@ With 40 cheap passes, 1,000 small samples take under a second. A small sample th
 - **Complete coverage.** If a sample's coverage is complete, no sequence of passes that keeps its meaning gives work to one of `idle_passes`. Every pass that can be the first to break its meaning is in `breaks`, and if such sequences lead to two final results, `conflicts` isn't empty.
 - **Reproducers.** `check_and_cut` fails just when `check` does, and returns the same report, with one reproducer for each finding, in order. Each blames the same pass, has a loop of the same set of passes, or has a conflict between the same two that's no less decisive. What's said above of blame and of decisive conflicts holds for its own `value`, with all the passes.
 - **Minimal reproducers.** If one is called minimal, a chain of cuts leads to it from the original sample. Each of its own cuts is in that chain, or is unfit, or passes the size test and has a complete check that doesn't report the finding.
-- **Stopping.** `check`, `try_order` and `check_and_cut` come to an end, whatever values the cutter offers. That's only proved for the tables, since your own functions might not return. Whatever the passes do, the searches of one sample make no more values than the limits allow: with n passes, `2 * (n * max_explored + max_followed) + 3 * (max_steps + 1)`. Nothing is proved about time, the size of a value, or panics.
+- **Summaries.** The line starts with "New: " just when one of the report's breaks, loops or conflicts isn't listed as known. It starts with "All clear." just when all of them are listed and every sample's coverage is complete. The counts that are worked out for it take in each finding exactly once, and as new unless it's listed. Writing those counts into the line is only tested.
+- **Stopping.** `check`, `try_order`, `check_and_cut` and `summary` come to an end, whatever values the cutter offers. That's only proved for the tables, since your own functions might not return. Whatever the passes do, the searches of one sample make no more values than the limits allow: with n passes, `2 * (n * max_explored + max_followed) + 3 * (max_steps + 1)`. Nothing is proved about time, the size of a value, or panics.
 
 **Checked on every call.** `check` replays these with your passes, and would panic if one were false. It's proved that a report gets past that replay exactly when they hold, and that every reproducer's loop or conflict meets them from its own `value`.
 - Each loop is reached from its sample, makes at least one change, and returns to exactly the value that it started from.
@@ -201,5 +202,6 @@ With 40 cheap passes, 1,000 small samples take under a second. A small sample th
 - That the workaround is sufficient, has no room for another pass, and leaves out the passes at fault.
 - Which examples are kept, and their order.
 - That cutting takes the first cut that shows the finding, keeps to `max_tries`, and runs no pass on a cut that's unfit or too large. Also a reproducer's `passes`, and that it's unsure or out of tries only when it should be.
+- The whole text of a summary, and that taking one leaves the report's text as it was.
 
 `max_orders`, `drop_lines` and the text of `describe` are tested by examples, and test/readme_examples.sh runs the programs on this page. test/long_text.stet cuts down 5,000 lines within 10 seconds and 200 MB. Random passes that multiply a value are tested to stop at the size test, and test/size_test_required.sh checks that a call without one doesn't compile.

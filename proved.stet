@@ -1,7 +1,7 @@
 // This file is only here for its proofs. A generic function is proved for the types and functions
 // that it's given, so these give it passes and a meaning check that are arbitrary tables. Those can
 // behave in any way that passes can on a finite set of values.
-import ./fixcheck { CutReport, Cuts, Limits, Pass, Report, Trial }
+import ./fixcheck { CutReport, Cuts, Known, Limits, Pass, Report, Trial }
 import ./core/rules { after_rounds, is_final, steps_of_rounds }
 import ./core/proofs/rounds { has_no_other_steps, stays_settled }
 import ./core/trials { is_true_trial, judges_meaning_in_trial }
@@ -62,6 +62,13 @@ pub fn cut_tables(
 fn table_cuts(value: Int, cuts: [List<Int>]) -> Cuts<Int> {
   offered = cuts.get(value) else return Cuts.of([])
   Cuts.of(offered)
+}
+
+// The report may be any at all, and not only one that `check` would return.
+pub fn summarize_any(report: Report<Int>, known: [Known]) -> Text {
+  claim terminates
+
+  report.summary(known)
 }
 
 // Someone who trusts a sufficient order, and just runs it as many times as `rounds` says, is never

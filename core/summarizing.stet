@@ -1,5 +1,9 @@
 // Sums a report up in one line, which counts the findings that its user doesn't know of yet.
+import ./conflicts { Conflict }
+import ./loops { Loop }
+import ./meaning { MeaningBreak }
 import ./reports { Report }
+import ./rules { uses_pass }
 
 // A finding that the user has chosen to live with, in whichever sample it shows.
 // - meaning_break: a break by this pass.
@@ -11,6 +15,11 @@ pub type Known = meaning_break(Text) | loop(List<Text>) | conflict(Text, Text)
 data Tally { breaks: Int, loops: Int, conflicts: Int, known: Int }
 
 pub fn summarize<T: Key + Copy + Owned>(report: Report<T>, known: [Known]) -> Text {
+  // Neither a new finding nor a search that was cut short can pass for a clean build.
+  claim result.starts_with("New: ") == not lists_every_finding(known, report)
+  claim result.starts_with("All clear.")
+    == (lists_every_finding(known, report) and every each in report.coverage { each == :complete })
+
   counts = tally(report, known)
   var new = List<Text>()
   if counts.breaks > 0 { new.push(counts.breaks.with_noun("break")) }
@@ -30,9 +39,15 @@ pub fn summarize<T: Key + Copy + Owned>(report: Report<T>, known: [Known]) -> Te
 }
 
 fn tally<T: Key + Copy + Owned>(report: Report<T>, known: [Known]) -> Tally {
+  claim result.breaks == report.breaks.count(found => not lists_break(known, found))
+  claim result.loops == report.loops.count(found => not lists_loop(known, found))
+  claim result.conflicts == report.conflicts.count(found => not lists_conflict(known, found))
+  claim result.breaks + result.loops + result.conflicts + result.known
+    == report.breaks.size + report.loops.size + report.conflicts.size
+
   listed = Set.of(known)
   breaks = report.breaks.count(found => not listed.has(:meaning_break(found.pass)))
-  loops = report.loops.count(found => not has_loop(known, Set.of(found.cycle.passes())))
+  loops = report.loops.count(found => not is_known_loop(found, known))
   conflicts = report.conflicts.count(found => {
     not listed.has(:conflict(found.first, found.second))
       and not listed.has(:conflict(found.second, found.first))
@@ -42,6 +57,35 @@ fn tally<T: Key + Copy + Owned>(report: Report<T>, known: [Known]) -> Tally {
   Tally { breaks, loops, conflicts, known: total - breaks - loops - conflicts }
 }
 
-fn has_loop(known: [Known], passes: Set<Text>) -> Bool {
+fn is_known_loop<T: Key + Copy + Owned>(found: Loop<T>, known: [Known]) -> Bool {
+  claim result == lists_loop(known, found)
+
+  passes = Set.of(found.cycle.passes())
   known.any(each => each is :loop(names) and Set.of(names) == passes)
+}
+
+// The terms that the claims above are written in.
+
+spec fn lists_break<T: Key + Copy + Owned>(known: [Known], found: MeaningBreak<T>) -> Bool {
+  any each in known { each is :meaning_break(pass) and pass == found.pass }
+}
+
+spec fn lists_loop<T: Key + Copy + Owned>(known: [Known], found: Loop<T>) -> Bool {
+  any each in known {
+    each is :loop(names) and every name: Text { names.has(name) == uses_pass(found.cycle, name) }
+  }
+}
+
+spec fn lists_conflict<T: Key + Copy + Owned>(known: [Known], found: Conflict<T>) -> Bool {
+  any each in known {
+    each is :conflict(one, other)
+      and ((one, other) == (found.first, found.second)
+        or (other, one) == (found.first, found.second))
+  }
+}
+
+spec fn lists_every_finding<T: Key + Copy + Owned>(known: [Known], report: Report<T>) -> Bool {
+  (every found in report.breaks { lists_break(known, found) })
+    and (every found in report.loops { lists_loop(known, found) })
+    and every found in report.conflicts { lists_conflict(known, found) }
 }
