@@ -179,14 +179,19 @@ With 40 cheap passes, 1,000 small samples take under a second. A small sample th
 ## What's proved, checked and tested
 **Proved,** for calls that return. The proofs are checked for passes, a meaning check and a cutter that are arbitrary tables of numbers (proved.stet), and for those of the demo and of the programs in test/. They don't cover a meaning check or a cutter that has side effects.
 - **Sufficient orders.** If `try_order`'s order, the suggestion or the workaround is called sufficient, running it `rounds()` times takes every sample to a value that none of its passes changes. Every step on the way passes your meaning check.
-- **Refused orders.** An order that settles every sample within the limits, and keeps its meaning, is always called sufficient. A run shows exactly the changes that its order makes, up to where it stops. It only gives up beyond the limit that it names, and one that's said to loop ends at exactly the earlier value that it names, and would never settle.
+- **Refused orders.** If `try_order`'s order, the suggestion or the workaround settles every sample within the limits, and keeps its meaning, it's called sufficient. That doesn't say that `check` finds such an order whenever there is one.
+- **Runs.** A run shows exactly the changes that its order makes, up to where it stops. If it gives up, it went beyond the limit that it names. If it's said to loop, it ends at exactly the earlier value that it names, and would never settle.
 - **Blame.** Each of `breaks` really happens to its sample. There, and in a run that ends as `broke_meaning`, the last step fails your meaning check and every earlier step passes it.
 - **Decisive conflicts.** Whatever passes run after the two choices, they can't reach the same final value by steps that keep meaning. That holds even if the search was cut short.
-- **Complete coverage.** If a sample's coverage is complete, no sequence of passes that keeps its meaning gives work to one of `idle_passes`. Every pass that can be the first to break its meaning is in `breaks`, and if such sequences lead to two final results, `conflicts` isn't empty.
+- **Complete coverage.** If a sample's coverage is complete, no sequence of passes that keeps its meaning gives work to one of `idle_passes`. Every pass that can be the first to break its meaning is in `breaks`. If it has two final results that keep its meaning, the report has at least one conflict, though that may be from another sample. Finding the right pairs, and finding loops, is only tested.
 - **Reproducers.** `check_and_cut` fails just when `check` does, and returns the same report, with one reproducer for each finding, in order. Each blames the same pass, has a loop of the same set of passes, or has a conflict between the same two that's no less decisive. What's said above of blame and of decisive conflicts holds for its own `value`, with all the passes.
-- **Minimal reproducers.** If one is called minimal, a chain of cuts leads to it from the original sample. Each of its own cuts is in that chain, or is unfit, or passes the size test and has a complete check that doesn't report the finding.
-- **Summaries.** The line starts with "New: " just when one of the report's breaks, loops or conflicts isn't listed as known. It starts with "All clear." just when all of them are listed and every sample's coverage is complete. The counts that are worked out for it take in each finding exactly once, and as new unless it's listed. Writing those counts into the line is only tested.
+- **Minimal reproducers.** If one is called minimal, a chain of cuts leads to it from the original sample. Each of its own cuts is in that chain, or is unfit, or passes the size test and was searched completely, with a report that doesn't list the finding.
+- **Summaries.** The line starts with "New: " just when one of the report's breaks, loops or conflicts isn't listed as known. It starts with "All clear." just when all of them are listed and every sample's coverage is complete. Each finding is counted exactly once, and as new unless it's listed. Writing those counts into the line is only tested.
 - **Stopping.** `check`, `try_order`, `check_and_cut` and `summary` come to an end, whatever values the cutter offers. That's only proved for the tables, since your own functions might not return. Whatever the passes do, the searches of one sample make no more values than the limits allow: with n passes, `2 * (n * max_explored + max_followed) + 3 * (max_steps + 1)`. Nothing is proved about time, the size of a value, or panics.
+
+**"All clear." and "minimal" only speak of what a report lists,** and even with complete coverage, that may not be every loop and conflict:
+- It lists enough loops to include each looping pass. Another loop among those same passes may be left out, even if it's in another sample.
+- A conflict needs two final values. If a loop or a wrong pass always has work in a sample, no value is final, so that sample shows no conflicts. Listing the loop or the break as known doesn't change that.
 
 **Checked on every call.** `check` replays these with your passes, and would panic if one were false. It's proved that a report gets past that replay exactly when they hold, and that every reproducer's loop or conflict meets them from its own `value`.
 - Each loop is reached from its sample, makes at least one change, and returns to exactly the value that it started from.
@@ -196,7 +201,7 @@ With 40 cheap passes, 1,000 small samples take under a second. A small sample th
 **Only tested,** by examples and against brute force in small random worlds, with generous limits and with tight ones:
 - That no pass is run on a broken value, in a search, a trial or a replay, and that no loop or conflict includes one.
 - That a search with enough room for the values that keep meaning is complete, and then finds every looping pass, idle pass and decisive pair.
-- That in a complete search, unrelated passes neither hide a conflict nor get the blame for one.
+- That in a complete search, unrelated passes that can reach a final value neither hide a conflict nor get the blame for one.
 - That `enables` and `undoes` are right, and the lengths in partial `coverage`.
 - That the best order is found, and `is_best_order`.
 - That the workaround is sufficient, has no room for another pass, and leaves out the passes at fault.
