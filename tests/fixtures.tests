@@ -37,3 +37,11 @@ pub fn drop_character(text: Text) -> Cuts<Text> {
 pub fn capitalizers(letters: Str) -> List<Pass<Text>> {
   letters.char_list().map(letter => rule("{letter}", "{letter}", "{letter}".upper_ascii()))
 }
+
+// Each order that the items can be listed in.
+pub fn every_order<T: Copy + Owned>(items: [T]) -> List<List<T>> {
+  last = items.last() else return [[]]
+  every_order(items[..items.size - 1]).flat_map(order => {
+    List.filled_by(items.size, at => order[..at].list() + [last] + order[at..])
+  })
+}

@@ -1,5 +1,5 @@
-import fixcheck { check }
-import ./fixtures { any_meaning, defaults, rule }
+import fixcheck { Known, Loop, Pass, check, check_and_cut }
+import ./fixtures { any_meaning, defaults, drop_character, every_order, rule }
 
 test "a loop is shown with the steps that lead to it" {
   passes = [rule("xa", "x", "a"), rule("ab", "a", "b"), rule("bc", "b", "c"), rule("ca", "c", "a")]
@@ -38,15 +38,61 @@ test "the shortest loop of some passes is kept, and then the one that's nearest 
   expect check(passes, ["x", "a", "b"], any_meaning, defaults).loops.map(found => found.sample)
     == [1]
 
-  rotate = fixcheck.Pass<Text> { name: "rotate", apply: rotated }
+  rotate = Pass<Text> { name: "rotate", apply: rotated }
   report = check([rotate], ["abc", "ab", "abcd"], any_meaning, defaults)
   expect report.loops.map(found => found.sample) == [1]
 }
 
 test "within one sample, a pass's nearest loop is kept, though a later one may be shorter" {
-  passes = [fixcheck.Pass<Text> { name: "rotate", apply: rotated }, rule("cut", "cde", "")]
+  passes = [Pass<Text> { name: "rotate", apply: rotated }, rule("cut", "cde", "")]
   expect check(passes, ["abcde"], any_meaning, defaults).loops.map(found => found.cycle.steps.size)
     == [5]
 }
 
 fn rotated(text: Text) -> Text { "{text[1..]}{text[..1]}" }
+
+fn pass_sets(loops: [Loop<Text>]) -> List<Text> {
+  loops.map(found => Set.of(found.cycle.passes()).keys().sorted().join(" ")).sorted()
+}
+
+test "a sample's loop is listed, though each of its passes also loops in another sample" {
+  passes = [
+    rule("zed", "za", "zb"),
+    rule("one", "b1", "a1"),
+    rule("two", "b2", "a2"),
+    rule("ab", "a", "b"),
+  ]
+
+  known: List<Known> = [:loop(["ab", "one"]), :loop(["zed", "two"])]
+  for samples in every_order<Text>(["a1", "zb2", "a2"]) {
+    checked = check_and_cut(passes, samples, any_meaning, defaults, drop_character)
+    expect pass_sets(checked.report.loops) == ["ab one", "ab two", "two zed"]
+    expect checked.report.summary(known) == "New: 1 loop. 2 known."
+
+    cut_down = checked.reproducers.filter_map(reproducer => {
+      if reproducer.finding is :loop(found) { found } else { none }
+    })
+
+    expect pass_sets(cut_down) == ["ab one", "ab two", "two zed"]
+  }
+}
+
+// Replaces the first letter of a pair with the second, by the first pair that has any work.
+fn replaced_by_either(text: Text, one: Str, other: Str) -> Text {
+  pair = if text.contains(one[..1]) { one } else { other }
+  text.replace(pair[..1], pair[1..])
+}
+
+test "two passes that undo one another are a loop, though each has a nearer one" {
+  passes = [
+    Pass<Text> { name: "ab", apply: replaced_by_either(_, "ab", "xy") },
+    rule("ba", "b", "a"),
+    rule("cd", "c", "d"),
+    Pass<Text> { name: "dc", apply: replaced_by_either(_, "dc", "yx") },
+  ]
+
+  samples: List<Text> = each("a c x", "acx").words().map(word => copy word)
+  report = check(passes, samples, any_meaning, defaults)
+  expect pass_sets(report.loops) == ["ab ba", "ab dc", "cd dc"]
+  expect report.summary([:loop(["ab", "ba"]), :loop(["cd", "dc"])]) == "New: 1 loop. 2 known."
+}
