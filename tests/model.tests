@@ -82,6 +82,16 @@ fn World.ends(self, sample: Int, start: Int) -> List<Int> {
 
 fn World.results(self, sample: Int) -> List<Int> { @ends(sample, sample) }
 
+// Whether the sample leads to a loop that uses each of these passes, and no other.
+fn World.has_loop(self, sample: Int, passes: [Int]) -> Bool {
+  alone = World { ..self, tables: passes.map(pass => @tables[pass]) }
+  @reached(sample, sample).any(start => alone.tables.all(results => {
+    alone.reached(sample, start).any(value => {
+      results[value] != value and alone.reached(sample, results[value]).has(start)
+    })
+  }))
+}
+
 // Whether the trace starts here, and each of its steps is a change that its pass makes to a value
 // that has the sample's meaning.
 fn World.replays(self, sample: Int, start: Int, trace: Trace<Int>) -> Bool {
@@ -153,6 +163,8 @@ fn inserted(order: [Int], at: Int, pass: Int) -> List<Int> {
 
 fn numbers(trial: Trial<Int>) -> List<Int> { trial.names().map(name => number(name)) }
 
+fn pass_set(trace: Trace<Int>) -> List<Int> { Set.of(trace.passes().map(number)).keys().sorted() }
+
 fn expect_only_truths(world: World, report: Report<Int>) {
   for found in report.enables + report.undoes {
     (sample, start) = (world.samples[found.sample], found.lead_in.end())
@@ -173,8 +185,10 @@ fn expect_only_truths(world: World, report: Report<Int>) {
   for found in report.breaks { expect_true_break(world, world.samples[found.sample], found) }
 
   expect_honest_orders(world, report)
-  expect_runs_among_findings(report.suggestion, report)
-  if report.workaround is some(workaround) { expect_runs_among_findings(workaround.trial, report) }
+  expect_runs_among_findings(world, report.suggestion, report)
+  if report.workaround is some(workaround) {
+    expect_runs_among_findings(world, workaround.trial, report)
+  }
 }
 
 pub fn expect_true_loop(world: World, sample: Int, found: Loop<Int>) {
@@ -204,12 +218,15 @@ pub fn expect_true_break(world: World, sample: Int, found: MeaningBreak<Int>) {
 }
 
 // A report never shows something in a run that its findings leave out.
-fn expect_runs_among_findings(trial: Trial<Int>, report: Report<Int>) {
+fn expect_runs_among_findings(world: World, trial: Trial<Int>, report: Report<Int>) {
   for sample, run in trial.runs {
     passes = run.trace.passes()
     expect not passes.any(pass => report.idle_passes.has(pass))
     if run.ending is :looped(from) {
-      expect passes[from..].all(pass => report.loops.any(found => found.cycle.passes().has(pass)))
+      expect passes[from..].all(pass => report.loops.any(found => {
+        found.cycle.passes().has(pass)
+          and world.has_loop(world.samples[sample], pass_set(found.cycle))
+      }))
     }
 
     if run.ending is :broke_meaning {
@@ -338,8 +355,11 @@ fn expect_covered_findings(world: World, report: Report<Int>) {
     }
   }
 
+  loops = report.loops.map(found => pass_set(found.cycle))
+  for found in report.undoes { expect loops.has(pass_set(found.trace)) }
+
   expect are_distinct(report.conflicts.map(found => [found.first, found.second].sorted()))
-  expect are_distinct(report.loops.map(found => Set.of(found.cycle.passes()).keys().sorted()))
+  expect are_distinct(loops)
   expect are_distinct(report.breaks.map(found => found.pass))
   expect report.breaks.map(found => (found.trace.steps.size, found.sample)).is_sorted()
   expect report.loops.map(found => found.cycle.steps.size).is_sorted()
@@ -385,6 +405,26 @@ test "with room to search, everything is found and the best order is suggested" 
     for pass in 0..world.tables.size {
       if fewest is not none or kept.has(pass) { continue }
       for at in 0..=kept.size { expect world.rounds(inserted(kept, at, pass)) is none }
+    }
+  }
+}
+
+test "adding samples never hides a loop of one that was completely searched" (seed: u64) {
+  var rng = random.new(seed)
+  for _ in 0..10 {
+    world = random_world(edit rng)
+    limits = if rng.below(2) == 0 { defaults } else { tight_limits(edit rng) }
+    together = world.check(limits)
+    for at, sample in world.samples {
+      if together.coverage[at] != :complete { continue }
+      for alone in World { ..world, samples: [sample] }.check(limits).loops {
+        // The example that stands for it is no longer, and if it's as long, from no later a sample.
+        expect together.loops.any(found => {
+          pass_set(found.cycle) == pass_set(alone.cycle)
+            and (found.cycle.steps.size, found.lead_in.steps.size, found.sample)
+              <= (alone.cycle.steps.size, alone.lead_in.steps.size, at)
+        })
+      }
     }
   }
 }
