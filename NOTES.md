@@ -20,6 +20,7 @@
 14. No pass is run on a cut that's unfit, or that fails the size test.
 15. A summary counts each of the report's breaks, loops and conflicts exactly once, and as new unless it's listed as known.
 16. Listing a finding as known changes only the summary, and not the report, its text or its reproducers.
+17. Adding samples never hides a loop of a completely searched sample.
 
 ## Other rules that a user would notice
 - An order is repeated until it settles, which is when none of its passes changes the value. To ask that it settle in one go, check that `rounds()` is at most 1.
@@ -35,7 +36,7 @@
 - A sample that's seen to have two final results always gives a conflict, even if no one choice is decisive.
 - A search that's cut short lists the conflicts that it doubts, and marks them as not decisive. Those are two choices that it tried every pass after and found no common end for. Both results are real, but a pass that's named may be a bystander.
 - One example is kept for each pair of passes, each breaking pass and each set of looping passes. Shorter ones are preferred, and then earlier samples. A decisive conflict is preferred to a shorter one that isn't.
-- Within one sample, only each pass's nearest loop is looked at, so a shorter one further on may not be listed.
+- Within one sample, each pass's nearest loop is looked at. Two steps that undo one another further on are only the example if that sample lists no other loop of the same passes, so the example may not be the shortest.
 - Orders are ranked by unsettled samples, then by the most rounds that a sample needs, then by total rounds. The listed order is kept unless another does better.
 - A workaround finds room for the sound passes first, then for those that loop or seem to run away, and last for those that break meaning. Within each group it follows the suggestion, so of two that fight, the earlier one gets the first chance. It may not be the largest set that works.
 - A pass seems to run away if it made the value too large, or was at work in the second half of a run that reached `max_steps`.

@@ -43,7 +43,7 @@ Each finding names a sample by its index, and has the steps and values that show
 |-|-|
 | `enables` | Pairs in which the second pass had nothing to do until the first one ran. The first one's result keeps meaning, though the second may then break it. |
 | `undoes` | Pairs in which the second pass restored exactly what the first one was given. |
-| `loops` | Sequences that return to the value that they started from. Every pass that was seen to loop is in at least one. |
+| `loops` | Sequences that return to the value that they started from. There's one for each set of passes. Every pass that was seen to loop is in at least one, and each pair in `undoes` has a loop of just those passes. A set that a completely searched sample gives alone is listed whatever other samples are checked with it. |
 | `conflicts` | Pairs that compete for a value and lead to different final results. `is_decisive` says that all that can follow both choices was seen, and no steps that keep meaning lead from both to the same result. Otherwise a later choice may be the real cause, and if the search was partial, a pass that's named may be a bystander. |
 | `breaks` | Each pass that was the first on some path to break meaning, with the shortest path first. |
 | `suggestion` | The best `order` of all the passes that was found, and its `runs` on the samples. Ask it `is_sufficient()` and `rounds()`. `is_best_order` says that no order does better. |
@@ -190,7 +190,7 @@ With 40 cheap passes, 1,000 small samples take under a second. A small sample th
 - **Stopping.** `check`, `try_order`, `check_and_cut` and `summary` come to an end, whatever values the cutter offers. That's only proved for the tables, since your own functions might not return. Whatever the passes do, the searches of one sample make no more values than the limits allow: with n passes, `2 * (n * max_explored + max_followed) + 3 * (max_steps + 1)`. Nothing is proved about time, the size of a value, or panics.
 
 **"All clear." and "minimal" only speak of what a report lists,** and even with complete coverage, that may not be every loop and conflict:
-- It lists enough loops to include each looping pass. Another loop among those same passes may be left out, even if it's in another sample.
+- A loop of more than two steps may be left out, if its passes are all in other listed loops of its own sample.
 - A conflict needs two final values. If a loop or a wrong pass always has work in a sample, no value is final, so that sample shows no conflicts. Listing the loop or the break as known doesn't change that.
 
 **Checked on every call.** `check` replays these with your passes, and would panic if one were false. It's proved that a report gets past that replay exactly when they hold, and that every reproducer's loop or conflict meets them from its own `value`.
@@ -201,6 +201,7 @@ With 40 cheap passes, 1,000 small samples take under a second. A small sample th
 **Only tested,** by examples and against brute force in small random worlds, with generous limits and with tight ones:
 - That no pass is run on a broken value, in a search, a trial or a replay, and that no loop or conflict includes one.
 - That a search with enough room for the values that keep meaning is complete, and then finds every looping pass, idle pass and decisive pair.
+- That adding samples never hides a loop of a completely searched sample, and that each pair in `undoes` is listed as a loop.
 - That in a complete search, unrelated passes that can reach a final value neither hide a conflict nor get the blame for one.
 - That `enables` and `undoes` are right, and the lengths in partial `coverage`.
 - That the best order is found, and `is_best_order`.

@@ -17,7 +17,10 @@ pub type Findings<T: Key + Copy + Owned> {
   // For each sample, which of the passes were seen to change it, or anything made from it.
   is_active: List<List<Bool>> = [],
   interaction_by_pair: Map<(Relation, Text, Text), Interaction<T>> = Map(),
-  loop_by_pass: Map<Text, Loop<T>> = Map(),
+  loop_by_passes: Map<List<Text>, Loop<T>> = Map(),
+  // For each sample and pass, the shortest loop that has that pass. These are worked out for each
+  // sample alone, so that one sample can't hide another's loop.
+  shortest_loops: Map<(Int, Text), ShortestLoop> = Map(),
   break_by_pass: Map<Text, MeaningBreak<T>> = Map(),
   // The passes that seemed to be the reason that a run gave up.
   runaways: Set<Text> = Set(),
@@ -28,6 +31,8 @@ pub type Findings<T: Key + Copy + Owned> {
 }
   claim every pass, found in @break_by_pass { found.pass == pass }
   claim @samples_with_conflicts.size == 0 or @conflict_by_pair.size > 0
+
+data ShortestLoop { passes: Frozen<List<Text>>, rank: (Int, Int, Int) }
 
 pub fn Findings.new() -> Findings<T> { Findings {} }
 
@@ -57,12 +62,13 @@ pub fn Findings.add_sample(edit self, space: Space<T>, keeps_meaning: fn(T, T) -
   @coverage.push(coverage(space, from_sample))
   @add_active_passes(space)
 
+  for found in find_loops(space, from_sample, sample) { @add_loop(found) }
   for found in find_interactions(space, from_sample, sample) {
     key = (found.relation, found.first, found.second)
     keep_least(edit @interaction_by_pair, key, found, each => each.lead_in.steps.size)
+    if found.relation == :undoes { @add_undoing(found) }
   }
 
-  for found in find_loops(space, from_sample, sample) { @add_loop(found) }
   @add_breaks(find_breaks(space, from_sample, sample, keeps_meaning))
   for found in find_conflicts(space, from_sample, sample, keeps_meaning) {
     invariant if was_true { @has_true_verdicts(space.passes, keeps_meaning) }
@@ -206,7 +212,8 @@ pub table Fault  | severity: Int {
 
 pub fn Findings.fault_of(self, pass: Str) -> Fault {
   if @break_by_pass.has(pass) { return :breaks_meaning }
-  if @loop_by_pass.has(pass) or @runaways.has(pass) { :never_settles } else { :sound }
+  is_looping = @loop_by_passes.any((passes, _) => passes.has(pass))
+  if is_looping or @runaways.has(pass) { :never_settles } else { :sound }
 }
 
 // Takes in a path to a final value. A sample that has two results is always reported, even if no
@@ -273,7 +280,25 @@ fn break_rank<T: Key + Copy + Owned>(found: MeaningBreak<T>) -> (Int, Int) {
 }
 
 fn Findings.add_loop(edit self, found: Loop<T>) {
-  for pass in found.cycle.passes() { keep_least(edit @loop_by_pass, pass, found, loop_rank) }
+  entry = ShortestLoop { passes: Frozen.of(pass_set(found.cycle)), rank: loop_rank(found) }
+  for pass in found.cycle.passes() {
+    key = (found.sample, pass)
+    if @shortest_loops.get(key) is some(kept) and kept.rank <= entry.rank { continue }
+    @shortest_loops[key] = entry
+    keep_least(edit @loop_by_passes, entry.passes, found, loop_rank)
+  }
+}
+
+// Takes in an undoing as a loop, unless its sample already has a loop of just those passes.
+fn Findings.add_undoing(edit self, found: Interaction<T>) {
+  passes = pass_set(found.trace)
+  if passes.any(pass => @shortest_loops[(found.sample, pass)].passes.value == passes) { return }
+  example = Loop { sample: found.sample, lead_in: found.lead_in, cycle: found.trace }
+  keep_least(edit @loop_by_passes, passes, example, loop_rank)
+}
+
+fn pass_set<T: Key + Copy + Owned>(trace: Trace<T>) -> List<Text> {
+  Set.of(trace.passes()).keys().sorted()
 }
 
 fn loop_rank<T: Key + Copy + Owned>(found: Loop<T>) -> (Int, Int, Int) {
@@ -301,15 +326,13 @@ pub fn Findings.interactions(self, relation: Relation) -> List<Interaction<T>> {
   @interaction_by_pair.values().filter(found => found.relation == relation)
 }
 
-// The loops, shortest first, and only one for each set of passes.
+// Each pass's shortest loop in each sample, and a loop for each undoing. They come shortest first,
+// with only one for each set of passes.
 pub fn Findings.loops(self) -> List<Loop<T>> {
-  var loop_by_passes = Map<List<Text>, Loop<T>>()
-  for _, found in @loop_by_pass {
-    passes = Set.of(found.cycle.passes()).keys().sorted()
-    keep_least(edit loop_by_passes, passes, found, loop_rank)
-  }
-
-  loop_by_passes.values().sorted_by(loop_rank)
+  var listed = Set<List<Text>>()
+  for _, shortest in @shortest_loops { listed.add(shortest.passes) }
+  for found in @interactions(:undoes) { listed.add(pass_set(found.trace)) }
+  listed.map(passes => @loop_by_passes[passes]).sorted_by(loop_rank)
 }
 
 pub fn Findings.breaks(self) -> List<MeaningBreak<T>> {

@@ -17,7 +17,8 @@ pub data Report<T: Key + Copy + Owned> {
   enables: List<Interaction<T>>,
   // Each pair in which the second pass restored exactly what the first one was given.
   undoes: List<Interaction<T>>,
-  // Shortest first. Every pass that was seen to be part of a loop is in at least one of these.
+  // Shortest first, with one for each set of passes. Every pass that was seen to loop in a sample
+  // is in a set that loops there, and each pair in `undoes` is a set of its own.
   loops: List<Loop<T>>,
   // The choices between two passes that change the final result, with the decisive ones first.
   conflicts: List<Conflict<T>>,
