@@ -68,6 +68,8 @@ test "a sample's loop is listed, though each of its passes also loops in another
     checked = check_and_cut(passes, samples, any_meaning, defaults, drop_character)
     expect pass_sets(checked.report.loops) == ["ab one", "ab two", "two zed"]
     expect checked.report.summary(known) == "New: 1 loop. 2 known."
+    expect checked.report.summary(known + [:loop(["ab", "two"])])
+      == "Nothing new, but the suggested order fails on 3 samples. 3 known."
 
     cut_down = checked.reproducers.filter_map(reproducer => {
       if reproducer.finding is :loop(found) { found } else { none }

@@ -1,6 +1,6 @@
 // A report is summed up in one line, which leaves out the findings that are known.
 import fixcheck { Known, Limits, Pass, Report, check, check_and_cut }
-import ./fixtures { drop_character, has_no_bang, rule, up_to_1000_bytes }
+import ./fixtures { capitalizers, drop_character, has_no_bang, rule, up_to_1000_bytes }
 
 const limits = up_to_1000_bytes
 
@@ -22,12 +22,13 @@ test "a known break counts once, however often it's listed" {
   expect report.summary([]) == "New: 2 breaks."
   expect report.summary([:meaning_break("spoil")]) == "New: 1 break. 1 known."
   expect report.summary([:meaning_break("spoil"), :meaning_break("wreck"), :meaning_break("spoil")])
-    == "All clear. 2 known."
+    == "Nothing new, but the suggested order fails on 1 sample. 2 known."
 }
 
 test "a known loop matches just its own set of passes, without those on the way to it" {
   report = report_on([rule("xa", "x", "a")].list() + fight(), ["x"])
-  expect report.summary([:loop(["ba", "ab", "ba"])]) == "All clear. 1 known."
+  expect report.summary([:loop(["ba", "ab", "ba"])])
+    == "Nothing new, but the suggested order fails on 1 sample. 1 known."
   expect report.summary([:loop(["xa", "ab", "ba"])]) == "New: 1 loop."
   expect report.summary([:loop(["ab"])]) == "New: 1 loop."
   expect report.summary([:loop([])]) == "New: 1 loop."
@@ -71,7 +72,8 @@ test "a search that was cut short before it reached a break isn't all clear" {
   passes = [rule("grow", "a", "a-"), rule("spoil", "--------", "!")]
   report = check(passes, ["q", "a"], has_no_bang, Limits<Text> { ..limits, max_steps: 3 })
   expect report.coverage is [:complete, :partial(_)]
-  expect report.summary([]) == "Nothing new, but the search was cut short."
+  expect report.summary([])
+    == "Nothing new, but the search was cut short and the suggested order fails on 1 sample."
   expect report_on(passes, ["q", "a"]).summary([]) == "New: 1 break."
 }
 
@@ -80,14 +82,51 @@ test "a search that was cut short only changes the line if nothing is new" {
   expect report.coverage is [:partial(_), :complete]
   expect report.summary([]) == "New: 1 loop."
   expect report.summary([:loop(["ab", "ba"])])
-    == "Nothing new, but the search was cut short. 1 known."
+    == "Nothing new, but the search was cut short and the suggested order fails on 2 samples."
+      + " 1 known."
 }
 
 test "orders that weren't tried don't keep a report from being all clear" {
-  passes = fight() + [rule("xy", "x", "y")]
-  report = check(passes, ["ax"], has_no_bang, Limits<Text> { ..limits, max_orders: 1 })
-  expect not report.is_best_order
-  expect report.summary([:loop(["ab", "ba"])]) == "All clear. 1 known."
+  one_order = Limits<Text> { ..limits, max_orders: 1 }
+  failing = check(fight() + [rule("xy", "x", "y")], ["ax"], has_no_bang, one_order)
+  expect not failing.is_best_order
+  expect failing.summary([:loop(["ab", "ba"])])
+    == "Nothing new, but the suggested order fails on 1 sample. 1 known."
+
+  // This takes two rounds, so another order might do better.
+  passes = [rule("ac", "a", "c"), rule("eat", "x.", "x")].list() + fight()
+  sufficient = check(passes, ["ax.."], has_no_bang, one_order)
+  expect not sufficient.is_best_order
+  expect sufficient.summary([:loop(["ab", "ba"])]) == "All clear. 1 known."
+}
+
+test "a pass that never stops changes the line, though the search was cut short already" {
+  passes = capitalizers("abcdefghijklmn")
+  expect report_on(passes, ["abcdefghijklmn."]).summary([])
+    == "Nothing new, but the search was cut short."
+  expect report_on(passes + [rule("dots", ".", "..")], ["abcdefghijklmn."]).summary([])
+    == "Nothing new, but the search was cut short and the suggested order fails on 1 sample."
+}
+
+test "a known break or loop that leaves no value final isn't all clear, despite a workaround" {
+  competing = [rule("ab", "a", "b"), rule("ac", "a", "c")].list()
+  broken = report_on(competing + [rule("spoil", "x", "!")], ["ax"])
+  expect broken.conflicts.is_empty() and broken.workaround is not none
+  expect broken.summary([]) == "New: 1 break."
+  expect broken.summary([:meaning_break("spoil")])
+    == "Nothing new, but the suggested order fails on 1 sample. 1 known."
+
+  looping = report_on(competing + [rule("xy", "x", "y"), rule("yx", "y", "x")], ["ax", "q", "y"])
+  expect looping.summary([:loop(["xy", "yx"])])
+    == "Nothing new, but the suggested order fails on 2 samples. 1 known."
+}
+
+test "a known loop is all clear only if the suggested order avoids it" {
+  known: List<Known> = [:loop(["ab", "ba"])]
+  expect report_on([rule("ac", "a", "c")].list() + fight(), ["a"]).summary(known)
+    == "All clear. 1 known."
+  expect report_on(fight(), ["a"]).summary(known)
+    == "Nothing new, but the suggested order fails on 1 sample. 1 known."
 }
 
 test "large counts have commas, whether they're new or known" {
@@ -96,4 +135,7 @@ test "large counts have commas, whether they're new or known" {
   expect report.summary([]) == "New: 1,035 conflicts."
   expect report.summary(report.conflicts.map(found => Known.conflict(found.second, found.first)))
     == "All clear. 1,035 known."
+
+  expect report_on(fight(), List.filled(1000, "a")).summary([:loop(["ab", "ba"])])
+    == "Nothing new, but the suggested order fails on 1,000 samples. 1 known."
 }
