@@ -15,10 +15,12 @@ pub type Known = meaning_break(Text) | loop(List<Text>) | conflict(Text, Text)
 data Tally { breaks: Int, loops: Int, conflicts: Int, known: Int }
 
 pub fn summarize<T: Key + Copy + Owned>(report: Report<T>, known: [Known]) -> Text {
-  // Neither a new finding nor a search that was cut short can pass for a clean build.
+  // A new finding, a search that was cut short or an order that fails can't pass for a clean build.
   claim result.starts_with("New: ") == not lists_every_finding(known, report)
   claim result.starts_with("All clear.")
-    == (lists_every_finding(known, report) and every each in report.coverage { each == :complete })
+    == (lists_every_finding(known, report)
+      and (every each in report.coverage { each == :complete })
+      and every run in report.suggestion.runs { run.ending is :settled(_) })
 
   counts = tally(report, known)
   var new = List<Text>()

@@ -32,7 +32,18 @@ fn plain_summary(report: Report<Int>, known: [Known]) -> Text {
   var line = "New: {counts.join(", ")}."
   if counts.is_empty() {
     is_cut_short = report.coverage.any(coverage => coverage is :partial(_))
-    line = if is_cut_short { "Nothing new, but the search was cut short." } else { "All clear." }
+    failed = report.suggestion.runs.count(run => {
+      run.ending is :looped(_) | :broke_meaning | :gave_up(_)
+    })
+
+    samples = if failed == 1 { "1 sample" } else { "{failed} samples" }
+    line = if failed == 0 {
+      if is_cut_short { "Nothing new, but the search was cut short." } else { "All clear." }
+    } else if is_cut_short {
+      "Nothing new, but the search was cut short and the suggested order fails on {samples}."
+    } else {
+      "Nothing new, but the suggested order fails on {samples}."
+    }
   }
 
   if known_count > 0 { line.add(" {known_count} known.") }
@@ -60,6 +71,7 @@ test "each finding is counted once, and as new unless it's listed" (seed: u64) {
     text = report.describe(value => "{value}")
     expect report.summary(known) == plain_summary(report, known)
     expect report.summary([]) == plain_summary(report, [])
+    expect report.summary(findings(report)) == plain_summary(report, findings(report))
     expect report.describe(value => "{value}") == text
   }
 }
