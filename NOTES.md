@@ -1,7 +1,7 @@
 # Notes
 
 ## Open questions
-- What should the summary say if nothing is new, but a sample was only partly searched? The ticket's "All clear." would break rule 5, since the part that wasn't searched may hold a new finding. So in just that case it says "Nothing new, but the search was cut short.", and any known count follows as usual. A line that counts something new is as the ticket gives it, whatever the coverage.
+None.
 
 ## Rules that must always hold
 1. A reported loop really happens, and returns to exactly the value that it started from.
@@ -21,6 +21,7 @@
 15. A summary counts each of the report's breaks, loops and conflicts exactly once, and as new unless it's listed as known.
 16. Listing a finding as known changes only the summary, and not the report, its text or its reproducers.
 17. Adding samples never hides a loop of a completely searched sample.
+18. "All clear." appears only if nothing is new, every sample was completely searched, and the suggested order is sufficient.
 
 ## Other rules that a user would notice
 - An order is repeated until it settles, which is when none of its passes changes the value. To ask that it settle in one go, check that `rounds()` is at most 1.
@@ -47,6 +48,7 @@
 - A reproducer that has both an untried cut and a partly searched one is out of tries.
 - A reproducer's passes include those on the way to its loop or its choice, and those on both sides of a conflict. Only the passes in the loop itself decide whether a cut shows the same loop.
 - The cutter for text ends a line only at a line feed, so a carriage return is part of its line.
-- Only partial coverage keeps a summary with nothing new from saying "All clear." Reaching `max_orders` or `max_tries` doesn't, since neither hides a finding where coverage is complete.
+- Reaching `max_orders` or `max_tries` doesn't count as a search that was cut short in a summary, since neither hides a finding where coverage is complete.
+- A summary that counts something new says nothing of the coverage or the suggested order.
 - A summary writes a count of 1,000 or more with commas, as the report's text does.
 - The same input always gives the same report.

@@ -91,7 +91,7 @@ fn main() {
 ```
 New: 1 break, 1 loop.
 New: 1 break. 1 known.
-All clear. 2 known.
+Nothing new, but the suggested order fails on 2 samples. 2 known.
 ```
 | Case of `Known` | What it matches, in any sample |
 |-|-|
@@ -99,9 +99,13 @@ All clear. 2 known.
 | `:loop(passes)` | A loop of just that set of passes, not counting those on the way to it. Order and repeats make no difference. |
 | `:conflict(one, other)` | A conflict between those two, in either order, whether it's decisive or doubted. |
 
-The report's other breaks, loops and conflicts are *new*, and are counted in that order. Each finding counts once, however often it's listed, and an entry that matches nothing is ignored. Nothing else in the report is counted, so "All clear." doesn't say that the suggestion is sufficient. After `check_and_cut`, call `checked.report.summary(known)`.
+The report's other breaks, loops and conflicts are *new*, and are counted in that order. Each finding counts once, however often it's listed, and an entry that matches nothing is ignored. After `check_and_cut`, call `checked.report.summary(known)`.
 
-**It only says "All clear." if every sample's coverage is complete.** If nothing is new but a sample was only partly searched, it says "Nothing new, but the search was cut short." in its place, and `describe` names the sample.
+**It only says "All clear." if nothing is new, every sample's coverage is complete and the suggestion is sufficient.** The suggested order *fails on* a sample if its run loops, breaks meaning or gives up, even by a known finding. A workaround doesn't count. If nothing is new, the line is one of these, followed by any known count, and `describe` names the samples:
+- "All clear."
+- "Nothing new, but the search was cut short."
+- "Nothing new, but the suggested order fails on 1 sample."
+- "Nothing new, but the search was cut short and the suggested order fails on 2 samples."
 
 ## Small reproducers
 A finding in a real file is mostly lines that no pass touched. `check_and_cut` takes what `check` takes and a *cutter*, which offers smaller values in place of one, its *cuts*. It fails when `check` would. It returns the same `report`, and `reproducers` for its breaks, loops and conflicts, in that order.
@@ -186,12 +190,12 @@ With 40 cheap passes, 1,000 small samples take under a second. A small sample th
 - **Complete coverage.** If a sample's coverage is complete, no sequence of passes that keeps its meaning gives work to one of `idle_passes`. Every pass that can be the first to break its meaning is in `breaks`. If it has two final results that keep its meaning, the report has at least one conflict, though that may be from another sample. Finding the right pairs, and finding loops, is only tested.
 - **Reproducers.** `check_and_cut` fails just when `check` does, and returns the same report, with one reproducer for each finding, in order. Each blames the same pass, has a loop of the same set of passes, or has a conflict between the same two that's no less decisive. What's said above of blame and of decisive conflicts holds for its own `value`, with all the passes.
 - **Minimal reproducers.** If one is called minimal, a chain of cuts leads to it from the original sample. Each of its own cuts is in that chain, or is unfit, or passes the size test and was searched completely, with a report that doesn't list the finding.
-- **Summaries.** The line starts with "New: " just when one of the report's breaks, loops or conflicts isn't listed as known. It starts with "All clear." just when all of them are listed and every sample's coverage is complete. Each finding is counted exactly once, and as new unless it's listed. Writing those counts into the line is only tested.
+- **Summaries.** The line starts with "New: " just when one of the report's breaks, loops or conflicts isn't listed as known. It starts with "All clear." just when all of them are listed, every sample's coverage is complete and the suggestion is sufficient. Each finding is counted exactly once, and as new unless it's listed. Writing those counts into the line is only tested, and so is what follows "Nothing new, but".
 - **Stopping.** `check`, `try_order`, `check_and_cut` and `summary` come to an end, whatever values the cutter offers. That's only proved for the tables, since your own functions might not return. Whatever the passes do, the searches of one sample make no more values than the limits allow: with n passes, `2 * (n * max_explored + max_followed) + 3 * (max_steps + 1)`. Nothing is proved about time, the size of a value, or panics.
 
 **"All clear." and "minimal" only speak of what a report lists,** and even with complete coverage, that may not be every loop and conflict:
 - A loop of more than two steps may be left out, if its passes are all in other listed loops of its own sample.
-- A conflict needs two final values. If a loop or a wrong pass always has work in a sample, no value is final, so that sample shows no conflicts. Listing the loop or the break as known doesn't change that.
+- A conflict needs two final values. If a loop or a wrong pass always has work in a sample, no value is final, so that sample shows no conflicts. Listing the loop or the break as known doesn't change that, but the summary then says that the suggested order fails.
 
 **Checked on every call.** `check` replays these with your passes, and would panic if one were false. It's proved that a report gets past that replay exactly when they hold, and that every reproducer's loop or conflict meets them from its own `value`.
 - Each loop is reached from its sample, makes at least one change, and returns to exactly the value that it started from.

@@ -44,7 +44,7 @@ pub fn Report.describe(self, show: fn(T) -> Text) -> Text { describing.describe(
 
 // One line that counts the breaks, loops and conflicts that aren't `known`, and then those that
 // are, as in "New: 1 loop. 3 known." It only says "All clear." if every sample's coverage is
-// complete.
+// complete, and the suggestion is sufficient.
 pub fn Report.summary(self, known: [Known]) -> Text { summarizing.summarize(self, known) }
 
 // An order that's sufficient for the passes that are in it. Those that were left out may still

@@ -30,14 +30,29 @@ pub fn summarize<T: Key + Copy + Owned>(report: Report<T>, known: [Known]) -> Te
 
   verdict = if not new.is_empty() {
     "New: {new.join(", ")}."
-  } else if report.coverage.all(coverage => coverage == :complete) {
-    "All clear."
+  } else if doubts(report) is some(reasons) {
+    "Nothing new, but {reasons}."
   } else {
-    // What wasn't searched may hold a new finding.
-    "Nothing new, but the search was cut short."
+    "All clear."
   }
 
   if counts.known == 0 { verdict } else { "{verdict} {counts.known.with_commas()} known." }
+}
+
+// Why a report with no new finding still isn't all clear, or none if it is.
+fn doubts<T: Key + Copy + Owned>(report: Report<T>) -> Text? {
+  claim (result is none)
+    == (report.suggestion.is_sufficient() and every each in report.coverage { each == :complete })
+
+  var reasons = List<Text>()
+  if report.coverage.any(each => each != :complete) { reasons.push("the search was cut short") }
+
+  failures = report.suggestion.runs.count(run => run.ending is not :settled(_))
+  if failures > 0 {
+    reasons.push("the suggested order fails on {failures.with_noun("sample")}")
+  }
+
+  if reasons.is_empty() { none } else { reasons.join(" and ") }
 }
 
 fn tally<T: Key + Copy + Owned>(report: Report<T>, known: [Known]) -> Tally {
