@@ -1,6 +1,8 @@
 import fixcheck { Limits, Pass, check }
 import random
-import ./fixtures { any_meaning, defaults, is_short, rule, same_digits }
+import ./fixtures {
+  any_meaning, defaults, every_order, has_no_bang, is_short, rule, same_digits, up_to_1000_bytes,
+}
 
 test "of two passes that always fight, one is left out" {
   passes = [rule("ab", "a", "b"), rule("ba", "b", "a"), rule("xy", "x", "y")]
@@ -77,6 +79,32 @@ test "the pass at fault is left out, and not one that only gives it work" {
 test "a pass that breaks meaning is left out sooner than one that only fights" {
   passes = [rule("wrong", "b1", "b2"), rule("ab", "a", "b"), rule("ba", "b", "a")]
   expect check(passes, ["a1", "b"], same_digits, defaults).workaround?.left_out == ["wrong", "ba"]
+}
+
+test "a runaway is left out, though a wrong pass ends every order before it can show" {
+  passes = [
+    rule("grow", "b", "bb"),
+    rule("ab", "a", "b"),
+    rule("cb", "c", "b"),
+    rule("db", "d", "b"),
+    rule("spoil", "s", "!"),
+  ]
+
+  report = check(passes, ["acds"], has_no_bang, up_to_1000_bytes)
+  expect report.describe(text => text).contains("\nWithout grow, spoil: ab, cb, db\n")
+
+  for listed in every_order(passes) {
+    workaround =
+      check(listed, ["acds"], has_no_bang, up_to_1000_bytes).workaround else panic("no workaround")
+    expect workaround.left_out.sorted() == ["grow", "spoil"]
+    expect workaround.trial.runs[0].trace.end() == "bbbs" and workaround.trial.rounds() == 1
+  }
+}
+
+test "a runaway is left out, though a faster one always reaches the limit first" {
+  passes = [rule("grow", "b", "bb"), rule("ab", "a", "b"), rule("dots", ".", "....")]
+  report = check(passes, ["a."], has_no_bang, up_to_1000_bytes)
+  expect report.describe(text => text).contains("\nWithout grow, dots: ab\n")
 }
 
 type Fault = wrong | fight | growth | doubling
