@@ -109,13 +109,13 @@ test "a runaway is left out, though a faster one always reaches the limit first"
 
 type Fault = wrong | fight | growth | doubling
 
-// Passes that go wrong once they're given a "!". Leaving out any one of them is enough.
-fn Fault.passes(self) -> List<Pass<Text>> {
+// Passes that go wrong once they're given the `mark`. Leaving out any one of them is enough.
+fn Fault.passes(self, mark: Str = "!", spare: Str = "?") -> List<Pass<Text>> {
   match self {
-    :wrong => [rule("wrong", "!", "1")]
-    :fight => [rule("ask", "!", "?"), rule("shout", "?", "!")]
-    :growth => [rule("grow", "!", "!-")]
-    :doubling => [rule("double", "!", "!!")]
+    :wrong => [rule("wrong {mark}", mark, "1")]
+    :fight => [rule("ask {mark}", mark, spare), rule("shout {mark}", spare, mark)]
+    :growth => [rule("grow {mark}", mark, "{mark}-")]
+    :doubling => [rule("double {mark}", mark, mark.repeat(2))]
   }
 }
 
@@ -137,4 +137,30 @@ test "sound passes are all kept, however they're listed" (fault: Fault, seed: u6
 
   workaround = check(passes, ["a>.."], same_digits, limits).workaround else panic("no workaround")
   expect workaround.left_out is [name] and fault.passes().any(pass => pass.name == name)
+}
+
+type Faults = List<Fault> where 2 <= it.size <= 4
+
+test "sound passes are all kept, whichever faults come together" (faults: Faults, seed: u64) {
+  var rng = random.new(seed), passes = List<Pass<Text>>(), sample = ""
+  groups = List.filled_by(faults.size, at => {
+    mark = ["A", "B", "C", "D"][at]
+    faulty = faults[at].passes(mark, spare: mark.lower_ascii())
+    passes.extend(faulty)
+
+    // The mark is either in the sample, or made by sound passes.
+    sources = ["mn", "op", "qr", "st"][at].char_list().first_items(rng.below(3)).list()
+    passes.extend(sources.map(source => rule("sound {source}", "{source}", mark)))
+    sample.add(if sources.is_empty() { mark } else { sources.map(each => "{each}").join("") })
+    faulty.map(pass => pass.name)
+  })
+
+  rng.shuffle(edit passes)
+  limits = Limits { ..up_to_1000_bytes, max_explored: 5, max_followed: 5, max_orders: 6 }
+  report = check(passes, [sample], same_digits, limits)
+
+  // There's no workaround if every pass has to be left out.
+  left_out = report.workaround?.left_out else passes.map(pass => pass.name)
+  expect left_out.size == faults.size
+  expect groups.all(names => names.count(name => left_out.has(name)) == 1)
 }
