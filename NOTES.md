@@ -40,7 +40,8 @@ None.
 - Within one sample, each pass's nearest loop is looked at. Two steps that undo one another further on are only the example if that sample lists no other loop of the same passes, so the example may not be the shortest.
 - Orders are ranked by unsettled samples, then by the most rounds that a sample needs, then by total rounds. The listed order is kept unless another does better.
 - A workaround finds room for the sound passes first, then for those that loop or seem to run away, and last for those that break meaning. Within each group it follows the suggestion, so of two that fight, the earlier one gets the first chance. It may not be the largest set that works.
-- A pass seems to run away if it made the value too large, or was at work in the second half of a run that reached `max_steps`.
+- A pass seems to run away if it made the value too large, or was at work in the second half of a run that reached `max_steps`. Only the runs of partly searched samples count, since a complete search shows that nothing runs away.
+- The orders that are tried for a workaround can show a fault that another one hid. If it's in a pass that was kept, the workaround is built again with that pass in its later group. That isn't done for a pass that only seemed to run away along with one that was left out.
 - `max_orders` limits each search for a better order. Tidying the winner and building a workaround try more orders.
 - `is_small_enough` isn't asked about the original samples, or about broken values or unfit cuts. The meaning check comes first, so a value that's broken and also beyond a limit counts as broken, and a cut that's unfit and also too large counts as unfit.
 - A cut that's passed over keeps its earlier outcome, so one that was only partly searched makes a later sample unsure too. It uses no try, and never makes cutting run out of tries.

@@ -47,7 +47,7 @@ Each finding names a sample by its index, and has the steps and values that show
 | `conflicts` | Pairs that compete for a value and lead to different final results. `is_decisive` says that all that can follow both choices was seen, and no steps that keep meaning lead from both to the same result. Otherwise a later choice may be the real cause, and if the search was partial, a pass that's named may be a bystander. |
 | `breaks` | Each pass that was the first on some path to break meaning, with the shortest path first. |
 | `suggestion` | The best `order` of all the passes that was found, and its `runs` on the samples. Ask it `is_sufficient()` and `rounds()`. `is_best_order` says that no order does better. |
-| `workaround` | If that isn't sufficient, an order that works with some passes `left_out`. It leaves out faulty passes before sound ones. |
+| `workaround` | If that isn't sufficient, an order that works with some passes `left_out`. It leaves out faulty passes before sound ones. Which passes run away is a guess, from what they were doing when a run reached a limit. |
 | `coverage` | For each sample, `:complete` if every pass was tried on every value that can be reached while keeping meaning. It's `:partial(n)` if a limit was reached and sequences of more than n changes were only partly tried. **An empty list of findings only rules something out where this is complete.** |
 | `idle_passes` | Passes that no sample was seen to give any work. That includes those that would only have work on broken values. |
 
@@ -209,7 +209,7 @@ With 40 cheap passes, 1,000 small samples take under a second. A small sample th
 - That in a complete search, unrelated passes that can reach a final value neither hide a conflict nor get the blame for one.
 - That `enables` and `undoes` are right, and the lengths in partial `coverage`.
 - That the best order is found, and `is_best_order`.
-- That the workaround is sufficient, has no room for another pass, and leaves out the passes at fault.
+- That the workaround is sufficient, has no room for another pass, and leaves out the passes at fault, even where one fault hides another.
 - Which examples are kept, and their order.
 - That cutting takes the first cut that shows the finding, keeps to `max_tries`, and runs no pass on a cut that's unfit or too large. Also a reproducer's `passes`, and that it's unsure or out of tries only when it should be.
 - The whole text of a summary, and that taking one leaves the report's text as it was.

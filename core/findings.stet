@@ -22,8 +22,8 @@ pub type Findings<T: Key + Copy + Owned> {
   // sample alone, so that one sample can't hide another's loop.
   shortest_loops: Map<(Int, Text), ShortestLoop> = Map(),
   break_by_pass: Map<Text, MeaningBreak<T>> = Map(),
-  // The passes that seemed to be the reason that a run gave up.
-  runaways: Set<Text> = Set(),
+  // Each set of passes that seemed to be the reason that a run gave up.
+  runaways: Set<List<Text>> = Set(),
   conflict_by_pair: Map<(Text, Text), Conflict<T>> = Map(),
   samples_with_conflicts: Set<Int> = Set(),
   // A path to a final value for each sample, to compare later ones with.
@@ -188,7 +188,7 @@ pub fn Findings.add_run(edit self, sample: Int, run: Run<T>, has_every_pass: Boo
     :broke_meaning => {
       @add_break(MeaningBreak { pass: trace.steps[trace.steps.size - 1].pass, sample, trace })
     }
-    :gave_up(limit) => @runaways.extend(likely_runaways(trace, limit))
+    :gave_up(limit) => @runaways.add(likely_runaways(trace, limit))
   }
 }
 
@@ -200,7 +200,7 @@ fn likely_runaways<T: Key + Copy + Owned>(trace: Trace<T>, limit: Limit) -> List
     :too_large => 1
   }
 
-  trace.steps.last_items(late_steps).map(step => step.pass)
+  pass_set(trace.part(trace.steps.size - late_steps, trace.steps.size))
 }
 
 // The worst that a pass was seen to do.
@@ -210,10 +210,13 @@ pub table Fault  | severity: Int {
   breaks_meaning | 2
 }
 
-pub fn Findings.fault_of(self, pass: Str) -> Fault {
+// A pass isn't blamed for running away along with one that's `left_out`, since it may only have
+// been clearing up after that one.
+pub fn Findings.fault_of(self, pass: Str, left_out: [Text] = []) -> Fault {
   if @break_by_pass.has(pass) { return :breaks_meaning }
   is_looping = @loop_by_passes.any((passes, _) => passes.has(pass))
-  if is_looping or @runaways.has(pass) { :never_settles } else { :sound }
+  is_runaway = @runaways.any(passes => passes.has(pass) and not passes.any(p => left_out.has(p)))
+  if is_looping or is_runaway { :never_settles } else { :sound }
 }
 
 // Takes in a path to a final value. A sample that has two results is always reported, even if no

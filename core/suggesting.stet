@@ -1,5 +1,5 @@
 // Scores orders on the samples, and suggests the best.
-import ./findings { Findings }
+import ./findings { Fault, Findings }
 import ./limits { Limits }
 import ./ordering { Cost, choose_order }
 import ./rewriting { Pass }
@@ -42,18 +42,61 @@ pub fn suggest<T: Key + Copy + Owned>(
 
   // A faulty pass does no harm until it's given work, so it would fit if it were added first, and
   // then keep out the sound pass that gives it that work.
-  by_priority = choice.order.sorted_by(at => findings.fault_of(passes[at].name).severity)
-  choice.work_around(by_priority, enables, limits.max_orders, order => {
+  var severities = passes.map(pass => Int(findings.fault_of(pass.name).severity))
+  loop {
     invariant findings.includes(old findings) and findings.has_no_new_verdict(old findings)
+    decreases room_to_worsen(severities)
 
-    scores.cost(order, passes, samples, keeps_meaning, limits, edit findings)
-  })
+    by_priority = choice.order.sorted_by(at => severities[at])
+    choice.work_around(by_priority, enables, limits.max_orders, order => {
+      invariant findings.includes(old findings) and findings.has_no_new_verdict(old findings)
+
+      scores.cost(order, passes, samples, keeps_meaning, limits, edit findings)
+    })
+
+    // One fault can end every run before another shows. That one is only seen once the first is
+    // left out, by when it may have taken a sound pass's place.
+    kept = choice.shorter else break
+    if not reassess(edit severities, kept, passes, findings) { break }
+  }
 
   Suggestion {
     order: choice.order.map(at => passes[at]),
     is_best: choice.is_best,
     shorter: choice.shorter.map(order => order.map(at => passes[at])),
   }
+}
+
+// Raises the severity of each pass that was kept, if it has since been seen to do worse. Returns
+// whether any had.
+fn reassess<T: Key + Copy + Owned>(
+  edit severities: List<Int>,
+  kept: [Int],
+  passes: [Pass<T>],
+  findings: Findings<T>,
+) -> Bool {
+  claim if result { room_to_worsen(severities) < room_to_worsen(old severities) }
+
+  kept_names = kept.map(at => passes[at].name)
+  left_out = passes.map(pass => pass.name).filter(name => not kept_names.has(name))
+  var has_changed = false
+  for at in kept {
+    invariant room_to_worsen(severities) + Int(has_changed) <= room_to_worsen(old severities)
+
+    severity = findings.fault_of(passes[at].name, left_out).severity
+    if severity > severities[at] {
+      severities[at] = severity
+      has_changed = true
+    }
+  }
+
+  has_changed
+}
+
+spec fn room_to_worsen(severities: [Int]) -> Int {
+  claim result >= 0
+
+  severities.sum(severity => max(0, Fault.breaks_meaning.severity - severity))
 }
 
 fn position(names: Set<Text>, name: Str) -> Int {

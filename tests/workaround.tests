@@ -107,6 +107,26 @@ test "a runaway is left out, though a faster one always reaches the limit first"
   expect report.describe(text => text).contains("\nWithout grow, dots: ab\n")
 }
 
+test "runaways that hide one another are all left out" {
+  growers = List.filled_by(4, n => rule("grow {n}", "b", "b".repeat(n + 2)))
+  passes = growers + [rule("ab", "a", "b"), rule("spoil", "s", "!")]
+  report = check(passes, ["as"], has_no_bang, up_to_1000_bytes)
+  expect report.workaround?.trial.names() == ["ab"]
+}
+
+test "a runaway that was hidden takes its turn among the passes that loop" {
+  passes = [rule("ab", "a", "b"), rule("ba", "b", "a"), rule("grow", "b", "bb")].list()
+  report = check(passes + [rule("spoil", "s", "!")], ["as"], has_no_bang, up_to_1000_bytes)
+  expect report.workaround?.left_out == ["ba", "grow", "spoil"]
+}
+
+test "a pass that only clears up after a runaway doesn't lose its place to another" {
+  passes = [rule("grow", "b", "bb"), rule("ab", "a", "b"), rule("feed", ".", ".a")].list()
+  wrong = [rule("spoil", "s", "!")].first_items(each(0, 1))
+  report = check(passes + wrong, ["a.s"], has_no_bang, up_to_1000_bytes)
+  expect report.workaround?.trial.names() == ["ab"]
+}
+
 type Fault = wrong | fight | growth | doubling
 
 // Passes that go wrong once they're given the `mark`. Leaving out any one of them is enough.
