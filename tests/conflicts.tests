@@ -1,5 +1,5 @@
 import fixcheck { Limits, Pass, Report, check }
-import ./fixtures { any_meaning, capitalizers, defaults, rule }
+import ./fixtures { any_meaning, capitalizers, defaults, has_no_bang, rule, up_to_1000_bytes }
 
 fn pairs(report: Report<Text>) -> List<Text> {
   report.conflicts.map(found => "{found.first} {found.second}")
@@ -146,4 +146,31 @@ test "a bystander isn't blamed for two ways out of a loop" {
   var passes = loop_with_two_ways_out()
   passes.insert(each(0..=4), rule("mn", "m", "n"))
   expect pairs(check(passes, ["am"], any_meaning, defaults)) == ["ax ab"]
+}
+
+fn replaced_once(text: Text, from: Str, to: Str) -> Text {
+  (before, rest) = text.cut_text(from)
+  after = rest else return text
+  "{before}{to}{after}"
+}
+
+test "a sample that the suggestion and the workaround take to different results has a conflict" {
+  rewrites = [("c", ""), ("d", "cc"), ("b", "de"), ("ea", "e"), ("d", "dc"), ("ce", "d")]
+  passes = List.filled_by(rewrites.size, at => {
+    Pass<Text> { name: "p{at}", apply: replaced_once(_, rewrites[at].0, rewrites[at].1) }
+  })
+
+  limits = Limits { ..up_to_1000_bytes, max_steps: 30, max_explored: 5 }
+  report = check(passes, ["abebb", "dcceb"], has_no_bang, limits)
+  workaround = report.workaround else panic("no workaround")
+  expect report.coverage.all(coverage => coverage is :partial(_))
+  expect report.suggestion.runs[1].trace.end() == ""
+    and workaround.trial.runs[1].trace.end() == "ee"
+
+  expect not report.conflicts.is_empty()
+  for found in report.conflicts {
+    for end in [found.after_first.end(), found.after_second.end()] {
+      expect passes.all(pass => pass.apply(end) == end)
+    }
+  }
 }
