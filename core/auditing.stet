@@ -17,6 +17,25 @@ pub fn is_confirmed<T: Key + Copy + Owned>(
   report.loops.all(found => confirms_loop(passes, samples, found))
     and report.conflicts.all(found => confirms_conflict(passes, samples, found))
     and confirms_order(passes, report.suggestion)
+    and not hides_conflict(passes, report)
+}
+
+fn hides_conflict<T: Key + Copy + Owned>(passes: [Pass<T>], report: Report<T>) -> Bool {
+  claim result == (report.conflicts.is_empty() and shows_two_results(passes, report))
+
+  workaround = report.workaround else return false
+  if not report.conflicts.is_empty() { return false }
+  for sample, one in report.suggestion.runs {
+    if workaround.trial.runs.get(sample) is some(other)
+        and one.ending is :settled(_)
+        and other.ending is :settled(_)
+        and one.trace.end() != other.trace.end()
+        and is_left_alone(passes, other.trace.end()) {
+      return true
+    }
+  }
+
+  false
 }
 
 fn confirms_order<T: Key + Copy + Owned>(passes: [Pass<T>], trial: Trial<T>) -> Bool {
@@ -84,7 +103,8 @@ fn replays<T: Key + Copy + Owned>(passes: [Pass<T>], start: T, trace: Trace<T>) 
   trace.start == start
 }
 
-// The loops and conflicts are real, and the suggested order has all the passes.
+// The loops and conflicts are real, the suggested order has all the passes, and two results for one
+// sample come with a conflict.
 pub spec fn is_true_report<T: Key + Copy + Owned>(
   passes: [Pass<T>],
   samples: [T],
@@ -97,6 +117,19 @@ pub spec fn is_true_report<T: Key + Copy + Owned>(
       0 <= found.sample < samples.size and is_true_conflict(passes, samples[found.sample], found)
     })
     and covers_every_pass(passes, report.suggestion)
+    and (report.conflicts.size > 0 or not shows_two_results(passes, report))
+}
+
+// The workaround settles some sample at a value that no pass changes, and the suggestion settles it
+// at another.
+spec fn shows_two_results<T: Key + Copy + Owned>(passes: [Pass<T>], report: Report<T>) -> Bool {
+  report.workaround is some(workaround) and any sample, one in report.suggestion.runs {
+    workaround.trial.runs.get(sample) is some(other)
+      and one.ending is :settled(_)
+      and other.ending is :settled(_)
+      and is_final(passes, last_value(other.trace))
+      and last_value(one.trace) != last_value(other.trace)
+  }
 }
 
 // The order names every pass, and none of them changes a value that it settled on.

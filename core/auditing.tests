@@ -1,4 +1,4 @@
-import ../fixcheck { check }
+import ../fixcheck { check, try_order }
 import ../tests/fixtures { defaults }
 
 fn replaced(text: Text, from: Str, to: Str) -> Text { text.replace(from, to) }
@@ -29,4 +29,18 @@ test "a report is only confirmed as long as it's true" {
   }
 
   expect not is_confirmed(report, passes, samples)
+}
+
+test "a report whose orders reach two results is only confirmed if it lists a conflict" {
+  passes = [rule("a", "b"), rule("a", "c"), rule("x", "y"), rule("y", "x")]
+  samples: List<Text> = ["a", "x"]
+  var report = check(passes, samples, (_, _) => true, defaults)
+  report.conflicts.clear()
+  expect is_confirmed(report, passes, samples)
+
+  // With no passes, "a" settles at a value that isn't final.
+  edit workaround = report.workaround else panic("no workaround")
+  kept = each(0, 1)
+  workaround.trial = try_order(passes[1..1 + kept], samples, (_, _) => true, defaults)
+  expect is_confirmed(report, passes, samples) == (kept == 0)
 }

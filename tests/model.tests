@@ -468,6 +468,29 @@ fn try_tight_limits(seed: u64) {
   }
 }
 
+// Few random worlds have a result that only the workaround reaches, so this tries many, with the
+// least search that the limits allow.
+test "a sample that's shown with two final results always gives a conflict" (seed: u64) {
+  var rng = random.new(seed)
+  limits = Limits { ..defaults, max_explored: 1, max_followed: 1, max_orders: 1 }
+  for _ in 0..200 {
+    world = random_world(edit rng)
+    report = world.check(limits)
+    workaround = report.workaround else continue
+    for sample, run in report.suggestion.runs {
+      ends = [run, workaround.trial.runs[sample]].filter_map(each => {
+        if each.ending is :settled(_) and world.is_final(each.trace.end()) {
+          each.trace.end()
+        } else {
+          none
+        }
+      })
+
+      if Set.of(ends).size > 1 { expect not report.conflicts.is_empty() }
+    }
+  }
+}
+
 fn is_at_most(value: Int, largest: Int) -> Bool { value <= largest }
 
 test "the same holds where some values are too large to run passes on" (seed: u64) {
