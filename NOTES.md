@@ -22,6 +22,7 @@ None.
 16. Listing a finding as known changes only the summary, and not the report, its text or its reproducers.
 17. Adding samples never hides a loop of a completely searched sample.
 18. "All clear." appears only if nothing is new, every sample was completely searched, and the suggested order is sufficient.
+19. If a report shows two final results for one sample, it lists a conflict.
 
 ## Other rules that a user would notice
 - An order is repeated until it settles, which is when none of its passes changes the value. To ask that it settle in one go, check that `rounds()` is at most 1.
@@ -34,7 +35,7 @@ None.
 - A value that only a wrong pass changes isn't final, since that pass still has work there.
 - Beyond `max_explored`, choices are followed in the listed order. Where that order breaks meaning, a conflict further on may only show once the wrong pass is mended.
 - If the result depends on where a loop is left, the conflict names a pass that leaves it and one that stays in it, and isn't decisive. In each loop, only the nearest way out by each pass is tried.
-- A sample that's seen to have two final results always gives a conflict, even if no one choice is decisive.
+- A sample that's seen to have two final results always gives a conflict, even if no one choice is decisive. That counts where each order that's tried settles, including those for a workaround, but a value that a left-out pass would change isn't final.
 - A search that's cut short lists the conflicts that it doubts, and marks them as not decisive. Those are two choices that it tried every pass after and found no common end for. Both results are real, but a pass that's named may be a bystander.
 - One example is kept for each pair of passes, each breaking pass and each set of looping passes. Shorter ones are preferred, and then earlier samples. A decisive conflict is preferred to a shorter one that isn't.
 - Within one sample, each pass's nearest loop is looked at. Two steps that undo one another further on are only the example if that sample lists no other loop of the same passes, so the example may not be the shortest.

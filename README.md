@@ -201,6 +201,7 @@ With 40 cheap passes, 1,000 small samples take under a second. A small sample th
 - Each loop is reached from its sample, makes at least one change, and returns to exactly the value that it started from.
 - Both sides of each conflict are reached from its sample, and end at different values that no pass changes.
 - The suggestion names every pass, and none of them changes a value that it settled on.
+- If the suggestion and the workaround settle one sample at different values that no pass changes, the report has at least one conflict, even if the search was cut short.
 
 **Only tested,** by examples and against brute force in small random worlds, with generous limits and with tight ones:
 - That no pass is run on a broken value, in a search, a trial or a replay, and that no loop or conflict includes one.

@@ -162,8 +162,9 @@ pub fn Findings.may_change(self, sample: Int, pass: Int) -> Bool {
   @is_active[sample][pass] or @coverage[sample] is not :complete
 }
 
-// Takes in the run of an order, which may have gone where a partial search didn't.
-pub fn Findings.add_run(edit self, sample: Int, run: Run<T>, has_every_pass: Bool) {
+// Takes in the run of an order, which may have gone where a partial search didn't. Where it
+// settles, `is_final` is asked whether the passes that the order lacks leave that value alone too.
+pub fn Findings.add_run(edit self, sample: Int, run: Run<T>, is_final: fn(T) -> Bool) {
   claim @has_no_new_verdict(old self)
   claim @includes(old self)
   claim every found: MeaningBreak<T> {
@@ -179,8 +180,7 @@ pub fn Findings.add_run(edit self, sample: Int, run: Run<T>, has_every_pass: Boo
   trace = run.trace
   for step in trace.steps { @used_passes.add(step.pass) }
   match run.ending {
-    // Where a shorter order settles, a pass that it left out might go on.
-    :settled(_) => if has_every_pass { @add_result(sample, trace) }
+    :settled(_) => if is_final(trace.end()) { @add_result(sample, trace) }
     :looped(from) => {
       cycle = trace.part(from, trace.steps.size)
       @add_loop(Loop { sample, lead_in: trace.part(0, from), cycle })

@@ -125,7 +125,7 @@ fn Scores.cost<T: Key + Copy + Owned>(
     ending = @endings.get_or_insert_by((sample, relevant), () => {
       run = run_order(relevant.map(at => passes[at]), value, keeps_meaning, limits)
       prove really_happens(passes, run.trace)
-      findings.add_run(sample, run, has_every_pass: order.size == passes.size)
+      findings.add_run(sample, run, end => others_leave_alone(order, passes, end))
       run.ending
     })
 
@@ -138,4 +138,14 @@ fn Scores.cost<T: Key + Copy + Owned>(
   }
 
   cost
+}
+
+// Whether each pass that isn't in the order has nothing to do to this value.
+fn others_leave_alone<T: Key + Copy + Owned>(order: [Int], passes: [Pass<T>], value: T) -> Bool {
+  in_order = Set.of(order)
+  for at, pass in passes {
+    if not in_order.has(at) and pass.apply(value) != value { return false }
+  }
+
+  true
 }

@@ -468,9 +468,16 @@ fn try_tight_limits(seed: u64) {
   }
 }
 
-// Few random worlds have a result that only the workaround reaches, so this tries many, with the
-// least search that the limits allow.
 test "a sample that's shown with two final results always gives a conflict" (seed: u64) {
+  try_least_search(seed)
+}
+
+test "a result that only the workaround reaches gives a conflict" {
+  try_least_search(2301205462978208374)
+}
+
+// Few random worlds have a result that only the workaround reaches, so this tries many.
+fn try_least_search(seed: u64) {
   var rng = random.new(seed)
   limits = Limits { ..defaults, max_explored: 1, max_followed: 1, max_orders: 1 }
   for _ in 0..200 {
