@@ -49,7 +49,16 @@ fn confirms_order<T: Key + Copy + Owned>(passes: [Pass<T>], trial: Trial<T>) -> 
 }
 
 fn is_left_alone<T: Key + Copy + Owned>(passes: [Pass<T>], value: T) -> Bool {
-  passes.all(pass => pass.apply(value) == value)
+  claim result == is_final(passes, value)
+
+  passes.all(pass => leaves_alone(pass, value))
+}
+
+// For values such as texts, the claim above is only quick to prove with this as a function.
+fn leaves_alone<T: Key + Copy + Owned>(pass: Pass<T>, value: T) -> Bool {
+  claim result == (pass.apply(value) == value)
+
+  pass.apply(value) == value
 }
 
 fn confirms_loop<T: Key + Copy + Owned>(passes: [Pass<T>], samples: [T], found: Loop<T>) -> Bool {
