@@ -176,6 +176,8 @@ Each finding is cut separately, starting from its sample. The first cut that sho
 | `max_orders` | 1,000 | The orders that the search for a suggestion tries, which is all of them for up to six passes. |
 | `max_tries` | 1,000 | The cuts that `check_and_cut` tries for each finding, fit or not, apart from those that it passes over. |
 
+**A sufficient order can be missed where not every order is tried,** as when many separate choices all have to go the right way. `is_best_order` is then false, and the summary isn't "All clear."
+
 With 40 cheap passes, 1,000 small samples take under a second. A small sample that reaches the limits takes 0.1 to 0.4 seconds.
 
 **The limits count values, and not bytes.** A search keeps every value that it makes, which can be 40,000 or more. For a 50 KB text that's 2 GB, so use small samples, or lower `max_explored` and `max_followed`. Each try at cutting can cost as much as a check of one sample, and the cuts that were tried are kept until that finding is done, which is 50 MB for 1,000 cuts of such a text.
@@ -195,7 +197,9 @@ With 40 cheap passes, 1,000 small samples take under a second. A small sample th
 
 **"All clear." and "minimal" only speak of what a report lists,** and even with complete coverage, that may not be every loop and conflict:
 - A loop of more than two steps may be left out, if its passes are all in other listed loops of its own sample.
-- A conflict needs two final values. If a loop or a wrong pass always has work in a sample, no value is final, so that sample shows no conflicts. Listing the loop or the break as known doesn't change that, but the summary then says that the suggested order fails.
+- A conflict needs two final values. If a loop or a wrong pass always has work in a sample, no value is final, so that sample shows no conflicts. Listing the loop or the break as known doesn't change that, but the suggested order fails on that sample, so the summary isn't "All clear."
+- A known conflict can hide an earlier choice that shares one of its results. Two choices that share a result aren't listed until the later conflict is mended, so a new pass can change what a sample settles at without changing the summary.
+- Reordering the passes can change which findings are listed, so adopting the suggested order may bring up a new one.
 
 **Checked on every call.** `check` replays these with your passes, and would panic if one were false. It's proved that a report gets past that replay exactly when they hold, and that every reproducer's loop or conflict meets them from its own `value`.
 - Each loop is reached from its sample, makes at least one change, and returns to exactly the value that it started from.
