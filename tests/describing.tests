@@ -76,6 +76,20 @@ test "each reproducer replaces its long example, with every step from its own sa
     """
 }
 
+test "with nothing to cut down, the text is the plain report's" {
+  passes = [rule("bc", "b", "c"), rule("ab", "a", "b")]
+  checked = check_and_cut(passes, ["a", ""], has_no_bang, up_to_1000_bytes, drop_character)
+  expect checked.reproducers.is_empty()
+  expect checked.describe(text => text) == checked.report.describe(text => text)
+  expect checked.describe(text => text) == """
+    ab enables bc.
+
+    Suggested order: ab, bc
+    It's sufficient: every sample settles within 1 round.
+
+    """
+}
+
 test "the text says if cutting is unsure, or ran out of tries" {
   passes = [rule("spoil", "ab", "!"), rule("grow", "a", "aa")]
   (max_tries, caveat) = each(

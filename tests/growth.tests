@@ -2,7 +2,7 @@
 import fixcheck { Limits, Pass, check, try_order }
 import random
 import tasks
-import ./fixtures { rule }
+import ./fixtures { has_no_bang, rule }
 
 fn fits(text: Text, bytes: Int) -> Bool { text.size <= bytes }
 
@@ -13,6 +13,18 @@ test "a pass that keeps doubling quotes is given up as too large" {
 
   run = report.suggestion.runs[0]
   expect run.ending == :gave_up(:too_large) and run.trace.steps.size == 10
+}
+
+test "a sample may fail the size test, but what's made from it may not" {
+  limits = Limits<Text> { is_small_enough: fits(_, 3) }
+  shrunk = check([rule("drop", "aaaa", "b")], ["aaaa"], has_no_bang, limits)
+  expect shrunk.coverage == [:complete] and shrunk.summary([]) == "All clear."
+
+  large = check([rule("drop", "aaaa", "bbbb")], ["aaaa"], has_no_bang, limits)
+  expect large.suggestion.runs[0].ending == :gave_up(:too_large)
+  expect large.coverage == [:partial(1)] and large.workaround is none
+  expect large.summary([])
+    == "Nothing new, but the search was cut short and the suggested order fails on 1 sample."
 }
 
 fn multiplied(text: Text, from: Str, to: Str, bytes: Int) -> Text {

@@ -1,5 +1,7 @@
 import fixcheck { Known, Loop, Pass, check, check_and_cut }
-import ./fixtures { any_meaning, defaults, drop_character, every_order, rule }
+import ./fixtures {
+  any_meaning, defaults, drop_character, every_order, has_no_bang, rule, up_to_1000_bytes,
+}
 
 test "a loop is shown with the steps that lead to it" {
   passes = [rule("xa", "x", "a"), rule("ab", "a", "b"), rule("bc", "b", "c"), rule("ca", "c", "a")]
@@ -97,4 +99,63 @@ test "two passes that undo one another are a loop, though each has a nearer one"
   report = check(passes, samples, any_meaning, defaults)
   expect pass_sets(report.loops) == ["ab ba", "ab dc", "cd dc"]
   expect report.summary([:loop(["ab", "ba"]), :loop(["cd", "dc"])]) == "New: 1 loop. 2 known."
+}
+
+// Each loop as its way in, and then its steps.
+fn spelled_out(loops: [Loop<Text>]) -> List<Text> {
+  loops.map(found => {
+    steps = found.cycle.steps.map(step => "{step.pass} {step.value}")
+    "after [{found.lead_in.passes().join(", ")}] from {found.cycle.start}: {steps.join(", ")}"
+  })
+}
+
+test "loops of one length come nearest first, and ties are in the order that they were found" {
+  passes = [
+    Pass<Text> { name: "ab", apply: replaced_by_either(_, "ab", "xy") },
+    rule("ba", "b", "a"),
+    rule("cd", "c", "d"),
+    Pass<Text> { name: "dc", apply: replaced_by_either(_, "dc", "yx") },
+  ]
+
+  report = check(passes, ["acx"], has_no_bang, up_to_1000_bytes)
+  expect spelled_out(report.loops) == [
+    "after [] from acx: ab bcx, ba acx",
+    "after [] from acx: cd adx, dc acx",
+    "after [ab] from bcx: ab bcy, dc bcx",
+  ]
+
+  expect report.describe(text => text).contains("\nWithout ba, dc: ab, cd\n")
+  expect report.workaround?.trial.rounds() == 2
+}
+
+test "a loop of three passes is left out while each is in a loop of two, and listed once one isn't" {
+  passes = [
+    rule("ab", "a", "b"),
+    rule("ba", "b", "a"),
+    rule("bc", "b", "c"),
+    rule("cb", "c", "b"),
+    rule("ca", "c", "a"),
+    rule("ac", "a", "c"),
+  ]
+
+  known: List<Known> = [:loop(["ab", "ba"]), :loop(["ac", "ca"]), :loop(["bc", "cb"])]
+  report = check(passes, ["a"], has_no_bang, up_to_1000_bytes)
+  expect report.loops.map(found => found.cycle.passes().join(" ")) == ["ab ba", "ac ca", "bc cb"]
+  expect report.summary(known) == "Nothing new, but the suggested order fails on 1 sample. 3 known."
+
+  without_ac = check(passes[..5], ["a"], has_no_bang, up_to_1000_bytes)
+  expect without_ac.summary(known) == "New: 1 loop. 2 known."
+  expect spelled_out(without_ac.loops).last() == "after [ab, bc] from c: ca a, ab b, bc c"
+}
+
+test "a pass that undoes itself is one loop, though the order fails on each copy of the sample" {
+  swap = Pass<Text> { name: "swap", apply: replaced_by_either(_, "ab", "ba") }
+  report = check([swap, rule("xy", "x", "y")], ["ax", "ax"], has_no_bang, up_to_1000_bytes)
+  expect report.loops is [found] and found.sample == 0 and found.cycle.passes() == ["swap", "swap"]
+
+  text = report.describe(value => value)
+  expect text.contains("\nswap undoes swap.\n") and text.contains("\nWithout swap: xy\n")
+  expect text.contains("\n  sample 0 loops\n  sample 1 loops\n")
+  expect report.summary([:loop(["swap"])])
+    == "Nothing new, but the suggested order fails on 2 samples. 1 known."
 }

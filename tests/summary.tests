@@ -139,3 +139,20 @@ test "large counts have commas, whether they're new or known" {
   expect report_on(fight(), List.filled(1000, "a")).summary([:loop(["ab", "ba"])])
     == "Nothing new, but the suggested order fails on 1,000 samples. 1 known."
 }
+
+test "a known conflict hides an earlier choice that shares a result, until it's mended" {
+  (ab, bc, bd) = (rule("ab", "a", "b"), rule("bc", "b", "c"), rule("bd", "b", "d"))
+  known: List<Known> = [:conflict("bc", "bd")]
+  before = report_on([ab, bc, bd], ["a"])
+  expect before.suggestion.runs[0].trace.end() == "c"
+  expect before.summary(known) == "All clear. 1 known."
+
+  ad = rule("ad", "a", "d")
+  after = report_on([ad, ab, bc, bd], ["a"])
+  expect after.suggestion.runs[0].trace.end() == "d"
+  expect after.summary(known) == "All clear. 1 known."
+
+  mended = report_on([ad, ab, bc], ["a"])
+  expect mended.summary(known) == "New: 1 conflict."
+  expect mended.conflicts is [found] and (found.first, found.second) == ("ad", "ab")
+}
