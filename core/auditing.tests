@@ -1,9 +1,5 @@
 import ../fixcheck { check, try_order }
-import ../tests/fixtures { defaults }
-
-fn replaced(text: Text, from: Str, to: Str) -> Text { text.replace(from, to) }
-
-fn rule(from: Str, to: Str) -> Pass<Text> { Pass { name: from + to, apply: replaced(_, from, to) } }
+import ../tests/fixtures { any_meaning, defaults, rule }
 
 type Forgery =
   | open_loop
@@ -14,9 +10,15 @@ type Forgery =
   | missing_pass
 
 test "a report is only confirmed as long as it's true" {
-  passes = [rule("a", "b"), rule("b", "a"), rule("x", "y"), rule("x", "z"), rule("z", "w")]
+  passes = [
+    rule("ab", "a", "b"),
+    rule("ba", "b", "a"),
+    rule("xy", "x", "y"),
+    rule("xz", "x", "z"),
+    rule("zw", "z", "w"),
+  ]
   samples: List<Text> = ["a", "x"]
-  var report = check(passes, samples, (_, _) => true, defaults)
+  var report = check(passes, samples, any_meaning, defaults)
   expect is_confirmed(report, passes, samples)
 
   match each(Forgery.all) {
@@ -32,15 +34,15 @@ test "a report is only confirmed as long as it's true" {
 }
 
 test "a report whose orders reach two results is only confirmed if it lists a conflict" {
-  passes = [rule("a", "b"), rule("a", "c"), rule("x", "y"), rule("y", "x")]
+  passes = [rule("ab", "a", "b"), rule("ac", "a", "c"), rule("xy", "x", "y"), rule("yx", "y", "x")]
   samples: List<Text> = ["a", "x"]
-  var report = check(passes, samples, (_, _) => true, defaults)
+  var report = check(passes, samples, any_meaning, defaults)
   report.conflicts.clear()
   expect is_confirmed(report, passes, samples)
 
   // With no passes, "a" settles at a value that isn't final.
   edit workaround = report.workaround else panic("no workaround")
   kept = each(0, 1)
-  workaround.trial = try_order(passes[1..1 + kept], samples, (_, _) => true, defaults)
+  workaround.trial = try_order(passes[1..1 + kept], samples, any_meaning, defaults)
   expect is_confirmed(report, passes, samples) == (kept == 0)
 }

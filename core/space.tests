@@ -1,6 +1,4 @@
-import ../tests/fixtures { any_size }
-
-fn any_meaning(_sample: Int, _value: Int) -> Bool { true }
+import ../tests/fixtures { any_meaning, any_size }
 
 fn plus(n: Int, amount: Int) -> Int { n + amount }
 

@@ -1,17 +1,11 @@
 // A path ends at the first value that fails the meaning check for its sample.
-import fixcheck { Interaction, Limits, Pass, Report, check }
-import ./fixtures { has_no_bang, rule, same_digits }
+import fixcheck { Limits, Pass, Report, check }
+import ./fixtures { has_no_bang, pairs, rule, same_digits, up_to_1000_bytes }
 
-fn fits(text: Text) -> Bool { text.size <= 1000 }
-
-const limits = Limits<Text> { is_small_enough: fits }
+const limits = up_to_1000_bytes
 
 fn blamed(report: Report<Text>) -> List<Text> {
   report.breaks.map(found => found.trace.passes().join(" "))
-}
-
-fn pairs(found: [Interaction<Text>]) -> List<Text> {
-  found.map(each => "{each.first} {each.second}")
 }
 
 fn without_zeros(text: Text) -> Text { "{text.to_int() else panic("not a number: {text}")}" }

@@ -1,6 +1,8 @@
 // Each finding is cut down to a small reproducer.
 import fixcheck { CutEnding, CutReport, Cuts, Limits, Pass, Reproducer, check_and_cut }
-import ./fixtures { capitalizers, drop_character, has_no_bang, rule, same_digits, up_to_1000_bytes }
+import ./fixtures {
+  capitalizers, drop_character, fight, has_no_bang, rule, same_digits, up_to_1000_bytes,
+}
 
 const limits = up_to_1000_bytes
 
@@ -12,8 +14,6 @@ fn only(checked: CutReport<Text>) -> Reproducer<Text> {
   [found] = checked.reproducers else panic("there are {checked.reproducers.size} reproducers")
   found
 }
-
-fn fight() -> List<Pass<Text>> { [rule("ab", "a", "b"), rule("ba", "b", "a")] }
 
 test "a loop is cut down, and names its original sample and just its own passes" {
   found = only(cut(fight() + [rule("up", "x", "X")], ["q", "xay"]))

@@ -1,5 +1,5 @@
-// Passes and limits for the tests to share.
-import fixcheck { Cuts, Limits, Pass }
+// Passes, meaning checks, limits and other small helpers for the tests to share.
+import fixcheck { Cuts, Interaction, Limits, Pass }
 
 // A pass that replaces every `from` in a text.
 pub fn rule(name: Str, from: Str, to: Str) -> Pass<Text> {
@@ -8,7 +8,10 @@ pub fn rule(name: Str, from: Str, to: Str) -> Pass<Text> {
 
 fn replaced(text: Text, from: Str, to: Str) -> Text { text.replace(from, to) }
 
-pub fn any_meaning(_sample: Text, _value: Text) -> Bool { true }
+// Two passes that undo one another.
+pub fn fight() -> List<Pass<Text>> { [rule("ab", "a", "b"), rule("ba", "b", "a")] }
+
+pub fn any_meaning<T>(_sample: T, _value: T) -> Bool { true }
 
 pub fn has_no_bang(_sample: Text, value: Text) -> Bool { not value.has('!') }
 
@@ -44,4 +47,9 @@ pub fn every_order<T: Copy + Owned>(items: [T]) -> List<List<T>> {
   every_order(items[..items.size - 1]).flat_map(order => {
     List.filled_by(items.size, at => order[..at].list() + [last] + order[at..])
   })
+}
+
+// The two passes of each interaction, as in "ab bc".
+pub fn pairs(found: [Interaction<Text>]) -> List<Text> {
+  found.map(each => "{each.first} {each.second}")
 }

@@ -2,13 +2,12 @@
 import fixcheck { Limits, Pass, check, try_order }
 import random
 import tasks
-import ./fixtures { has_no_bang, rule }
+import ./fixtures { has_no_bang, rule, up_to_1000_bytes }
 
 fn fits(text: Text, bytes: Int) -> Bool { text.size <= bytes }
 
 test "a pass that keeps doubling quotes is given up as too large" {
-  limits = Limits<Text> { is_small_enough: fits(_, 1000) }
-  report = check([rule("escape", "'", "''")], ["it's"], (_, value) => not value.has('!'), limits)
+  report = check([rule("escape", "'", "''")], ["it's"], has_no_bang, up_to_1000_bytes)
   expect not report.suggestion.is_sufficient() and report.coverage == [:partial(10)]
 
   run = report.suggestion.runs[0]

@@ -1,9 +1,5 @@
-import fixcheck { Interaction, check }
-import ./fixtures { any_meaning, defaults, rule }
-
-fn pairs(found: [Interaction<Text>]) -> List<Text> {
-  found.map(each => "{each.first} {each.second}")
-}
+import fixcheck { check }
+import ./fixtures { any_meaning, defaults, pairs, rule }
 
 test "a pass enables one that had nothing to do before it" {
   passes = [rule("bc", "b", "c"), rule("ab", "a", "b"), rule("cd", "c", "d")]

@@ -4,7 +4,7 @@ import fixcheck {
   Conflict, Interaction, Limits, Loop, MeaningBreak, Pass, Report, Trace, Trial, check, try_order,
 }
 import random
-import ./fixtures { any_size }
+import ./fixtures { any_size, every_order }
 
 pub const defaults = Limits<Int> { is_small_enough: any_size }
 
@@ -150,10 +150,7 @@ fn World.cost(self, limits: Limits<Int>, order: [Int]) -> (Int, Int, Int) {
   (@samples.size - rounds.size, rounds.max() else 0, rounds.sum())
 }
 
-fn orders(count: Int) -> List<List<Int>> {
-  if count == 0 { return [[]] }
-  orders(count - 1).flat_map(order => List.filled_by(count, at => inserted(order, at, count - 1)))
-}
+fn World.orders(self) -> List<List<Int>> { every_order(List.filled_by(@tables.size, pass => pass)) }
 
 fn inserted(order: [Int], at: Int, pass: Int) -> List<Int> {
   var longer = copy order
@@ -240,7 +237,7 @@ fn expect_runs_among_findings(world: World, trial: Trial<Int>, report: Report<In
 
 fn expect_honest_orders(world: World, report: Report<Int>) {
   suggested = numbers(report.suggestion)
-  expect orders(world.tables.size).has(suggested)
+  expect world.orders().has(suggested)
   if report.suggestion.is_sufficient() {
     expect world.rounds(suggested) is some(rounds) and report.suggestion.rounds() == rounds
   }
@@ -263,7 +260,7 @@ fn expect_good_orders(world: World, limits: Limits<Int>, report: Report<Int>) {
   listed = suggested.sorted()
   expect suggested == listed or cost < world.cost(limits, listed)
 
-  all = orders(world.tables.size)
+  all = world.orders()
   if all.size <= limits.max_orders { expect report.is_best_order }
   if report.is_best_order { expect all.all(order => cost <= world.cost(limits, order)) }
 
@@ -398,7 +395,7 @@ test "with room to search, everything is found and the best order is suggested" 
     expect_covered_findings(world, report)
     expect_good_orders(world, defaults, report)
 
-    fewest = orders(world.tables.size).filter_map(order => world.rounds(order)).min()
+    fewest = world.orders().filter_map(order => world.rounds(order)).min()
     expect report.suggestion.rounds() == fewest
 
     kept = report.workaround.map(workaround => numbers(workaround.trial)) else []

@@ -1,14 +1,12 @@
 // A report is summed up in one line, which leaves out the findings that are known.
 import fixcheck { Known, Limits, Pass, Report, check, check_and_cut }
-import ./fixtures { capitalizers, drop_character, has_no_bang, rule, up_to_1000_bytes }
+import ./fixtures { capitalizers, drop_character, fight, has_no_bang, rule, up_to_1000_bytes }
 
 const limits = up_to_1000_bytes
 
 fn report_on(passes: [Pass<Text>], samples: [Text]) -> Report<Text> {
   check(passes, samples, has_no_bang, limits)
 }
-
-fn fight() -> List<Pass<Text>> { [rule("ab", "a", "b"), rule("ba", "b", "a")] }
 
 test "passes that enable one another aren't counted, nor is a known finding that isn't there" {
   report = report_on([rule("ab", "a", "b"), rule("bc", "b", "c")], ["a"])
