@@ -2,10 +2,8 @@
 // value's cuts, which may be any values at all.
 import fixcheck { CutEnding, CutReport, Cuts, Finding, Limits, Pass, Report, Trace, check_and_cut }
 import random
-import ./model {
-  World, defaults, expect_true_break, expect_true_conflict, expect_true_loop, is_among, number,
-  random_world, tight_limits, unfit,
-}
+import ./expectations { expect_true_break, expect_true_conflict, expect_true_loop }
+import ./worlds { World, defaults, is_among, number, random_world, tight_limits, unfit }
 
 data Case { world: World, cuts: List<List<Int>>, limits: Limits<Int> }
 

@@ -1,7 +1,7 @@
 // Compares the summary with a plain version, in small random worlds.
 import fixcheck { Known, Report }
 import random
-import ./model { defaults, random_world, tight_limits }
+import ./worlds { defaults, random_world, tight_limits }
 
 // The same for two findings just when they match.
 fn title(known: Known) -> (Text, List<Text>) {
