@@ -61,8 +61,22 @@ test "a workaround only leaves out passes that loop or break meaning" (seed: u64
   }
 }
 
+fn tight_cases(seed: u64) -> List<(World, Limits<Int>)> {
+  var rng = random.new(seed), cases = List<(World, Limits<Int>)>()
+  for _ in 0..10 {
+    world = random_world(edit rng)
+    limits = tight_limits(edit rng)
+    cases.push((world, limits))
+
+    // With no break to end its paths, the same world is more likely to reach the limits.
+    cases.push((World { ..world, meanings: world.meanings.map(_ => 0) }, limits))
+  }
+
+  cases
+}
+
 test "under tight limits, nothing false is reported and no gap is hidden" (seed: u64) {
-  try_tight_limits(seed)
+  for (world, limits) in tight_cases(seed) { expect_agreement(world, limits) }
 }
 
 fn is_at_most(value: Int, largest: Int) -> Bool { value <= largest }
@@ -77,58 +91,91 @@ test "where some values are too large, nothing false is reported and no gap is h
   }
 }
 
-test "a search that's completed just as max_followed runs out still judges every choice" {
-  try_tight_limits(9848400199052378098)
-}
-
-test "a choice whose paths were only partly searched isn't called decisive" {
-  try_tight_limits(88549128568752256)
-}
-
-test "a pass that only has work in the workaround isn't called idle" {
-  try_tight_limits(13229608867337423023)
-}
-
-fn try_tight_limits(seed: u64) {
+// Few random worlds have a result that only the workaround reaches, so this draws many.
+fn many_worlds(seed: u64) -> List<World> {
   var rng = random.new(seed)
-  for _ in 0..10 {
-    world = random_world(edit rng)
-    limits = tight_limits(edit rng)
-    expect_agreement(world, limits)
+  List.filled_by(200, _ => random_world(edit rng))
+}
 
-    // With no break to end its paths, the same world is more likely to reach the limits.
-    expect_agreement(World { ..world, meanings: world.meanings.map(_ => 0) }, limits)
+const least_search = Limits { ..defaults, max_explored: 1, max_followed: 1, max_orders: 1 }
+
+fn expect_conflict_for_two_results(world: World) {
+  report = world.check(least_search)
+  workaround = report.workaround else return
+  for sample, run in report.suggestion.runs {
+    ends = [run, workaround.trial.runs[sample]].filter_map(each => {
+      if each.ending is :settled(_) and world.is_final(each.trace.end()) {
+        each.trace.end()
+      } else {
+        none
+      }
+    })
+
+    if Set.of(ends).size > 1 { expect not report.conflicts.is_empty() }
   }
 }
 
 test "a sample that's shown with two final results always gives a conflict" (seed: u64) {
-  try_least_search(seed)
+  for world in many_worlds(seed) { expect_conflict_for_two_results(world) }
+}
+
+// Each of the next four tests has a seed that once found a bug. It spells out the world that showed
+// the bug, and fails if the seed stops drawing it. So if you change how worlds or limits are drawn,
+// have these tests try their own worlds directly.
+
+fn expect_agreement_by_seed(seed: u64, including: (World, Limits<Int>)) {
+  cases = tight_cases(seed)
+  expect cases.has(including)
+  for (world, limits) in cases { expect_agreement(world, limits) }
+}
+
+test "a search that's completed just as max_followed runs out still judges every choice" {
+  world = World {
+    tables: [[0, 3, 8, 3, 4, 9, 1, 7, 9, 9], [4, 2, 4, 3, 4, 9, 1, 8, 2, 0]],
+    meanings: List.filled(10, 0),
+    samples: [6, 3],
+  }
+
+  limits = Limits { ..defaults, max_steps: 6, max_explored: 3, max_followed: 1, max_orders: 5 }
+  expect_agreement_by_seed(9848400199052378098, including: (world, limits))
+}
+
+test "a choice whose paths were only partly searched isn't called decisive" {
+  world = World {
+    tables: [[5, 2, 2, 3, 4, 5, 6, 7], [0, 4, 2, 6, 4, 1, 6, 0], [0, 2, 2, 0, 3, 2, 6, 7]],
+    meanings: List.filled(8, 0),
+    samples: [7, 0],
+  }
+
+  limits = Limits { ..defaults, max_steps: 6, max_explored: 2, max_followed: 1, max_orders: 7 }
+  expect_agreement_by_seed(88549128568752256, including: (world, limits))
+}
+
+test "a pass that only has work in the workaround isn't called idle" {
+  world = World {
+    tables: [
+      [7, 1, 4, 3, 4, 5, 6, 2],
+      [2, 3, 2, 5, 4, 5, 6, 1],
+      [1, 2, 2, 3, 3, 0, 1, 4],
+      [4, 3, 0, 4, 4, 1, 4, 7],
+    ],
+    meanings: [0, 0, 0, 0, 0, 1, 0, 0],
+    samples: [6, 3],
+  }
+
+  limits = Limits { ..defaults, max_steps: 7, max_explored: 1, max_followed: 3, max_orders: 4 }
+  expect_agreement_by_seed(13229608867337423023, including: (world, limits))
 }
 
 test "a result that only the workaround reaches gives a conflict" {
-  try_least_search(2301205462978208374)
-}
+  worlds = many_worlds(2301205462978208374)
+  expect worlds.has(World {
+    tables: [[1, 5, 2, 5, 4, 4, 6], [3, 2, 2, 1, 4, 3, 6]],
+    meanings: List.filled(7, 0),
+    samples: [4, 0, 3],
+  })
 
-// Few random worlds have a result that only the workaround reaches, so this tries many.
-fn try_least_search(seed: u64) {
-  var rng = random.new(seed)
-  limits = Limits { ..defaults, max_explored: 1, max_followed: 1, max_orders: 1 }
-  for _ in 0..200 {
-    world = random_world(edit rng)
-    report = world.check(limits)
-    workaround = report.workaround else continue
-    for sample, run in report.suggestion.runs {
-      ends = [run, workaround.trial.runs[sample]].filter_map(each => {
-        if each.ending is :settled(_) and world.is_final(each.trace.end()) {
-          each.trace.end()
-        } else {
-          none
-        }
-      })
-
-      if Set.of(ends).size > 1 { expect not report.conflicts.is_empty() }
-    }
-  }
+  for world in worlds { expect_conflict_for_two_results(world) }
 }
 
 // A value that knows which sample it came from, so that a pass can tell that it's broken.

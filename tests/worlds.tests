@@ -13,6 +13,7 @@ pub fn is_among(value: Int, values: [Int]) -> Bool { values.has(value) }
 
 pub data World { tables: List<List<Int>>, meanings: List<Int>, samples: List<Int> }
 
+// Four tests in model.tests rely on what this and `tight_limits` draw from certain seeds.
 pub fn random_world(edit rng: random.Rng) -> World {
   size = 2 + rng.below(9)
   busyness = 1 + rng.below(4)
