@@ -1,5 +1,6 @@
 // Replays a report's loops, conflicts and final values with the passes themselves, so that they
-// don't have to be taken on trust from the searches and their remembered results.
+// don't have to be taken on trust from the searches and their remembered results. It also checks
+// that no conflict is missing where the suggestion and the workaround reach two final results.
 import ./conflicts { Conflict }
 import ./loops { Loop }
 import ./reports { Report }

@@ -1,7 +1,7 @@
 // Checks passes on samples that have been accepted, and replays what was found.
 import ./auditing
 import ./exploring
-import ./findings { Findings }
+import ./evidence { Evidence }
 import ./limits { Limits }
 import ./reports { Report, Workaround }
 import ./rewriting { Pass }
@@ -25,36 +25,36 @@ pub fn investigate<T: Key + Copy + Owned>(
     reports.has_true_coverage(passes, samples, result, keeps_meaning)
   }
 
-  var findings = Findings<T>.new()
+  var evidence = Evidence<T>.new()
   for at, sample in samples {
-    invariant findings.coverage.size == at and findings.has_true_verdicts(passes, keeps_meaning)
-    invariant findings.has_true_breaks(passes, samples, keeps_meaning)
-    invariant if has_good_samples { findings.has_true_coverage(passes, samples, keeps_meaning) }
+    invariant evidence.coverage.size == at and evidence.has_true_verdicts(passes, keeps_meaning)
+    invariant evidence.has_true_breaks(passes, samples, keeps_meaning)
+    invariant if has_good_samples { evidence.has_true_coverage(passes, samples, keeps_meaning) }
 
     explored = exploring.explore(passes, sample, keeps_meaning, limits)
     prove identical(explored.value(origin), sample)
-    findings.add_sample(explored, keeps_meaning)
+    evidence.add_sample(explored, keeps_meaning)
   }
 
-  suggested = suggesting.suggest(passes, samples, keeps_meaning, limits, edit findings)
-  prove findings.coverage.size == samples.size
-  prove if has_good_samples { findings.has_true_coverage(passes, samples, keeps_meaning) }
+  suggested = suggesting.suggest(passes, samples, keeps_meaning, limits, edit evidence)
+  prove evidence.coverage.size == samples.size
+  prove if has_good_samples { evidence.has_true_coverage(passes, samples, keeps_meaning) }
   workaround = suggested.shorter.map(order => Workaround<T> {
     left_out: passes.map(pass => pass.name).filter(name => order.all(kept => kept.name != name)),
     trial: trials.run_trial(order, samples, keeps_meaning, limits),
   })
 
   report = Report<T> {
-    enables: findings.interactions(:enables),
-    undoes: findings.interactions(:undoes),
-    loops: findings.loops(),
-    conflicts: findings.conflicts(),
-    breaks: findings.breaks(),
+    enables: evidence.interactions(:enables),
+    undoes: evidence.interactions(:undoes),
+    loops: evidence.loops(),
+    conflicts: evidence.conflicts(),
+    breaks: evidence.breaks(),
     suggestion: trials.run_trial(suggested.order, samples, keeps_meaning, limits),
     is_best_order: suggested.is_best,
     workaround,
-    coverage: findings.coverage,
-    idle_passes: findings.idle_passes(passes),
+    coverage: evidence.coverage,
+    idle_passes: evidence.idle_passes(passes),
   }
 
   if not auditing.is_confirmed(report, passes, samples) { panic("a finding couldn't be replayed") }

@@ -6,7 +6,7 @@ import ./trials { Ending, Trial }
 
 pub fn describe<T: Key + Copy + Owned>(report: Report<T>, show: fn(T) -> Text) -> Text {
   examples = findings_in(report).map(found => {
-    heading(found, "sample {found.sample()}") + describe_fault(found, show)
+    heading(found, "sample {found.sample()}") + describe_example(found, show)
   })
 
   with_examples(report, examples)
@@ -16,7 +16,7 @@ pub fn describe_cut<T: Key + Copy + Owned>(checked: CutReport<T>, show: fn(T) ->
   examples = checked.reproducers.map(found => {
     heading(found.finding, "sample {found.sample} (cut down)")
       + describe_lead_in(found.finding, show)
-      + describe_fault(found.finding, show)
+      + describe_example(found.finding, show)
       + caveat(found.ending)
   })
 
@@ -71,7 +71,7 @@ fn describe_lead_in<T: Key + Copy + Owned>(finding: Finding<T>, show: fn(T) -> T
   if lead_in.steps.is_empty() { "" } else { "{steps(lead_in, show)}then\n" }
 }
 
-fn describe_fault<T: Key + Copy + Owned>(finding: Finding<T>, show: fn(T) -> Text) -> Text {
+fn describe_example<T: Key + Copy + Owned>(finding: Finding<T>, show: fn(T) -> Text) -> Text {
   match finding {
     :meaning_break(found) => steps(found.trace, show)
     :loop(found) => steps(found.cycle, show)

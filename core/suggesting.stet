@@ -1,5 +1,5 @@
 // Scores orders on the samples, and suggests the best.
-import ./findings { Fault, Findings }
+import ./evidence { Fault, Evidence }
 import ./limits { Limits }
 import ./ordering { Cost, choose_order }
 import ./rewriting { Pass }
@@ -16,48 +16,48 @@ pub data Suggestion<T: Key + Copy + Owned> {
 // sample, so most orders turn out to be ones that it has been through already.
 type Scores { endings: Map<(Int, List<Int>), Ending> = Map() }
 
-// What the runs come across on the way is added to the findings.
+// What the runs come across on the way is added to the evidence.
 pub fn suggest<T: Key + Copy + Owned>(
   passes: [Pass<T>],
   samples: [T],
   keeps_meaning: fn(T, T) -> Bool,
   limits: Limits<T>,
-  edit findings: Findings<T>,
+  edit evidence: Evidence<T>,
 ) -> Suggestion<T> {
-  spec was_true = (old findings).has_true_breaks(passes, samples, keeps_meaning)
-  claim findings.includes(old findings) and findings.has_no_new_verdict(old findings)
-  claim if was_true { findings.has_true_breaks(passes, samples, keeps_meaning) }
+  spec was_true = (old evidence).has_true_breaks(passes, samples, keeps_meaning)
+  claim evidence.includes(old evidence) and evidence.has_no_new_verdict(old evidence)
+  claim if was_true { evidence.has_true_breaks(passes, samples, keeps_meaning) }
 
   positions = Set.of(passes.map(pass => pass.name))
-  enables = findings.interactions(:enables).map(found => {
+  enables = evidence.interactions(:enables).map(found => {
     (position(positions, found.first), position(positions, found.second))
   })
 
   var scores = Scores {}
   var choice = choose_order(passes.size, enables, limits.max_orders, order => {
-    invariant findings.includes(old findings) and findings.has_no_new_verdict(old findings)
+    invariant evidence.includes(old evidence) and evidence.has_no_new_verdict(old evidence)
 
-    scores.cost(order, passes, samples, keeps_meaning, limits, edit findings)
+    scores.cost(order, passes, samples, keeps_meaning, limits, edit evidence)
   })
 
   // A faulty pass does no harm until it's given work, so it would fit if it were added first, and
   // then keep out the sound pass that gives it that work.
-  var severities = passes.map(pass => Int(findings.fault_of(pass.name).severity))
+  var severities = passes.map(pass => Int(evidence.fault_of(pass.name).severity))
   loop {
-    invariant findings.includes(old findings) and findings.has_no_new_verdict(old findings)
+    invariant evidence.includes(old evidence) and evidence.has_no_new_verdict(old evidence)
     decreases room_to_worsen(severities)
 
     by_priority = choice.order.sorted_by(at => severities[at])
     choice.work_around(by_priority, enables, limits.max_orders, order => {
-      invariant findings.includes(old findings) and findings.has_no_new_verdict(old findings)
+      invariant evidence.includes(old evidence) and evidence.has_no_new_verdict(old evidence)
 
-      scores.cost(order, passes, samples, keeps_meaning, limits, edit findings)
+      scores.cost(order, passes, samples, keeps_meaning, limits, edit evidence)
     })
 
     // One fault can end every run before another shows. That one is only seen once the first is
     // left out, by when it may have taken a sound pass's place.
     kept = choice.shorter else break
-    if not reassess(edit severities, kept, passes, findings) { break }
+    if not reassess(edit severities, kept, passes, evidence) { break }
   }
 
   Suggestion {
@@ -73,7 +73,7 @@ fn reassess<T: Key + Copy + Owned>(
   edit severities: List<Int>,
   kept: [Int],
   passes: [Pass<T>],
-  findings: Findings<T>,
+  evidence: Evidence<T>,
 ) -> Bool {
   claim if result { room_to_worsen(severities) < room_to_worsen(old severities) }
 
@@ -83,7 +83,7 @@ fn reassess<T: Key + Copy + Owned>(
   for at in kept {
     invariant room_to_worsen(severities) + Int(has_changed) <= room_to_worsen(old severities)
 
-    severity = findings.fault_of(passes[at].name, left_out).severity
+    severity = evidence.fault_of(passes[at].name, left_out).severity
     if severity > severities[at] {
       severities[at] = severity
       has_changed = true
@@ -110,22 +110,22 @@ fn Scores.cost<T: Key + Copy + Owned>(
   samples: [T],
   keeps_meaning: fn(T, T) -> Bool,
   limits: Limits<T>,
-  edit findings: Findings<T>,
+  edit evidence: Evidence<T>,
 ) -> Cost {
-  spec was_true = (old findings).has_true_breaks(passes, samples, keeps_meaning)
-  claim findings.includes(old findings) and findings.has_no_new_verdict(old findings)
-  claim if was_true { findings.has_true_breaks(passes, samples, keeps_meaning) }
+  spec was_true = (old evidence).has_true_breaks(passes, samples, keeps_meaning)
+  claim evidence.includes(old evidence) and evidence.has_no_new_verdict(old evidence)
+  claim if was_true { evidence.has_true_breaks(passes, samples, keeps_meaning) }
 
   var cost = Cost {}
   for sample, value in samples {
-    invariant findings.includes(old findings) and findings.has_no_new_verdict(old findings)
-    invariant if was_true { findings.has_true_breaks(passes, samples, keeps_meaning) }
+    invariant evidence.includes(old evidence) and evidence.has_no_new_verdict(old evidence)
+    invariant if was_true { evidence.has_true_breaks(passes, samples, keeps_meaning) }
 
-    relevant = order.filter(pass => findings.may_change(sample, pass))
+    relevant = order.filter(pass => evidence.may_change(sample, pass))
     ending = @endings.get_or_insert_by((sample, relevant), () => {
       run = run_order(relevant.map(at => passes[at]), value, keeps_meaning, limits)
       prove really_happens(passes, run.trace)
-      findings.add_run(sample, run, end => others_leave_alone(order, passes, end))
+      evidence.add_run(sample, run, end => others_leave_alone(order, passes, end))
       run.ending
     })
 

@@ -11,7 +11,7 @@ import ./rules { has_one_result, is_idle, is_path_to_end, last_value }
 import ./space { Move, Space, has_each_value_once, origin }
 import ./trials { Run }
 
-pub type Findings<T: Key + Copy + Owned> {
+pub type Evidence<T: Key + Copy + Owned> {
   pub readonly coverage: List<Coverage> = [],
   used_passes: Set<Text> = Set(),
   // For each sample, which of the passes were seen to change it, or anything made from it.
@@ -34,10 +34,10 @@ pub type Findings<T: Key + Copy + Owned> {
 
 data ShortestLoop { passes: Frozen<List<Text>>, rank: (Int, Int, Int) }
 
-pub fn Findings.new() -> Findings<T> { Findings {} }
+pub fn Evidence.new() -> Evidence<T> { Evidence {} }
 
 // Takes in the space of the next sample, which can then be dropped.
-pub fn Findings.add_sample(edit self, space: Space<T>, keeps_meaning: fn(T, T) -> Bool) {
+pub fn Evidence.add_sample(edit self, space: Space<T>, keeps_meaning: fn(T, T) -> Bool) {
   spec is_judged = space.judges_by(keeps_meaning)
   spec was_true = is_judged and (old self).has_true_verdicts(space.passes, keeps_meaning)
 
@@ -88,7 +88,7 @@ pub fn Findings.add_sample(edit self, space: Space<T>, keeps_meaning: fn(T, T) -
 }
 
 // Takes in the two nearest final values, which is enough to show that a sample has more than one.
-fn Findings.add_ends(
+fn Evidence.add_ends(
   edit self,
   sample: Int,
   space: Space<T>,
@@ -135,7 +135,7 @@ fn Findings.add_ends(
   }
 }
 
-fn Findings.add_active_passes(edit self, space: Space<T>) {
+fn Evidence.add_active_passes(edit self, space: Space<T>) {
   claim every name: Text {
     if (old @used_passes).has(name) or space.shows_work_for(name) { @used_passes.has(name) }
   }
@@ -158,13 +158,13 @@ fn Findings.add_active_passes(edit self, space: Space<T>) {
 
 // False only if it's certain that this pass does nothing to the sample, whatever runs before it
 // and keeps its meaning.
-pub fn Findings.may_change(self, sample: Int, pass: Int) -> Bool {
+pub fn Evidence.may_change(self, sample: Int, pass: Int) -> Bool {
   @is_active[sample][pass] or @coverage[sample] is not :complete
 }
 
 // Takes in the run of an order, which may have gone where a partial search didn't. Where it
-// settles, `is_final` is asked whether the passes that the order lacks leave that value alone too.
-pub fn Findings.add_run(edit self, sample: Int, run: Run<T>, is_final: fn(T) -> Bool) {
+// settles, that value is only final if the passes that the order lacks leave it alone too.
+pub fn Evidence.add_run(edit self, sample: Int, run: Run<T>, others_leave_alone: fn(T) -> Bool) {
   claim @has_no_new_verdict(old self)
   claim @includes(old self)
   claim every found: MeaningBreak<T> {
@@ -180,7 +180,7 @@ pub fn Findings.add_run(edit self, sample: Int, run: Run<T>, is_final: fn(T) -> 
   trace = run.trace
   for step in trace.steps { @used_passes.add(step.pass) }
   match run.ending {
-    :settled(_) => if is_final(trace.end()) { @add_result(sample, trace) }
+    :settled(_) => if others_leave_alone(trace.end()) { @add_result(sample, trace) }
     :looped(from) => {
       cycle = trace.part(from, trace.steps.size)
       @add_loop(Loop { sample, lead_in: trace.part(0, from), cycle })
@@ -212,7 +212,7 @@ pub table Fault  | severity: Int {
 
 // A pass isn't blamed for running away along with one that's `left_out`, since it may only have
 // been clearing up after that one.
-pub fn Findings.fault_of(self, pass: Str, left_out: [Text] = []) -> Fault {
+pub fn Evidence.fault_of(self, pass: Str, left_out: [Text] = []) -> Fault {
   if @break_by_pass.has(pass) { return :breaks_meaning }
   is_looping = @loop_by_passes.any((passes, _) => passes.has(pass))
   is_runaway = @runaways.any(passes => passes.has(pass) and not passes.any(p => left_out.has(p)))
@@ -221,7 +221,7 @@ pub fn Findings.fault_of(self, pass: Str, left_out: [Text] = []) -> Fault {
 
 // Takes in a path to a final value. A sample that has two results is always reported, even if no
 // one choice was found to decide between them.
-fn Findings.add_result(edit self, sample: Int, trace: Trace<T>) {
+fn Evidence.add_result(edit self, sample: Int, trace: Trace<T>) {
   claim @has_no_new_verdict(old self)
   claim if old @conflict_by_pair.size > 0 { @conflict_by_pair.size > 0 }
   claim @accounts_for_end(sample, last_value(trace))
@@ -234,7 +234,7 @@ fn Findings.add_result(edit self, sample: Int, trace: Trace<T>) {
   if conflict_between(sample, earlier, trace) is some(found) { @add_conflict(found) }
 }
 
-fn Findings.add_conflict(edit self, found: Conflict<T>) {
+fn Evidence.add_conflict(edit self, found: Conflict<T>) {
   claim @conflict_by_pair.size > 0
   claim every pair, kept in @conflict_by_pair {
     identical(kept, found) or identical((old @conflict_by_pair).get(pair), kept)
@@ -254,7 +254,7 @@ fn conflict_rank<T: Key + Copy + Owned>(found: Conflict<T>) -> (Bool, Int, Int) 
   (not found.is_decisive, found.lead_in.steps.size, found.sample)
 }
 
-fn Findings.add_breaks(edit self, breaks: [MeaningBreak<T>]) {
+fn Evidence.add_breaks(edit self, breaks: [MeaningBreak<T>]) {
   claim every pass, _ in old @break_by_pass { @break_by_pass.has(pass) }
   claim every found in breaks { @break_by_pass.has(found.pass) }
   claim every other: MeaningBreak<T> {
@@ -266,7 +266,7 @@ fn Findings.add_breaks(edit self, breaks: [MeaningBreak<T>]) {
   for found in breaks { @add_break(found) }
 }
 
-fn Findings.add_break(edit self, found: MeaningBreak<T>) {
+fn Evidence.add_break(edit self, found: MeaningBreak<T>) {
   claim every pass: Text {
     @break_by_pass.has(pass) == ((old @break_by_pass).has(pass) or pass == found.pass)
   }
@@ -282,7 +282,7 @@ fn break_rank<T: Key + Copy + Owned>(found: MeaningBreak<T>) -> (Int, Int) {
   (found.trace.steps.size, found.sample)
 }
 
-fn Findings.add_loop(edit self, found: Loop<T>) {
+fn Evidence.add_loop(edit self, found: Loop<T>) {
   entry = ShortestLoop { passes: Frozen.of(pass_set(found.cycle)), rank: loop_rank(found) }
   for pass in found.cycle.passes() {
     key = (found.sample, pass)
@@ -293,7 +293,7 @@ fn Findings.add_loop(edit self, found: Loop<T>) {
 }
 
 // Takes in an undoing as a loop, unless its sample already has a loop of just those passes.
-fn Findings.add_undoing(edit self, found: Interaction<T>) {
+fn Evidence.add_undoing(edit self, found: Interaction<T>) {
   passes = pass_set(found.trace)
   if passes.any(pass => @shortest_loops[(found.sample, pass)].passes.value == passes) { return }
   example = Loop { sample: found.sample, lead_in: found.lead_in, cycle: found.trace }
@@ -319,26 +319,26 @@ fn keep_least<K: Key + Copy + Owned, V: Copy + Owned, Cost: Ordered>(
   examples[key] = example
 }
 
-pub fn Findings.idle_passes(self, passes: [Pass<T>]) -> List<Text> {
+pub fn Evidence.idle_passes(self, passes: [Pass<T>]) -> List<Text> {
   claim every name in result { not @used_passes.has(name) }
 
   passes.map(pass => pass.name).filter(name => not @used_passes.has(name))
 }
 
-pub fn Findings.interactions(self, relation: Relation) -> List<Interaction<T>> {
+pub fn Evidence.interactions(self, relation: Relation) -> List<Interaction<T>> {
   @interaction_by_pair.values().filter(found => found.relation == relation)
 }
 
 // Each pass's shortest loop in each sample, and a loop for each undoing. They come shortest first,
 // with only one for each set of passes.
-pub fn Findings.loops(self) -> List<Loop<T>> {
+pub fn Evidence.loops(self) -> List<Loop<T>> {
   var listed = Set<List<Text>>()
   for _, shortest in @shortest_loops { listed.add(shortest.passes) }
   for found in @interactions(:undoes) { listed.add(pass_set(found.trace)) }
   listed.map(passes => @loop_by_passes[passes]).sorted_by(loop_rank)
 }
 
-pub fn Findings.breaks(self) -> List<MeaningBreak<T>> {
+pub fn Evidence.breaks(self) -> List<MeaningBreak<T>> {
   claim every found in result { @has_break(found) }
   claim every pass, _ in @break_by_pass {
     any found in result { found.pass == pass }
@@ -347,7 +347,7 @@ pub fn Findings.breaks(self) -> List<MeaningBreak<T>> {
   @break_by_pass.values().sorted_by(break_rank)
 }
 
-pub fn Findings.conflicts(self) -> List<Conflict<T>> {
+pub fn Evidence.conflicts(self) -> List<Conflict<T>> {
   claim result.size == @conflict_by_pair.size
   claim every found in result {
     any _, kept in @conflict_by_pair { identical(kept, found) }
@@ -358,11 +358,11 @@ pub fn Findings.conflicts(self) -> List<Conflict<T>> {
 
 // The terms that the claims above are written in. A verdict is a conflict's `is_decisive`.
 
-pub spec fn Findings.has_break(self, found: MeaningBreak<T>) -> Bool {
+pub spec fn Evidence.has_break(self, found: MeaningBreak<T>) -> Bool {
   @break_by_pass.get(found.pass) is some(kept) and identical(kept, found)
 }
 
-pub spec fn Findings.has_true_breaks(
+pub spec fn Evidence.has_true_breaks(
   self,
   passes: [Pass<T>],
   samples: [T],
@@ -377,19 +377,19 @@ pub spec fn Findings.has_true_breaks(
 }
 
 // Whether there's a conflict already, or any other end for this sample will give one.
-spec fn Findings.accounts_for_end(self, sample: Int, end: T) -> Bool {
+spec fn Evidence.accounts_for_end(self, sample: Int, end: T) -> Bool {
   @conflict_by_pair.size > 0
     or (@first_results.get(sample) is some(first) and last_value(first) == end)
 }
 
 // Whether every pass that had work or broke meaning is still on record, and so is some conflict.
-pub spec fn Findings.includes(self, earlier: Findings<T>) -> Bool {
+pub spec fn Evidence.includes(self, earlier: Evidence<T>) -> Bool {
   (every name in earlier.used_passes { @used_passes.has(name) })
     and (every pass, _ in earlier.break_by_pass { @break_by_pass.has(pass) })
     and (earlier.conflict_by_pair.size == 0 or @conflict_by_pair.size > 0)
 }
 
-pub spec fn Findings.misses_nothing_in(
+pub spec fn Evidence.misses_nothing_in(
   self,
   passes: [Pass<T>],
   sample: T,
@@ -404,7 +404,7 @@ pub spec fn Findings.misses_nothing_in(
     and (@conflict_by_pair.size > 0 or has_one_result(passes, sample, keeps_meaning))
 }
 
-pub spec fn Findings.has_true_coverage(
+pub spec fn Evidence.has_true_coverage(
   self,
   passes: [Pass<T>],
   samples: [T],
@@ -421,7 +421,7 @@ pub spec fn Findings.has_true_coverage(
 }
 
 // Whether each conflict that's called decisive is so.
-pub spec fn Findings.has_true_verdicts(
+pub spec fn Evidence.has_true_verdicts(
   self,
   passes: [Pass<T>],
   keeps_meaning: fn(T, T) -> Bool,
@@ -431,7 +431,7 @@ pub spec fn Findings.has_true_verdicts(
   }
 }
 
-pub spec fn Findings.has_no_new_verdict(self, earlier: Findings<T>) -> Bool {
+pub spec fn Evidence.has_no_new_verdict(self, earlier: Evidence<T>) -> Bool {
   every pair, found in @conflict_by_pair {
     if found.is_decisive {
       earlier.conflict_by_pair.get(pair) is some(kept) and identical(kept, found)
