@@ -9,6 +9,7 @@ import ./core/conflicts
 import ./core/cuts
 import ./core/cutting
 import ./core/exploring
+import ./core/findings
 import ./core/interactions
 import ./core/limits
 import ./core/loops
@@ -41,7 +42,7 @@ pub type Coverage = exploring.Coverage
 pub type Cuts<T: Key + Copy + Owned> = cuts.Cuts<T>
 pub type CutReport<T: Key + Copy + Owned> = reproducers.CutReport<T>
 pub type Reproducer<T: Key + Copy + Owned> = reproducers.Reproducer<T>
-pub type Finding<T: Key + Copy + Owned> = reproducers.Finding<T>
+pub type Finding<T: Key + Copy + Owned> = findings.Finding<T>
 pub type CutEnding = reproducers.CutEnding
 pub type Known = summarizing.Known
 
@@ -146,11 +147,11 @@ pub fn check_and_cut<T: Key + Copy + Owned>(
       })
 
   claim if succeeds {
-    listed = reproducers.findings_in(result.report)
+    listed = findings.findings_in(result.report)
     result.reproducers.size == listed.size and every at, each in result.reproducers {
       each.sample == listed[at].sample()
-        and reproducers.is_example_of(each.finding, listed[at])
-        and reproducers.is_true_finding(passes, each.value, each.finding, keeps_meaning)
+        and findings.is_example_of(each.finding, listed[at])
+        and findings.is_true_finding(passes, each.value, each.finding, keeps_meaning)
     }
   }
 
@@ -168,12 +169,12 @@ pub fn check_and_cut<T: Key + Copy + Owned>(
 
   report = check(passes, samples, keeps_meaning, limits)
   var cut_down = List<Reproducer<T>>()
-  originals = reproducers.findings_in(report)
+  originals = findings.findings_in(report)
   for done, found in originals {
     invariant cut_down.size == done and every at, each in cut_down {
       each.sample == originals[at].sample()
-        and reproducers.is_example_of(each.finding, originals[at])
-        and reproducers.is_true_finding(passes, each.value, each.finding, keeps_meaning)
+        and findings.is_example_of(each.finding, originals[at])
+        and findings.is_true_finding(passes, each.value, each.finding, keeps_meaning)
     }
 
     invariant every each in cut_down {
@@ -182,7 +183,7 @@ pub fn check_and_cut<T: Key + Copy + Owned>(
           or cutting.is_minimal(samples[each.sample], each, passes, keeps_meaning, limits, cutter))
     }
 
-    proof reproducers.reported_finding_is_true(passes, samples, report, found, keeps_meaning)
+    proof findings.reported_finding_is_true(passes, samples, report, found, keeps_meaning)
     cut_down.push(
       cutting.cut_down(found, samples[found.sample()], passes, keeps_meaning, limits, cutter)
     )

@@ -1,11 +1,12 @@
 // Cuts a finding's sample down for as long as one of its cuts still shows the finding.
 import ./checking { investigate }
 import ./cuts { Cuts }
-import ./limits { Limits }
-import ./reproducers {
-  CutEnding, Finding, Reproducer, findings_in, index_makes_no_difference, is_example_of,
-  is_true_finding, reported_finding_is_true, with_sample,
+import ./findings {
+  Finding, findings_in, index_makes_no_difference, is_example_of, is_true_finding,
+  reported_finding_is_true, with_sample,
 }
+import ./limits { Limits }
+import ./reproducers { CutEnding, Reproducer }
 import ./rewriting { Pass }
 
 part proofs/cutting

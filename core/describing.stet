@@ -1,6 +1,7 @@
 // Writes a report as text for a person to read.
+import ./findings { Finding, findings_in }
 import ./reports { Report }
-import ./reproducers { CutEnding, CutReport, Finding, findings_in }
+import ./reproducers { CutEnding, CutReport }
 import ./rewriting { Trace }
 import ./trials { Ending, Trial }
 
