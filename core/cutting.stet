@@ -2,7 +2,7 @@
 import ./checking { investigate }
 import ./cuts { Cuts }
 import ./findings {
-  Finding, findings_in, index_makes_no_difference, is_example_of, is_true_finding,
+  Finding, findings_in, identity_of, index_makes_no_difference, is_example_of, is_true_finding,
   reported_finding_is_true, with_sample,
 }
 import ./limits { Limits }
@@ -164,13 +164,9 @@ fn Cutting.try_cut(
 fn shows<T: Key + Copy + Owned>(example: Finding<T>, wanted: Finding<T>) -> Bool {
   claim result == is_example_of(example, wanted)
 
-  match wanted {
-    :meaning_break(was) => example is :meaning_break(found) and found.pass == was.pass
-    :loop(was) =>
-      example is :loop(found) and Set.of(found.cycle.passes()) == Set.of(was.cycle.passes())
-    :conflict(was) => example is :conflict(found)
-      and ((found.first == was.first and found.second == was.second)
-        or (found.first == was.second and found.second == was.first))
-      and (found.is_decisive or not was.is_decisive)
-  }
+  identity_of(example) == identity_of(wanted) and (is_decisive(example) or not is_decisive(wanted))
+}
+
+fn is_decisive<T: Key + Copy + Owned>(finding: Finding<T>) -> Bool {
+  finding is :conflict(found) and found.is_decisive
 }

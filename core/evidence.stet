@@ -1,6 +1,7 @@
 // Gathers what the samples showed, and keeps the shortest example of each finding.
 import ./conflicts { Conflict, conflict_between, decides_result, find_conflicts }
 import ./exploring { Coverage, coverage }
+import ./identity { PassPair, PassSet }
 import ./interactions { Interaction, Relation, find_interactions }
 import ./limits { Limit }
 import ./loops { Loop, find_loops }
@@ -17,14 +18,14 @@ pub type Evidence<T: Key + Copy + Owned> {
   // For each sample, which of the passes were seen to change it, or anything made from it.
   is_active: List<List<Bool>> = [],
   interaction_by_pair: Map<(Relation, Text, Text), Interaction<T>> = Map(),
-  loop_by_passes: Map<List<Text>, Loop<T>> = Map(),
+  loop_by_passes: Map<PassSet, Loop<T>> = Map(),
   // For each sample and pass, the shortest loop that has that pass. These are worked out for each
   // sample alone, so that one sample can't hide another's loop.
   shortest_loops: Map<(Int, Text), ShortestLoop> = Map(),
   break_by_pass: Map<Text, MeaningBreak<T>> = Map(),
   // Each set of passes that seemed to be the reason that a run gave up.
-  runaways: Set<List<Text>> = Set(),
-  conflict_by_pair: Map<(Text, Text), Conflict<T>> = Map(),
+  runaways: Set<PassSet> = Set(),
+  conflict_by_pair: Map<PassPair, Conflict<T>> = Map(),
   samples_with_conflicts: Set<Int> = Set(),
   // A path to a final value for each sample, to compare later ones with.
   first_results: Map<Int, Trace<T>> = Map(),
@@ -32,7 +33,7 @@ pub type Evidence<T: Key + Copy + Owned> {
   claim every pass, found in @break_by_pass { found.pass == pass }
   claim @samples_with_conflicts.size == 0 or @conflict_by_pair.size > 0
 
-data ShortestLoop { passes: Frozen<List<Text>>, rank: (Int, Int, Int) }
+data ShortestLoop { passes: Frozen<PassSet>, rank: (Int, Int, Int) }
 
 pub fn Evidence.new() -> Evidence<T> { Evidence {} }
 
@@ -194,13 +195,13 @@ pub fn Evidence.add_run(edit self, sample: Int, run: Run<T>, others_leave_alone:
 
 // A guess at the passes that took a run beyond a limit. Sound ones tend to finish early, but a
 // value can outgrow its limit before they do.
-fn likely_runaways<T: Key + Copy + Owned>(trace: Trace<T>, limit: Limit) -> List<Text> {
+fn likely_runaways<T: Key + Copy + Owned>(trace: Trace<T>, limit: Limit) -> PassSet {
   late_steps = match limit {
     :too_many_steps => trace.steps.size.ceil_div(2)
     :too_large => 1
   }
 
-  pass_set(trace.part(trace.steps.size - late_steps, trace.steps.size))
+  PassSet.of(trace.passes().last_items(late_steps))
 }
 
 // The worst that a pass was seen to do.
@@ -215,7 +216,7 @@ pub table Fault  | severity: Int {
 pub fn Evidence.fault_of(self, pass: Str, left_out: [Text] = []) -> Fault {
   if @break_by_pass.has(pass) { return :breaks_meaning }
   is_looping = @loop_by_passes.any((passes, _) => passes.has(pass))
-  is_runaway = @runaways.any(passes => passes.has(pass) and not passes.any(p => left_out.has(p)))
+  is_runaway = @runaways.any(passes => passes.has(pass) and not left_out.any(p => passes.has(p)))
   if is_looping or is_runaway { :never_settles } else { :sound }
 }
 
@@ -241,13 +242,7 @@ fn Evidence.add_conflict(edit self, found: Conflict<T>) {
   }
 
   @samples_with_conflicts.add(found.sample)
-  pair = if found.first < found.second {
-    (found.first, found.second)
-  } else {
-    (found.second, found.first)
-  }
-
-  keep_least(edit @conflict_by_pair, pair, found, conflict_rank)
+  keep_least(edit @conflict_by_pair, PassPair.of(found.first, found.second), found, conflict_rank)
 }
 
 fn conflict_rank<T: Key + Copy + Owned>(found: Conflict<T>) -> (Bool, Int, Int) {
@@ -283,7 +278,11 @@ fn break_rank<T: Key + Copy + Owned>(found: MeaningBreak<T>) -> (Int, Int) {
 }
 
 fn Evidence.add_loop(edit self, found: Loop<T>) {
-  entry = ShortestLoop { passes: Frozen.of(pass_set(found.cycle)), rank: loop_rank(found) }
+  entry = ShortestLoop {
+    passes: Frozen.of(PassSet.of(found.cycle.passes())),
+    rank: loop_rank(found),
+  }
+
   for pass in found.cycle.passes() {
     key = (found.sample, pass)
     if @shortest_loops.get(key) is some(kept) and kept.rank <= entry.rank { continue }
@@ -294,14 +293,14 @@ fn Evidence.add_loop(edit self, found: Loop<T>) {
 
 // Takes in an undoing as a loop, unless its sample already has a loop of just those passes.
 fn Evidence.add_undoing(edit self, found: Interaction<T>) {
-  passes = pass_set(found.trace)
-  if passes.any(pass => @shortest_loops[(found.sample, pass)].passes.value == passes) { return }
+  passes = PassSet.of(found.trace.passes())
+  if found.trace.passes()
+      .any(pass => @shortest_loops[(found.sample, pass)].passes.value == passes) {
+    return
+  }
+
   example = Loop { sample: found.sample, lead_in: found.lead_in, cycle: found.trace }
   keep_least(edit @loop_by_passes, passes, example, loop_rank)
-}
-
-fn pass_set<T: Key + Copy + Owned>(trace: Trace<T>) -> List<Text> {
-  Set.of(trace.passes()).keys().sorted()
 }
 
 fn loop_rank<T: Key + Copy + Owned>(found: Loop<T>) -> (Int, Int, Int) {
@@ -332,9 +331,9 @@ pub fn Evidence.interactions(self, relation: Relation) -> List<Interaction<T>> {
 // Each pass's shortest loop in each sample, and a loop for each undoing. They come shortest first,
 // with only one for each set of passes.
 pub fn Evidence.loops(self) -> List<Loop<T>> {
-  var listed = Set<List<Text>>()
+  var listed = Set<PassSet>()
   for _, shortest in @shortest_loops { listed.add(shortest.passes) }
-  for found in @interactions(:undoes) { listed.add(pass_set(found.trace)) }
+  for found in @interactions(:undoes) { listed.add(PassSet.of(found.trace.passes())) }
   listed.map(passes => @loop_by_passes[passes]).sorted_by(loop_rank)
 }
 

@@ -1,6 +1,7 @@
 // A report's breaks, loops and conflicts as one type, for the code that treats them all alike.
 import ./auditing { is_true_conflict, is_true_loop, is_true_report }
 import ./conflicts { Conflict, decides_result }
+import ./identity { Identity, PassPair, PassSet }
 import ./loops { Loop }
 import ./meaning { MeaningBreak, is_true_break }
 import ./reports { Report, has_true_breaks, has_true_verdicts }
@@ -29,6 +30,15 @@ pub fn Finding.sample(self) -> Int {
     :meaning_break(found) => found.sample
     :loop(found) => found.sample
     :conflict(found) => found.sample
+  }
+}
+
+// This and `with_sample` aren't methods, since the package's users can call a Finding's methods.
+pub fn identity_of<T: Key + Copy + Owned>(finding: Finding<T>) -> Identity {
+  match finding {
+    :meaning_break(found) => :meaning_break(found.pass)
+    :loop(found) => :loop(PassSet.of(found.cycle.passes()))
+    :conflict(found) => :conflict(PassPair.of(found.first, found.second))
   }
 }
 

@@ -1,5 +1,6 @@
 // Sums a report up in one line, which counts the findings that its user doesn't know of yet.
 import ./conflicts { Conflict }
+import ./identity { Identity, PassPair, PassSet }
 import ./loops { Loop }
 import ./meaning { MeaningBreak }
 import ./reports { Report }
@@ -62,23 +63,23 @@ fn tally<T: Key + Copy + Owned>(report: Report<T>, known: [Known]) -> Tally {
   claim result.breaks + result.loops + result.conflicts + result.known
     == report.breaks.size + report.loops.size + report.conflicts.size
 
-  listed = Set.of(known)
+  listed = Set.of(known.map(identity_named_by))
   breaks = report.breaks.count(found => not listed.has(:meaning_break(found.pass)))
-  loops = report.loops.count(found => not is_known_loop(found, known))
+  loops = report.loops.count(found => not listed.has(:loop(PassSet.of(found.cycle.passes()))))
   conflicts = report.conflicts.count(found => {
-    not listed.has(:conflict(found.first, found.second))
-      and not listed.has(:conflict(found.second, found.first))
+    not listed.has(:conflict(PassPair.of(found.first, found.second)))
   })
 
   total = report.breaks.size + report.loops.size + report.conflicts.size
   Tally { breaks, loops, conflicts, known: total - breaks - loops - conflicts }
 }
 
-fn is_known_loop<T: Key + Copy + Owned>(found: Loop<T>, known: [Known]) -> Bool {
-  claim result == lists_loop(known, found)
-
-  passes = Set.of(found.cycle.passes())
-  known.any(each => each is :loop(names) and Set.of(names) == passes)
+fn identity_named_by(known: Known) -> Identity {
+  match known {
+    :meaning_break(pass) => :meaning_break(pass)
+    :loop(passes) => :loop(PassSet.of(passes))
+    :conflict(one, other) => :conflict(PassPair.of(one, other))
+  }
 }
 
 // The terms that the claims above are written in.
