@@ -47,7 +47,7 @@ pub fn investigate<T: Key + Copy + Owned>(
   report = Report<T> {
     enables: evidence.interactions(:enables),
     undoes: evidence.interactions(:undoes),
-    loops: evidence.loops(),
+    loops: evidence.loops.listed(),
     conflicts: evidence.conflicts(),
     breaks: evidence.breaks(),
     suggestion: trials.run_trial(suggested.order, samples, keeps_meaning, limits),

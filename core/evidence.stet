@@ -1,10 +1,11 @@
 // Gathers what the samples showed, and keeps the shortest example of each finding.
 import ./conflicts { Conflict, conflict_between, decides_result, find_conflicts }
+import ./examples { keep_least }
 import ./exploring { Coverage, coverage }
 import ./identity { PassPair, PassSet }
 import ./interactions { Interaction, Relation, find_interactions }
 import ./limits { Limit }
-import ./loops { Loop, find_loops }
+import ./loops { Loop, LoopList, find_loops }
 import ./meaning { MeaningBreak, find_breaks, is_true_break }
 import ./rewriting { Pass, Trace }
 import ./routes { Routes, all_routes, end_is_reached, pass_without_moves_is_idle }
@@ -18,10 +19,7 @@ pub type Evidence<T: Key + Copy + Owned> {
   // For each sample, which of the passes were seen to change it, or anything made from it.
   is_active: List<List<Bool>> = [],
   interaction_by_pair: Map<(Relation, Text, Text), Interaction<T>> = Map(),
-  loop_by_passes: Map<PassSet, Loop<T>> = Map(),
-  // For each sample and pass, the shortest loop that has that pass. These are worked out for each
-  // sample alone, so that one sample can't hide another's loop.
-  shortest_loops: Map<(Int, Text), ShortestLoop> = Map(),
+  pub readonly loops: LoopList<T> = LoopList.new(),
   break_by_pass: Map<Text, MeaningBreak<T>> = Map(),
   // Each set of passes that seemed to be the reason that a run gave up.
   runaways: Set<PassSet> = Set(),
@@ -32,8 +30,6 @@ pub type Evidence<T: Key + Copy + Owned> {
 }
   claim every pass, found in @break_by_pass { found.pass == pass }
   claim @samples_with_conflicts.size == 0 or @conflict_by_pair.size > 0
-
-data ShortestLoop { passes: Frozen<PassSet>, rank: (Int, Int, Int) }
 
 pub fn Evidence.new() -> Evidence<T> { Evidence {} }
 
@@ -63,11 +59,11 @@ pub fn Evidence.add_sample(edit self, space: Space<T>, keeps_meaning: fn(T, T) -
   @coverage.push(coverage(space, from_sample))
   @add_active_passes(space)
 
-  for found in find_loops(space, from_sample, sample) { @add_loop(found) }
+  for found in find_loops(space, from_sample, sample) { @loops.add(found) }
   for found in find_interactions(space, from_sample, sample) {
     key = (found.relation, found.first, found.second)
     keep_least(edit @interaction_by_pair, key, found, each => each.lead_in.steps.size)
-    if found.relation == :undoes { @add_undoing(found) }
+    if found.relation == :undoes { @loops.add_undoing(found) }
   }
 
   @add_breaks(find_breaks(space, from_sample, sample, keeps_meaning))
@@ -184,7 +180,7 @@ pub fn Evidence.add_run(edit self, sample: Int, run: Run<T>, others_leave_alone:
     :settled(_) => if others_leave_alone(trace.end()) { @add_result(sample, trace) }
     :looped(from) => {
       cycle = trace.part(from, trace.steps.size)
-      @add_loop(Loop { sample, lead_in: trace.part(0, from), cycle })
+      @loops.add(Loop { sample, lead_in: trace.part(0, from), cycle })
     }
     :broke_meaning => {
       @add_break(MeaningBreak { pass: trace.steps[trace.steps.size - 1].pass, sample, trace })
@@ -215,9 +211,8 @@ pub table Fault  | severity: Int {
 // been clearing up after that one.
 pub fn Evidence.fault_of(self, pass: Str, left_out: [Text] = []) -> Fault {
   if @break_by_pass.has(pass) { return :breaks_meaning }
-  is_looping = @loop_by_passes.any((passes, _) => passes.has(pass))
   is_runaway = @runaways.any(passes => passes.has(pass) and not left_out.any(p => passes.has(p)))
-  if is_looping or is_runaway { :never_settles } else { :sound }
+  if @loops.has_pass(pass) or is_runaway { :never_settles } else { :sound }
 }
 
 // Takes in a path to a final value. A sample that has two results is always reported, even if no
@@ -277,47 +272,6 @@ fn break_rank<T: Key + Copy + Owned>(found: MeaningBreak<T>) -> (Int, Int) {
   (found.trace.steps.size, found.sample)
 }
 
-fn Evidence.add_loop(edit self, found: Loop<T>) {
-  entry = ShortestLoop {
-    passes: Frozen.of(PassSet.of(found.cycle.passes())),
-    rank: loop_rank(found),
-  }
-
-  for pass in found.cycle.passes() {
-    key = (found.sample, pass)
-    if @shortest_loops.get(key) is some(kept) and kept.rank <= entry.rank { continue }
-    @shortest_loops[key] = entry
-    keep_least(edit @loop_by_passes, entry.passes, found, loop_rank)
-  }
-}
-
-// Takes in an undoing as a loop, unless its sample already has a loop of just those passes.
-fn Evidence.add_undoing(edit self, found: Interaction<T>) {
-  passes = PassSet.of(found.trace.passes())
-  if found.trace.passes()
-      .any(pass => @shortest_loops[(found.sample, pass)].passes.value == passes) {
-    return
-  }
-
-  example = Loop { sample: found.sample, lead_in: found.lead_in, cycle: found.trace }
-  keep_least(edit @loop_by_passes, passes, example, loop_rank)
-}
-
-fn loop_rank<T: Key + Copy + Owned>(found: Loop<T>) -> (Int, Int, Int) {
-  (found.cycle.steps.size, found.lead_in.steps.size, found.sample)
-}
-
-// Stores an example, unless the one that's there costs no more.
-fn keep_least<K: Key + Copy + Owned, V: Copy + Owned, Cost: Ordered>(
-  edit examples: Map<K, V>,
-  key: K,
-  example: V,
-  cost: fn(V) -> Cost,
-) {
-  if examples.get(key) is some(kept) and cost(kept) <= cost(example) { return }
-  examples[key] = example
-}
-
 pub fn Evidence.idle_passes(self, passes: [Pass<T>]) -> List<Text> {
   claim every name in result { not @used_passes.has(name) }
 
@@ -326,15 +280,6 @@ pub fn Evidence.idle_passes(self, passes: [Pass<T>]) -> List<Text> {
 
 pub fn Evidence.interactions(self, relation: Relation) -> List<Interaction<T>> {
   @interaction_by_pair.values().filter(found => found.relation == relation)
-}
-
-// Each pass's shortest loop in each sample, and a loop for each undoing. They come shortest first,
-// with only one for each set of passes.
-pub fn Evidence.loops(self) -> List<Loop<T>> {
-  var listed = Set<PassSet>()
-  for _, shortest in @shortest_loops { listed.add(shortest.passes) }
-  for found in @interactions(:undoes) { listed.add(PassSet.of(found.trace.passes())) }
-  listed.map(passes => @loop_by_passes[passes]).sorted_by(loop_rank)
 }
 
 pub fn Evidence.breaks(self) -> List<MeaningBreak<T>> {

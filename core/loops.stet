@@ -1,4 +1,8 @@
-// Finds sequences of passes that lead back to the value that they started from.
+// Finds sequences of passes that lead back to the value that they started from, and decides which
+// of them a report lists.
+import ./examples { keep_least }
+import ./identity { PassSet }
+import ./interactions { Interaction }
 import ./rewriting { Trace }
 import ./routes { Routes, find_routes }
 import ./space { Space, origin }
@@ -35,4 +39,58 @@ pub fn find_loops<T: Key + Copy + Owned>(
   }
 
   found
+}
+
+// A report lists one loop for each of these sets of passes:
+// - For each sample and pass, those of the shortest loop that was found there with that pass. Each
+//   sample is judged alone, so that one can't hide another's loop.
+// - Those of each undoing.
+pub type LoopList<T: Key + Copy + Owned> {
+  shortest: Map<(Int, Text), Shortest> = Map(),
+  undoings: Set<PassSet> = Set(),
+  // The best example of each set that has qualified, even if a shorter loop has since replaced it.
+  examples: Map<PassSet, Loop<T>> = Map(),
+}
+
+data Shortest { passes: Frozen<PassSet>, rank: (Int, Int, Int) }
+
+pub fn LoopList.new() -> LoopList<T> { LoopList {} }
+
+pub fn LoopList.add(edit self, found: Loop<T>) {
+  entry = Shortest { passes: Frozen.of(PassSet.of(found.cycle.passes())), rank: loop_rank(found) }
+  for pass in found.cycle.passes() {
+    key = (found.sample, pass)
+    if @shortest.get(key) is some(kept) and kept.rank <= entry.rank { continue }
+    @shortest[key] = entry
+    keep_least(edit @examples, entry.passes, found, loop_rank)
+  }
+}
+
+// Takes in an undoing, once its sample's loops have been added. Its passes are always listed, but
+// it's only offered as their example if that sample doesn't list them already.
+pub fn LoopList.add_undoing(edit self, found: Interaction<T>) {
+  passes = PassSet.of([found.first, found.second])
+  @undoings.add(passes)
+  is_listed_already = [found.first, found.second].any(pass => {
+    @shortest[(found.sample, pass)].passes.value == passes
+  })
+
+  if is_listed_already { return }
+  example = Loop { sample: found.sample, lead_in: found.lead_in, cycle: found.trace }
+  keep_least(edit @examples, passes, example, loop_rank)
+}
+
+// Whether this pass was seen to loop in any sample.
+pub fn LoopList.has_pass(self, pass: Str) -> Bool { @examples.any((passes, _) => passes.has(pass)) }
+
+// The loops for the report, shortest first.
+pub fn LoopList.listed(self) -> List<Loop<T>> {
+  var sets = Set<PassSet>()
+  for _, entry in @shortest { sets.add(entry.passes) }
+  sets.add_all(@undoings)
+  sets.map(passes => @examples[passes]).sorted_by(loop_rank)
+}
+
+fn loop_rank<T: Key + Copy + Owned>(found: Loop<T>) -> (Int, Int, Int) {
+  (found.cycle.steps.size, found.lead_in.steps.size, found.sample)
 }
