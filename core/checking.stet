@@ -54,7 +54,7 @@ pub fn investigate<T: Key + Copy + Owned>(
     is_best_order: suggested.is_best,
     workaround,
     coverage: evidence.coverage,
-    idle_passes: evidence.idle_passes(passes),
+    idle_passes: evidence.activity.idle_passes(passes),
   }
 
   if not auditing.is_confirmed(report, passes, samples) { panic("a finding couldn't be replayed") }

@@ -1,4 +1,5 @@
 // Gathers what the samples showed, and keeps the shortest example of each finding.
+import ./activity { Activity }
 import ./conflicts { Conflict, conflict_between, decides_result, find_conflicts }
 import ./examples { keep_least }
 import ./exploring { Coverage, coverage }
@@ -10,14 +11,12 @@ import ./meaning { MeaningBreak, find_breaks, is_true_break }
 import ./rewriting { Pass, Trace }
 import ./routes { Routes, all_routes, end_is_reached, pass_without_moves_is_idle }
 import ./rules { has_one_result, is_idle, is_path_to_end, last_value }
-import ./space { Move, Space, has_each_value_once, origin }
+import ./space { Space, has_each_value_once, origin }
 import ./trials { Run }
 
 pub type Evidence<T: Key + Copy + Owned> {
   pub readonly coverage: List<Coverage> = [],
-  used_passes: Set<Text> = Set(),
-  // For each sample, which of the passes were seen to change it, or anything made from it.
-  is_active: List<List<Bool>> = [],
+  pub readonly activity: Activity = Activity.new(),
   interaction_by_pair: Map<(Relation, Text, Text), Interaction<T>> = Map(),
   pub readonly loops: LoopList<T> = LoopList.new(),
   break_by_pass: Map<Text, MeaningBreak<T>> = Map(),
@@ -57,7 +56,7 @@ pub fn Evidence.add_sample(edit self, space: Space<T>, keeps_meaning: fn(T, T) -
   sample = @coverage.size
   from_sample = all_routes(space, origin)
   @coverage.push(coverage(space, from_sample))
-  @add_active_passes(space)
+  @activity.add_sample(space)
 
   for found in find_loops(space, from_sample, sample) { @loops.add(found) }
   for found in find_interactions(space, from_sample, sample) {
@@ -76,7 +75,7 @@ pub fn Evidence.add_sample(edit self, space: Space<T>, keeps_meaning: fn(T, T) -
   @add_ends(sample, space, from_sample, keeps_meaning)
 
   prove every name: Text {
-    if is_judged and space.is_complete() and not @used_passes.has(name) {
+    if is_judged and space.is_complete() and not @activity.has_seen_work(name) {
       is_idle(space.passes, space.value(origin), name, keeps_meaning)
     }
   } by {
@@ -132,31 +131,10 @@ fn Evidence.add_ends(
   }
 }
 
-fn Evidence.add_active_passes(edit self, space: Space<T>) {
-  claim every name: Text {
-    if (old @used_passes).has(name) or space.shows_work_for(name) { @used_passes.has(name) }
-  }
-
-  var is_active = List.filled(space.passes.size, false)
-  for id in 0..space.size() {
-    invariant every move: Move {
-      if space.has_move(move) and move.from < id { is_active[move.pass] }
-    }
-
-    for move in space.moves(id) { is_active[move.pass] = true }
-  }
-
-  for at, pass in space.passes {
-    if is_active[at] { @used_passes.add(pass.name) }
-  }
-
-  @is_active.push(is_active)
-}
-
 // False only if it's certain that this pass does nothing to the sample, whatever runs before it
 // and keeps its meaning.
 pub fn Evidence.may_change(self, sample: Int, pass: Int) -> Bool {
-  @is_active[sample][pass] or @coverage[sample] is not :complete
+  @activity.had_work_in(sample, pass) or @coverage[sample] is not :complete
 }
 
 // Takes in the run of an order, which may have gone where a partial search didn't. Where it
@@ -175,7 +153,7 @@ pub fn Evidence.add_run(edit self, sample: Int, run: Run<T>, others_leave_alone:
 
   if @coverage[sample] is :complete { return }
   trace = run.trace
-  for step in trace.steps { @used_passes.add(step.pass) }
+  @activity.add_trace(sample, trace)
   match run.ending {
     :settled(_) => if others_leave_alone(trace.end()) { @add_result(sample, trace) }
     :looped(from) => {
@@ -272,12 +250,6 @@ fn break_rank<T: Key + Copy + Owned>(found: MeaningBreak<T>) -> (Int, Int) {
   (found.trace.steps.size, found.sample)
 }
 
-pub fn Evidence.idle_passes(self, passes: [Pass<T>]) -> List<Text> {
-  claim every name in result { not @used_passes.has(name) }
-
-  passes.map(pass => pass.name).filter(name => not @used_passes.has(name))
-}
-
 pub fn Evidence.interactions(self, relation: Relation) -> List<Interaction<T>> {
   @interaction_by_pair.values().filter(found => found.relation == relation)
 }
@@ -328,7 +300,9 @@ spec fn Evidence.accounts_for_end(self, sample: Int, end: T) -> Bool {
 
 // Whether every pass that had work or broke meaning is still on record, and so is some conflict.
 pub spec fn Evidence.includes(self, earlier: Evidence<T>) -> Bool {
-  (every name in earlier.used_passes { @used_passes.has(name) })
+  (every name: Text {
+    if earlier.activity.has_seen_work(name) { @activity.has_seen_work(name) }
+  })
     and (every pass, _ in earlier.break_by_pass { @break_by_pass.has(pass) })
     and (earlier.conflict_by_pair.size == 0 or @conflict_by_pair.size > 0)
 }
@@ -340,7 +314,7 @@ pub spec fn Evidence.misses_nothing_in(
   keeps_meaning: fn(T, T) -> Bool,
 ) -> Bool {
   (every name: Text {
-    @used_passes.has(name) or is_idle(passes, sample, name, keeps_meaning)
+    @activity.has_seen_work(name) or is_idle(passes, sample, name, keeps_meaning)
   })
     and (every found: MeaningBreak<T> {
       if is_true_break(passes, sample, found, keeps_meaning) { @break_by_pass.has(found.pass) }
