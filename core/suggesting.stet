@@ -1,20 +1,15 @@
-// Scores orders on the samples, and suggests the best.
+// Suggests the best order that can be found, and a workaround if that isn't sufficient.
 import ./evidence { Fault, Evidence }
 import ./limits { Limits }
-import ./ordering { Cost, choose_order }
+import ./ordering { choose_order }
 import ./rewriting { Pass }
-import ./rules { really_happens }
-import ./trials { Ending, run_order }
+import ./scoring { Scores }
 
 pub data Suggestion<T: Key + Copy + Owned> {
   order: List<Pass<T>>,
   is_best: Bool,
   shorter: List<Pass<T>>?,
 }
-
-// How each sample's runs have ended. The key is an order with only the passes that can change that
-// sample, so most orders turn out to be ones that it has been through already.
-type Scores { endings: Map<(Int, List<Int>), Ending> = Map() }
 
 // What the runs come across on the way is added to the evidence.
 pub fn suggest<T: Key + Copy + Owned>(
@@ -33,11 +28,11 @@ pub fn suggest<T: Key + Copy + Owned>(
     (position(positions, found.first), position(positions, found.second))
   })
 
-  var scores = Scores {}
+  var scores = Scores.new()
   var choice = choose_order(passes.size, enables, limits.max_orders, order => {
     invariant evidence.includes(old evidence) and evidence.has_no_new_verdict(old evidence)
 
-    scores.cost(order, passes, samples, keeps_meaning, limits, edit evidence)
+    scores.run_and_record(order, passes, samples, keeps_meaning, limits, edit evidence)
   })
 
   // A faulty pass does no harm until it's given work, so it would fit if it were added first, and
@@ -51,7 +46,7 @@ pub fn suggest<T: Key + Copy + Owned>(
     choice.work_around(by_priority, enables, limits.max_orders, order => {
       invariant evidence.includes(old evidence) and evidence.has_no_new_verdict(old evidence)
 
-      scores.cost(order, passes, samples, keeps_meaning, limits, edit evidence)
+      scores.run_and_record(order, passes, samples, keeps_meaning, limits, edit evidence)
     })
 
     // One fault can end every run before another shows. That one is only seen once the first is
@@ -101,51 +96,4 @@ spec fn room_to_worsen(severities: [Int]) -> Int {
 
 fn position(names: Set<Text>, name: Str) -> Int {
   names.position(name) else panic("a finding names one of the passes")
-}
-
-fn Scores.cost<T: Key + Copy + Owned>(
-  edit self,
-  order: [Int],
-  passes: [Pass<T>],
-  samples: [T],
-  keeps_meaning: fn(T, T) -> Bool,
-  limits: Limits<T>,
-  edit evidence: Evidence<T>,
-) -> Cost {
-  spec was_true = (old evidence).has_true_breaks(passes, samples, keeps_meaning)
-  claim evidence.includes(old evidence) and evidence.has_no_new_verdict(old evidence)
-  claim if was_true { evidence.has_true_breaks(passes, samples, keeps_meaning) }
-
-  var cost = Cost {}
-  for sample, value in samples {
-    invariant evidence.includes(old evidence) and evidence.has_no_new_verdict(old evidence)
-    invariant if was_true { evidence.has_true_breaks(passes, samples, keeps_meaning) }
-
-    relevant = order.filter(pass => evidence.may_change(sample, pass))
-    ending = @endings.get_or_insert_by((sample, relevant), () => {
-      run = run_order(relevant.map(at => passes[at]), value, keeps_meaning, limits)
-      prove really_happens(passes, run.trace)
-      evidence.add_run(sample, run, end => others_leave_alone(order, passes, end))
-      run.ending
-    })
-
-    if ending is :settled(rounds) {
-      cost.most_rounds = max(cost.most_rounds, rounds)
-      cost.total_rounds += rounds
-    } else {
-      cost.unsettled += 1
-    }
-  }
-
-  cost
-}
-
-// Whether each pass that isn't in the order has nothing to do to this value.
-fn others_leave_alone<T: Key + Copy + Owned>(order: [Int], passes: [Pass<T>], value: T) -> Bool {
-  in_order = Set.of(order)
-  for at, pass in passes {
-    if not in_order.has(at) and pass.apply(value) != value { return false }
-  }
-
-  true
 }
