@@ -20,6 +20,7 @@ import ./core/rewriting
 import ./core/rules
 import ./core/summarizing
 import ./core/trials
+import ./core/workarounds
 
 pub type Positive = limits.Positive
 
@@ -37,7 +38,7 @@ pub type Relation = interactions.Relation
 pub type Loop<T: Key + Copy + Owned> = loops.Loop<T>
 pub type Conflict<T: Key + Copy + Owned> = conflicts.Conflict<T>
 pub type MeaningBreak<T: Key + Copy + Owned> = meaning.MeaningBreak<T>
-pub type Workaround<T: Key + Copy + Owned> = reports.Workaround<T>
+pub type Workaround<T: Key + Copy + Owned> = workarounds.Workaround<T>
 pub type Coverage = exploring.Coverage
 pub type Cuts<T: Key + Copy + Owned> = cuts.Cuts<T>
 pub type CutReport<T: Key + Copy + Owned> = reproducers.CutReport<T>

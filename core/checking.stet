@@ -3,7 +3,7 @@ import ./auditing
 import ./exploring
 import ./evidence { Evidence }
 import ./limits { Limits }
-import ./reports { Report, Workaround }
+import ./reports { Report }
 import ./rewriting { Pass }
 import ./space { origin }
 import ./suggesting
@@ -39,11 +39,6 @@ pub fn investigate<T: Key + Copy + Owned>(
   suggested = suggesting.suggest(passes, samples, keeps_meaning, limits, edit evidence)
   prove evidence.coverage.size == samples.size
   prove if has_good_samples { evidence.has_true_coverage(passes, samples, keeps_meaning) }
-  workaround = suggested.shorter.map(order => Workaround<T> {
-    left_out: passes.map(pass => pass.name).filter(name => order.all(kept => kept.name != name)),
-    trial: trials.run_trial(order, samples, keeps_meaning, limits),
-  })
-
   report = Report<T> {
     enables: evidence.interactions(:enables),
     undoes: evidence.interactions(:undoes),
@@ -52,7 +47,7 @@ pub fn investigate<T: Key + Copy + Owned>(
     breaks: evidence.breaks(),
     suggestion: trials.run_trial(suggested.order, samples, keeps_meaning, limits),
     is_best_order: suggested.is_best,
-    workaround,
+    workaround: suggested.workaround,
     coverage: evidence.coverage,
     idle_passes: evidence.activity.idle_passes(passes),
   }

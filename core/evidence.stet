@@ -3,9 +3,8 @@ import ./activity { Activity }
 import ./conflicts { Conflict, conflict_between, decides_result, find_conflicts }
 import ./examples { keep_least }
 import ./exploring { Coverage, coverage }
-import ./identity { PassPair, PassSet }
+import ./identity { PassPair }
 import ./interactions { Interaction, Relation, find_interactions }
-import ./limits { Limit }
 import ./loops { Loop, LoopList, find_loops }
 import ./meaning { MeaningBreak, find_breaks, is_true_break }
 import ./rewriting { Pass, Trace }
@@ -20,8 +19,6 @@ pub type Evidence<T: Key + Copy + Owned> {
   interaction_by_pair: Map<(Relation, Text, Text), Interaction<T>> = Map(),
   pub readonly loops: LoopList<T> = LoopList.new(),
   break_by_pass: Map<Text, MeaningBreak<T>> = Map(),
-  // Each set of passes that seemed to be the reason that a run gave up.
-  runaways: Set<PassSet> = Set(),
   conflict_by_pair: Map<PassPair, Conflict<T>> = Map(),
   samples_with_conflicts: Set<Int> = Set(),
   // A path to a final value for each sample, to compare later ones with.
@@ -163,34 +160,8 @@ pub fn Evidence.add_run(edit self, sample: Int, run: Run<T>, others_leave_alone:
     :broke_meaning => {
       @add_break(MeaningBreak { pass: trace.steps[trace.steps.size - 1].pass, sample, trace })
     }
-    :gave_up(limit) => @runaways.add(likely_runaways(trace, limit))
+    :gave_up(_) => {}
   }
-}
-
-// A guess at the passes that took a run beyond a limit. Sound ones tend to finish early, but a
-// value can outgrow its limit before they do.
-fn likely_runaways<T: Key + Copy + Owned>(trace: Trace<T>, limit: Limit) -> PassSet {
-  late_steps = match limit {
-    :too_many_steps => trace.steps.size.ceil_div(2)
-    :too_large => 1
-  }
-
-  PassSet.of(trace.passes().last_items(late_steps))
-}
-
-// The worst that a pass was seen to do.
-pub table Fault  | severity: Int {
-  sound          | 0
-  never_settles  | 1
-  breaks_meaning | 2
-}
-
-// A pass isn't blamed for running away along with one that's `left_out`, since it may only have
-// been clearing up after that one.
-pub fn Evidence.fault_of(self, pass: Str, left_out: [Text] = []) -> Fault {
-  if @break_by_pass.has(pass) { return :breaks_meaning }
-  is_runaway = @runaways.any(passes => passes.has(pass) and not left_out.any(p => passes.has(p)))
-  if @loops.has_pass(pass) or is_runaway { :never_settles } else { :sound }
 }
 
 // Takes in a path to a final value. A sample that has two results is always reported, even if no
@@ -249,6 +220,8 @@ fn Evidence.add_break(edit self, found: MeaningBreak<T>) {
 fn break_rank<T: Key + Copy + Owned>(found: MeaningBreak<T>) -> (Int, Int) {
   (found.trace.steps.size, found.sample)
 }
+
+pub fn Evidence.has_break_by(self, pass: Str) -> Bool { @break_by_pass.has(pass) }
 
 pub fn Evidence.interactions(self, relation: Relation) -> List<Interaction<T>> {
   @interaction_by_pair.values().filter(found => found.relation == relation)

@@ -10,15 +10,13 @@ pub Cost is Ordered
 // Whether one round settles every sample, which no order can beat.
 fn Cost.is_ideal(self) -> Bool { @unsettled == 0 and @most_rounds <= 1 }
 
-type Candidate { order: List<Int>, cost: Cost }
+pub data Candidate { order: List<Int>, cost: Cost }
 
 pub data Choice {
   order: List<Int>,
   cost: Cost,
   // Whether no other order costs less.
   is_best: Bool,
-  // If the order leaves a sample unsettled, some of its passes in an order that doesn't.
-  shorter: List<Int>? = none,
 }
 
 // Each pair in `enables` is a pass and one that it gives work to.
@@ -33,34 +31,13 @@ pub fn choose_order(
   Choice { order: best.order, cost: best.cost, is_best }
 }
 
-// If the order leaves a sample unsettled, looks for one that doesn't. `by_priority` has every pass,
-// and ends with those that it's best to leave out.
-pub fn Choice.work_around(
-  edit self,
-  by_priority: [Int],
-  enables: [(Int, Int)],
-  max_orders: Int,
-  cost_of: fn([Int]) -> Cost,
-) {
-  if @cost.unsettled == 0 { return }
-
-  // Building an order up can find a place for every pass where moving them around didn't. Adding a
-  // faulty pass early helps with that, since the others are then placed around it.
-  var kept = keep_what_settles(@order, @order, enables, max_orders, cost_of)
-  if kept.size < @order.size and by_priority != @order {
-    kept = keep_what_settles(@order, by_priority, enables, max_orders, cost_of)
-  }
-
-  if kept.size == @order.size {
-    cost = cost_of(kept)
-    self = Choice { order: kept, cost, is_best: @is_best or cost.is_ideal() }
-  } else if kept.size > 0 {
-    @shorter = kept
-  }
+// The choice once an order that costs less has been found some other way.
+pub fn Choice.replaced_by(self, order: [Int], cost: Cost) -> Choice {
+  Choice { order, cost, is_best: @is_best or cost.is_ideal() }
 }
 
 // Looks for a better order of the same passes, and keeps `start` if it finds none.
-fn improve(
+pub fn improve(
   start: [Int],
   enables: [(Int, Int)],
   max_orders: Int,
@@ -84,44 +61,6 @@ fn improve(
   if best.cost == original.cost { return original }
   restore_listed_order(edit best, cost_of)
   best
-}
-
-// Builds an order that settles every sample, by adding passes until none of the rest fits anywhere.
-// One that didn't fit is tried again later, since another may have cleared its way.
-fn keep_what_settles(
-  suggested: [Int],
-  by_priority: [Int],
-  enables: [(Int, Int)],
-  max_orders: Int,
-  cost_of: fn([Int]) -> Cost,
-) -> List<Int> {
-  var kept = List<Int>(), waiting = copy by_priority
-  loop {
-    decreases waiting.size
-
-    size_before = waiting.size
-    waiting.retain(pass => not insert_if_it_settles(edit kept, pass, suggested, cost_of))
-    if waiting.size == size_before { return kept }
-    kept = improve(kept, enables, max_orders, cost_of).order
-  }
-}
-
-// Tries the place that the pass has in the suggested order, and then each of the others.
-fn insert_if_it_settles(
-  edit order: List<Int>,
-  pass: Int,
-  suggested: [Int],
-  cost_of: fn([Int]) -> Cost,
-) -> Bool {
-  rank = suggested.find(pass) else panic("the suggested order has every pass")
-  usual = order.count(other => suggested[..rank].has(other))
-  for at in List.filled_by(order.size + 1, at => at).sorted_by(at => (at != usual, -at)) {
-    order.insert(at, pass)
-    if cost_of(order).unsettled == 0 { return true }
-    _ = order.remove(at)
-  }
-
-  false
 }
 
 // Switches to another order, unless that costs more.

@@ -11,6 +11,7 @@ import ./rewriting { Pass }
 import ./rules { has_one_result, is_idle }
 import ./summarizing { Known }
 import ./trials { Trial, is_true_trial, judges_meaning_in_trial }
+import ./workarounds { Workaround }
 
 pub data Report<T: Key + Copy + Owned> {
   // Each pair in which the second pass had nothing to do until the first one ran.
@@ -46,10 +47,6 @@ pub fn Report.describe(self, show: fn(T) -> Text) -> Text { describing.describe(
 // are, as in "New: 1 loop. 3 known." It only says "All clear." if every sample's coverage is
 // complete, and the suggestion is sufficient.
 pub fn Report.summary(self, known: [Known]) -> Text { summarizing.summarize(self, known) }
-
-// An order that's sufficient for the passes that are in it. Those that were left out may still
-// change its results, and none of them can be put back by itself, at any place.
-pub data Workaround<T: Key + Copy + Owned> { left_out: List<Text>, trial: Trial<T> }
 
 // The runs of the suggestion and the workaround show what those orders do.
 pub spec fn has_true_trials<T: Key + Copy + Owned>(

@@ -5,14 +5,19 @@ import ./ordering { Cost }
 import ./rewriting { Pass }
 import ./rules { really_happens }
 import ./trials { Ending, run_order }
+import ./workarounds { Runaways }
 
-// How each sample's runs have ended. The key is an order with only the passes that can change that
-// sample, so most orders turn out to be ones that it has been through already.
-pub type Scores { endings: Map<(Int, List<Int>), Ending> = Map() }
+pub type Scores {
+  // How each sample's runs have ended. The key is an order with only the passes that can change
+  // that sample, so most orders turn out to be ones that it has been through already.
+  endings: Map<(Int, List<Int>), Ending> = Map(),
+  pub readonly runaways: Runaways = Runaways.new(),
+}
 
 pub fn Scores.new() -> Scores { Scores {} }
 
-// Returns what an order costs. Each run that hasn't been made before is added to the evidence.
+// Returns what an order costs. Each run that hasn't been made before is added to the evidence,
+// and to the guess at runaways.
 pub fn Scores.run_and_record<T: Key + Copy + Owned>(
   edit self,
   order: [Int],
@@ -36,6 +41,7 @@ pub fn Scores.run_and_record<T: Key + Copy + Owned>(
       run = run_order(relevant.map(at => passes[at]), value, keeps_meaning, limits)
       prove really_happens(passes, run.trace)
       evidence.add_run(sample, run, end => others_leave_alone(order, passes, end))
+      @runaways.add_run(run, evidence.coverage[sample])
       run.ending
     })
 
