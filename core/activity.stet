@@ -3,12 +3,15 @@ import ./rewriting { Pass, Trace }
 import ./space { Move, Space }
 
 pub type Activity {
-  // For each pass, in the order given, whether it was seen to change each sample or anything made
-  // from it. No two passes have the same name, so an entry's position is its pass's.
-  work: Map<Text, List<Bool>> = Map(),
+  // The passes' names, in the order given.
+  names: Set<Text>,
+  // For each sample, which of the passes were seen to change it, or anything made from it.
+  by_sample: List<List<Bool>> = [],
 }
 
-pub fn Activity.new() -> Activity { Activity {} }
+pub fn Activity.new<T: Key + Copy + Owned>(passes: [Pass<T>]) -> Activity {
+  Activity { names: Set.of(passes.map(pass => pass.name)) }
+}
 
 // Takes in the space of the next sample.
 pub fn Activity.add_sample<T: Key + Copy + Owned>(edit self, space: Space<T>) {
@@ -25,7 +28,11 @@ pub fn Activity.add_sample<T: Key + Copy + Owned>(edit self, space: Space<T>) {
     for move in space.moves(id) { has_move[move.pass] = true }
   }
 
-  for at, pass in space.passes { @work.get_or_insert(pass.name, []).push(has_move[at]) }
+  sample = @by_sample.size
+  @by_sample.push(List.filled(@names.size, false))
+  for at, pass in space.passes {
+    if has_move[at] { @add_work(sample, pass.name) }
+  }
 }
 
 // Takes in more steps from a sample that has been added.
@@ -34,19 +41,27 @@ pub fn Activity.add_trace<T: Key + Copy + Owned>(edit self, sample: Int, trace: 
     if (old self).has_seen_work(name) { @has_seen_work(name) }
   }
 
-  for step in trace.steps { @work[step.pass][sample] = true }
+  for step in trace.steps { @add_work(sample, step.pass) }
 }
 
-// Whether the pass at this position had work in this sample.
-pub fn Activity.had_work_in(self, sample: Int, pass: Int) -> Bool { @work.value_at(pass)[sample] }
+fn Activity.add_work(edit self, sample: Int, name: Text) {
+  pass = @names.position(name) else panic("a change is made by one of the passes")
+  @by_sample[sample][pass] = true
+}
 
-// The names of those passes that had no work in any sample.
-pub fn Activity.idle_passes<T: Key + Copy + Owned>(self, passes: [Pass<T>]) -> List<Text> {
+// Of the passes at these positions, those that had work in this sample.
+pub fn Activity.working_in(self, sample: Int, passes: [Int]) -> List<Int> {
+  has_work = @by_sample[sample]
+  passes.filter(pass => has_work[pass])
+}
+
+// The names of the passes that had no work in any sample.
+pub fn Activity.idle_passes(self) -> List<Text> {
   claim every name in result { not @has_seen_work(name) }
 
-  passes.map(pass => pass.name).filter(name => not @has_seen_work(name))
+  @names.keys().filter(name => not @has_seen_work(name))
 }
 
 pub fn Activity.has_seen_work(self, name: Text) -> Bool {
-  @work.get(name) is some(by_sample) and by_sample.has(true)
+  @names.position(name) is some(pass) and @by_sample.any(has_work => has_work.get(pass) == true)
 }

@@ -25,7 +25,7 @@ pub fn investigate<T: Key + Copy + Owned>(
     reports.has_true_coverage(passes, samples, result, keeps_meaning)
   }
 
-  var evidence = Evidence<T>.new()
+  var evidence = Evidence.new(passes)
   for at, sample in samples {
     invariant evidence.coverage.size == at and evidence.has_true_verdicts(passes, keeps_meaning)
     invariant evidence.has_true_breaks(passes, samples, keeps_meaning)
@@ -49,7 +49,7 @@ pub fn investigate<T: Key + Copy + Owned>(
     is_best_order: suggested.is_best,
     workaround: suggested.workaround,
     coverage: evidence.coverage,
-    idle_passes: evidence.activity.idle_passes(passes),
+    idle_passes: evidence.activity.idle_passes(),
   }
 
   if not auditing.is_confirmed(report, passes, samples) { panic("a finding couldn't be replayed") }

@@ -1,4 +1,4 @@
-// Gathers what the samples showed, and keeps the shortest example of each finding.
+// Gathers what the searches and runs showed, and keeps the best example of each finding.
 import ./activity { Activity }
 import ./conflicts { Conflict, conflict_between, decides_result, find_conflicts }
 import ./examples { keep_least }
@@ -17,7 +17,7 @@ part proofs/evidence
 
 pub type Evidence<T: Key + Copy + Owned> {
   pub readonly coverage: List<Coverage> = [],
-  pub readonly activity: Activity = Activity.new(),
+  pub readonly activity: Activity,
   interaction_by_pair: Map<(Relation, Text, Text), Interaction<T>> = Map(),
   pub readonly loops: LoopList<T> = LoopList.new(),
   break_by_pass: Map<Text, MeaningBreak<T>> = Map(),
@@ -29,7 +29,9 @@ pub type Evidence<T: Key + Copy + Owned> {
   claim every pass, found in @break_by_pass { found.pass == pass }
   claim @samples_with_conflicts.size == 0 or @conflict_by_pair.size > 0
 
-pub fn Evidence.new() -> Evidence<T> { Evidence {} }
+pub fn Evidence.new(passes: [Pass<T>]) -> Evidence<T> {
+  Evidence { activity: Activity.new(passes) }
+}
 
 // Takes in the space of the next sample, which can then be dropped.
 pub fn Evidence.add_sample(edit self, space: Space<T>, keeps_meaning: fn(T, T) -> Bool) {
@@ -130,10 +132,10 @@ fn Evidence.add_ends(
   }
 }
 
-// False only if it's certain that this pass does nothing to the sample, whatever runs before it
-// and keeps its meaning.
-pub fn Evidence.may_change(self, sample: Int, pass: Int) -> Bool {
-  @activity.had_work_in(sample, pass) or @coverage[sample] is not :complete
+// The order without those passes that are certain to do nothing to this sample, whatever runs
+// before them and keeps its meaning.
+pub fn Evidence.relevant_passes(self, sample: Int, order: [Int]) -> List<Int> {
+  if @coverage[sample] is :complete { @activity.working_in(sample, order) } else { order }
 }
 
 // Takes in the run of an order, which may have gone where a partial search didn't. Where it

@@ -36,7 +36,7 @@ pub fn Scores.run_and_record<T: Key + Copy + Owned>(
     invariant evidence.includes(old evidence) and evidence.has_no_new_verdict(old evidence)
     invariant if was_true { evidence.has_true_breaks(passes, samples, keeps_meaning) }
 
-    relevant = order.filter(pass => evidence.may_change(sample, pass))
+    relevant = evidence.relevant_passes(sample, order)
     ending = @endings.get_or_insert_by((sample, relevant), () => {
       run = run_order(relevant.map(at => passes[at]), value, keeps_meaning, limits)
       prove really_happens(passes, run.trace)

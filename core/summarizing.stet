@@ -63,7 +63,9 @@ fn tally<T: Key + Copy + Owned>(report: Report<T>, known: [Known]) -> Tally {
   claim result.breaks + result.loops + result.conflicts + result.known
     == report.breaks.size + report.loops.size + report.conflicts.size
 
-  listed = Set.of(known.map(identity_named_by))
+  var listed = Set<Identity>()
+  for each in known { listed.put(identity_named_by(each)) }
+
   breaks = report.breaks.count(found => not listed.has(:meaning_break(found.pass)))
   loops = report.loops.count(found => not listed.has(:loop(PassSet.of(found.cycle.passes()))))
   conflicts = report.conflicts.count(found => {
