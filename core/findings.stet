@@ -1,8 +1,8 @@
 // A report's breaks, loops and conflicts as one type, for the code that treats them all alike.
 import ./auditing { is_true_conflict, is_true_loop, is_true_report }
 import ./conflicts { Conflict, decides_result }
-import ./identity { Identity, PassPair, PassSet }
-import ./loops { Loop }
+import ./identity { Identity, PassPair }
+import ./loops { Loop, looping_passes }
 import ./meaning { MeaningBreak, is_true_break }
 import ./reports { Report, has_true_breaks, has_true_verdicts }
 import ./rewriting { Pass }
@@ -37,7 +37,7 @@ pub fn Finding.sample(self) -> Int {
 pub fn identity_of<T: Key + Copy + Owned>(finding: Finding<T>) -> Identity {
   match finding {
     :meaning_break(found) => :meaning_break(found.pass)
-    :loop(found) => :loop(PassSet.of(found.cycle.passes()))
+    :loop(found) => :loop(looping_passes(found))
     :conflict(found) => :conflict(PassPair.of(found.first, found.second))
   }
 }

@@ -9,8 +9,16 @@ pub type Identity = meaning_break(Text) | loop(PassSet) | conflict(PassPair)
 
 // Some passes, whose order and repeats make no difference. A Set wouldn't do, as it can't be a key.
 pub type PassSet { names: List<Text> }
+  claim @names.strictly_sorted((one, other) => one < other)
 
 pub fn PassSet.of(passes: [Text]) -> PassSet {
+  claim every name: Text { result.has(name) == passes.has(name) }
+  claim every other: PassSet {
+    if every name: Text { other.has(name) == result.has(name) } { other == result }
+  } by {
+    same_members_sorted(other.names, result.names, (a, b) => a < b)
+  }
+
   var names = passes.sorted()
   names.dedup()
   PassSet { names }

@@ -5,6 +5,7 @@ import ./identity { PassSet }
 import ./interactions { Interaction }
 import ./rewriting { Trace }
 import ./routes { Routes, find_routes }
+import ./rules { uses_pass }
 import ./space { Space, origin }
 
 pub data Loop<T: Key + Copy + Owned> {
@@ -13,6 +14,13 @@ pub data Loop<T: Key + Copy + Owned> {
   lead_in: Trace<T>,
   // One or more changes, which end at exactly the value that they start from.
   cycle: Trace<T>,
+}
+
+// The passes in the loop itself, without those on the way to it.
+pub fn looping_passes<T: Key + Copy + Owned>(found: Loop<T>) -> PassSet {
+  claim every name: Text { result.has(name) == uses_pass(found.cycle, name) }
+
+  PassSet.of(found.cycle.passes())
 }
 
 // Returns enough loops to include every pass that's part of any. Listing them all could take
@@ -57,7 +65,7 @@ data Shortest { passes: Frozen<PassSet>, rank: (Int, Int, Int) }
 pub fn LoopList.new() -> LoopList<T> { LoopList {} }
 
 pub fn LoopList.add(edit self, found: Loop<T>) {
-  entry = Shortest { passes: Frozen.of(PassSet.of(found.cycle.passes())), rank: loop_rank(found) }
+  entry = Shortest { passes: Frozen.of(looping_passes(found)), rank: loop_rank(found) }
   for pass in found.cycle.passes() {
     key = (found.sample, pass)
     if @shortest.get(key) is some(kept) and kept.rank <= entry.rank { continue }

@@ -1,7 +1,7 @@
 // Sums a report up in one line, which counts the findings that its user doesn't know of yet.
 import ./conflicts { Conflict }
 import ./identity { Identity, PassPair, PassSet }
-import ./loops { Loop }
+import ./loops { Loop, looping_passes }
 import ./meaning { MeaningBreak }
 import ./reports { Report }
 import ./rules { uses_pass }
@@ -62,18 +62,33 @@ fn tally<T: Key + Copy + Owned>(report: Report<T>, known: [Known]) -> Tally {
   claim result.conflicts == report.conflicts.count(found => not lists_conflict(known, found))
   claim result.breaks + result.loops + result.conflicts + result.known
     == report.breaks.size + report.loops.size + report.conflicts.size
+  claim (result.breaks + result.loops + result.conflicts == 0) == lists_every_finding(known, report)
 
-  var listed = Set<Identity>()
-  for each in known { listed.put(identity_named_by(each)) }
-
+  listed = identities(known)
   breaks = report.breaks.count(found => not listed.has(:meaning_break(found.pass)))
-  loops = report.loops.count(found => not listed.has(:loop(PassSet.of(found.cycle.passes()))))
+  loops = report.loops.count(found => not listed.has(:loop(looping_passes(found))))
   conflicts = report.conflicts.count(found => {
     not listed.has(:conflict(PassPair.of(found.first, found.second)))
   })
 
   total = report.breaks.size + report.loops.size + report.conflicts.size
   Tally { breaks, loops, conflicts, known: total - breaks - loops - conflicts }
+}
+
+fn identities(known: [Known]) -> Set<Identity> {
+  claim every identity: Identity {
+    result.has(identity) == any each in known { identity_named_by(each) == identity }
+  }
+
+  claim every passes: PassSet {
+    result.has(:loop(passes)) == any each in known {
+      each is :loop(names) and every name: Text { names.has(name) == passes.has(name) }
+    }
+  }
+
+  var listed = Set<Identity>()
+  for each in known { listed.put(identity_named_by(each)) }
+  listed
 }
 
 fn identity_named_by(known: Known) -> Identity {
