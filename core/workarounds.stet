@@ -49,6 +49,7 @@ pub fn fit_passes<T: Key + Copy + Owned>(
   if first_try.size == passes.size { return :all_fit(first_try) }
 
   loop {
+    // The proof needs a long search without this.
     invariant evidence.includes(old evidence) and evidence.has_no_new_verdict(old evidence)
     decreases room_to_worsen(faults)
 
