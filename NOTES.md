@@ -22,7 +22,6 @@ None.
 ## Other rules that a user would notice
 ### Findings
 - The same input always gives the same report.
-- The meaning check is always given the sample and a later value, never two neighboring steps, so small drifts add up.
 - `is_small_enough` isn't asked about the original samples, or about broken values or unfit cuts. The meaning check comes first, so a value that's broken and also beyond a limit counts as broken.
 - One example is kept for each pair of passes, each breaking pass and each set of looping passes. Shorter ones are preferred, and then earlier samples. A decisive conflict is preferred to a shorter one that isn't.
 - Within one sample, each pass's nearest loop is looked at. Two steps that undo one another further on are only the example if that sample lists no other loop of the same passes, so the example may not be the shortest.
